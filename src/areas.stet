@@ -2,6 +2,7 @@
 import json { Json }
 import server/http { Request, Response, Staff }
 import server/verbs { Verbs }
+import ./access
 import ./names { Name, Slug }
 import ./state { Area, database }
 
@@ -17,7 +18,8 @@ fn area_reply(id: Str, area: Area) -> AreaReply {
 data AreaForm is Json { name: Name, is_sanctuary: Bool }
 
 fn put_area(caller: Staff<Text>, request: Request, id: Slug, form: AreaForm) -> Response {
-  database.write(request, caller, (state, _) => {
+  database.write(request, caller, (state, tx) => {
+    access.permit(tx.role, :manage_sites)
     is_new = not state.areas.has(id)
     area = Area { name: form.name, is_sanctuary: form.is_sanctuary }
     state.areas.put(id, area)

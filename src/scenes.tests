@@ -1,5 +1,7 @@
 // Helpers for tests that run the real server on a simulated network, disk and clock.
+import json
 import server/scenarios { TestClient, anonymous, as_user }
+import ./access { Role }
 import ./main
 
 pub fn with_server(scene: fn()) {
@@ -13,4 +15,12 @@ pub fn sign_up(name: Str) -> TestClient {
 pub fn log_in(name: Str) -> TestClient {
   as_user(name)
     .with_login(anonymous().post("/login", "name={name}&password={name}+password", :form))
+}
+
+// Signs someone up, and has the admin give them a role.
+pub fn appoint(admin: TestClient, name: Str, role: Role) -> TestClient {
+  member = sign_up(name)
+  id = member.get("/me").text_at("id")
+  expect admin.patch("/members/{id}", json.object().put("role", role.name).finish()).status() == 200
+  member
 }

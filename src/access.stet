@@ -1,0 +1,37 @@
+// Who may do what. Every member may read the species, areas, cameras and visits.
+import error
+import json { Json }
+
+// server/members stores a role as its rank, so these numbers mustn't change.
+pub table Role | rank: Int {
+  volunteer    | 0
+  uploader     | 1
+  expert       | 2
+  ranger       | 3
+  admin        | 4
+}
+
+pub Role is Json
+
+pub type Action = manage_members | manage_sites
+
+// A higher rank doesn't include the lower ones' work.
+pub table may(role: Role, action: Action) -> Bool {
+  :admin | :manage_members or :manage_sites => true
+  _      | _                                => false
+}
+
+pub fn role_of(rank: Int) -> Role {
+  claim result.rank == rank
+
+  Role.all.first_where(role => role.rank == rank) else panic("only a Role's rank is ever stored")
+}
+
+// In a change, pass `tx.role`.
+pub fn permit(rank: Int, action: Action) {
+  claim succeeds == may(role_of(rank), action)
+
+  if not may(role_of(rank), action) {
+    fail error.forbidden("Your role doesn't allow that.", code: "wrong_role")
+  }
+}

@@ -1,0 +1,40 @@
+import server/scenarios { anonymous }
+import ./scenes { appoint, sign_up, with_server }
+
+test "everyone joins as a volunteer, and only an admin gives roles" with scenarios {
+  with_server(() => {
+    (admin, ann) = (scenes.log_in("admin"), sign_up("ann"))
+    ranger = appoint(admin, "rua", :ranger)
+    expect ann.get("/me").text_at("role") == "volunteer"
+    expect ranger.get("/me").text_at("role") == "ranger"
+
+    path = "/members/{ann.get("/me").text_at("id")}"
+    for outsider in [ann, ranger] {
+      expect outsider.patch(path, `{"role":"expert"}`).status() == 403
+      expect outsider.get("/members").status() == 403
+    }
+
+    expect admin.patch("/members/nobody", `{"role":"expert"}`).status() == 404
+    expect admin.get("/members").int_at("items.size") == 3
+  })
+}
+
+test "a disabled member is shut out until they're enabled" with scenarios {
+  with_server(() => {
+    (admin, ann) = (scenes.log_in("admin"), sign_up("ann"))
+    path = "/members/{ann.get("/me").text_at("id")}"
+    expect admin.patch(path, `{"is_disabled":true}`).json_at("is_disabled") == "true"
+    expect ann.get("/me").status() == 401
+    expect admin.patch(path, `{"is_disabled":false}`).status() == 200
+    expect scenes.log_in("ann").get("/me").status() == 200
+  })
+}
+
+test "a new password replaces the old one" with scenarios {
+  with_server(() => {
+    change = `{"old_password":"ann password","new_password":"a fresh secret"}`
+    expect sign_up("ann").put("/me/password", change).status() == 200
+    expect anonymous().post("/login", `{"name":"ann","password":"ann password"}`).status() == 401
+    expect anonymous().post("/login", `{"name":"ann","password":"a fresh secret"}`).status() == 200
+  })
+}
