@@ -8,15 +8,19 @@ import server/auth
 import server/config
 import server/http
 import server/members
+import server/rules
 import server/saved_state
 import ./access { Role }
 import ./accounts
 import ./areas
+import ./first_taxa
 import ./state { database }
+import ./taxa
 
 fn add_routes(edit router: http.Router<Text>) {
   accounts.add_routes(edit router)
   areas.add_routes(edit router)
+  taxa.add_routes(edit router)
   router.health("/healthz", () => true)
 }
 
@@ -38,6 +42,10 @@ pub fn main() {
   http_config.validate(host)
   with saved_state.Store = database.open() {
     members.add_admin_from_env("ADMIN_NAME", "ADMIN_PASSWORD", database, Role.admin.rank)
+    if database.state().taxa.size() == 0 {
+      database.change(rules.no_caller(), (state, _) => first_taxa.plant(edit state))
+    }
+
     cores.each(config.core_count(port), _ => {
       http.serve(
         host,

@@ -1,0 +1,53 @@
+import server/scenarios { Reply, TestClient, kill, start }
+import ./first_taxa
+import ./scenes { appoint, log_in, sign_up, with_server }
+
+fn put(client: TestClient, id: Str, parent: Str, is_predator: Bool = false) -> Reply {
+  body = json.object().put("name", id).put("parent", parent).put("is_predator", is_predator)
+  client.put("/taxa/{id}", body.finish())
+}
+
+test "in the first tree, the possible predators are the pests and the groups above them" {
+  var state = State {}
+  first_taxa.plant(edit state)
+  for id in ["animal", "mammal", "mustelid", "stoat", "ship-rat", "possum", "cat"] {
+    expect label_in(state, "label", id).may_be_predator(state.predators())
+  }
+
+  for id in ["nothing", "bird", "brown-kiwi", "bat", "tuatara"] {
+    expect not label_in(state, "label", id).may_be_predator(state.predators())
+  }
+}
+
+test "an expert extends the tree, and a restart doesn't undo their edits" with scenarios {
+  with_server(() => {
+    expert = appoint(log_in("admin"), "eva", :expert)
+    expect put(sign_up("ann"), "magpie", "bird").status() == 403
+    expect put(expert, "magpie", "bird").status() == 201
+    expect put(expert, "weka", "rail", is_predator: true).status() == 200
+
+    kill()
+    start([])
+    expect put(expert, "magpie", "bird").json_at("may_be_predator") == "false"
+    expect put(expert, "rail", "bird").json_at("may_be_predator") == "true"
+    expect expert.get("/taxa").contains("magpie")
+  })
+}
+
+test "a taxon needs a real parent, and can't move or go too deep" with scenarios {
+  with_server(() => {
+    admin = log_in("admin")
+    expect put(admin, "moa", "ratite").status() == 400
+    expect put(admin, "wind", "nothing").status() == 400
+    expect put(admin, "stoat", "bird").status() == 409
+    expect put(admin, "mammal", "stoat").status() == 409
+    expect put(admin, "animal", "animal").status() == 409
+
+    expect put(admin, "level-2", "animal").status() == 201
+    for depth in 3..=12 {
+      expect put(admin, "level-{depth}", "level-{depth - 1}").status() == 201
+    }
+
+    expect put(admin, "level-13", "level-12").status() == 400
+  })
+}
