@@ -1,17 +1,28 @@
 // The routes for areas, which are the places that cameras watch.
 import json { Json }
-import server/http { Request, Response, Staff }
+import server/http { Request, Response, SignedIn, Staff }
 import server/verbs { Verbs }
 import ./access
 import ./names { Name, Slug }
+import ./paging { Page, Wanted }
 import ./state { Area, database }
 
-pub fn add_routes(edit router: http.Router<Text>) { router.write("PUT /areas/:id", put_area) }
+pub fn add_routes(edit router: http.Router<Text>) {
+  router.read("GET /areas", list_areas)
+  router.write("PUT /areas/:id", put_area)
+}
 
 data AreaReply is Json { id: Text, name: Text, is_sanctuary: Bool }
 
 fn area_reply(id: Str, area: Area) -> AreaReply {
   AreaReply { id, name: area.name, is_sanctuary: area.is_sanctuary }
+}
+
+fn list_areas(_: SignedIn<Text>, request: Request, wanted: Wanted) -> Page<AreaReply> {
+  database.read(request, state => {
+    rows = state.areas.all()
+    paging.reply(rows.page(wanted.from, wanted.limit, (id, area) => some(area_reply(id, area))))
+  })
 }
 
 // `is_sanctuary` has no default, since forgetting it would keep predators from the rangers.

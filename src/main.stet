@@ -13,6 +13,7 @@ import server/saved_state
 import ./access { Role }
 import ./accounts
 import ./areas
+import ./cameras
 import ./first_taxa
 import ./state { database }
 import ./taxa
@@ -20,6 +21,7 @@ import ./taxa
 fn add_routes(edit router: http.Router<Text>) {
   accounts.add_routes(edit router)
   areas.add_routes(edit router)
+  cameras.add_routes(edit router)
   taxa.add_routes(edit router)
   router.health("/healthz", () => true)
 }

@@ -24,3 +24,11 @@ pub fn appoint(admin: TestClient, name: Str, role: Role) -> TestClient {
   expect admin.patch("/members/{id}", json.object().put("role", role.name).finish()).status() == 200
   member
 }
+
+// Adds the camera "fence" in the sanctuary "valley", and "ridge" in the ordinary area "hills".
+pub fn add_sites(admin: TestClient) {
+  expect admin.put("/areas/valley", `{"name":"Valley","is_sanctuary":true}`).status() == 201
+  expect admin.put("/areas/hills", `{"name":"Hills","is_sanctuary":false}`).status() == 201
+  expect admin.put("/cameras/fence", `{"name":"Fence","area":"valley"}`).status() == 201
+  expect admin.put("/cameras/ridge", `{"name":"Ridge","area":"hills"}`).status() == 201
+}

@@ -6,6 +6,8 @@ import ./names { Name }
 
 pub data Area { name: Name, is_sanctuary: Bool }
 
+pub data Camera { name: Name, area: Text }
+
 // `ancestors` go from the top of the tree down. `is_predator` covers everything within the taxon.
 pub data Taxon { name: Name, ancestors: List<Text>, is_predator: Bool }
   where ancestors.size < labels.max_depth
@@ -22,6 +24,7 @@ pub TaxonIndexes is store.Indexes<Text, Taxon> {
 
 pub type State {
   pub areas: store.Table<Text, Area> = store.Table(),
+  pub cameras: store.Table<Text, Camera> = store.Table(),
   pub taxa: store.Table<Text, Taxon, store.InMemory, TaxonIndexes> = store.Table(),
 }
 
@@ -40,10 +43,16 @@ pub State is saved_state.Stored {
 
   fn rules(before: State, after: State, edit tx: Tx) {
     // A new table won't compile until it's listed here.
-    State { areas, taxa } = after
+    State { areas, cameras, taxa } = after
 
     areas_stay = areas.all_changes(before.areas, (_, _, now) => now is not none)
     tx.guard_rule("an area is never removed", areas_stay)
+
+    cameras_stay = cameras.all_changes(before.cameras, (_, was, now) => {
+      now is some(camera) and areas.has(camera.area) and (was is none or was?.area == camera.area)
+    })
+
+    tx.guard_rule("a camera stays in the area that it was added to", cameras_stay)
 
     taxa_stay = taxa.all_changes(before.taxa, (_, was, now) => {
       was is none or was?.ancestors == now?.ancestors
