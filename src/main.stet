@@ -15,6 +15,7 @@ import ./accounts
 import ./areas
 import ./cameras
 import ./first_taxa
+import ./frames
 import ./state { database }
 import ./taxa
 
@@ -23,6 +24,7 @@ fn add_routes(edit router: http.Router<Text>) {
   areas.add_routes(edit router)
   cameras.add_routes(edit router)
   taxa.add_routes(edit router)
+  frames.add_routes(edit router)
   router.health("/healthz", () => true)
 }
 

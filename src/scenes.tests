@@ -1,6 +1,6 @@
 // Helpers for tests that run the real server on a simulated network, disk and clock.
 import json
-import server/scenarios { TestClient, anonymous, as_user }
+import server/scenarios { Reply, TestClient, anonymous, as_user }
 import ./access { Role }
 import ./main
 
@@ -31,4 +31,15 @@ pub fn add_sites(admin: TestClient) {
   expect admin.put("/areas/hills", `{"name":"Hills","is_sanctuary":false}`).status() == 201
   expect admin.put("/cameras/fence", `{"name":"Fence","area":"valley"}`).status() == 201
   expect admin.put("/cameras/ridge", `{"name":"Ridge","area":"hills"}`).status() == 201
+}
+
+data SentFrame is json.Json { taken_at: Moment, image_url: Text }
+
+// Sends a frame for each time, given in seconds since 1970.
+pub fn send_frames(uploader: TestClient, camera: Str, seconds: [Int]) -> Reply {
+  frames = seconds.map(second => {
+    SentFrame { taken_at: Moment.from_seconds(second), image_url: "https://img.example/{second}" }
+  })
+
+  uploader.post("/cameras/{camera}/frames", json.object().put("frames", frames).finish())
 }

@@ -22,10 +22,33 @@ pub TaxonIndexes is store.Indexes<Text, Taxon> {
   }
 }
 
+pub data Frame { camera: Text, visit: Text, taken_at: Moment, image_url: Text }
+
+pub data FrameIndexes { image: store.Index<(Text, Text)>, in_visit: store.Index<(Text, Moment)> }
+
+pub FrameIndexes is store.Indexes<Text, Frame> {
+  fn add_keys(edit self, _id: Text, frame: Frame) {
+    @image.add_unique((frame.camera, frame.image_url))
+    @in_visit.add((frame.visit, frame.taken_at))
+  }
+}
+
+// A visit has the id of the frame that began it.
+pub data Visit { camera: Text, area: Text, first_at: Moment, last_at: Moment, frame_count: Int }
+
+// `growing` has the visits that can take more frames, by their camera and their end.
+pub data VisitIndexes { growing: store.Index<(Text, Moment)> }
+
+pub VisitIndexes is store.Indexes<Text, Visit> {
+  fn add_keys(edit self, _id: Text, visit: Visit) { @growing.add((visit.camera, visit.last_at)) }
+}
+
 pub type State {
   pub areas: store.Table<Text, Area> = store.Table(),
   pub cameras: store.Table<Text, Camera> = store.Table(),
   pub taxa: store.Table<Text, Taxon, store.InMemory, TaxonIndexes> = store.Table(),
+  pub frames: store.Table<Text, Frame, store.InMemory, FrameIndexes> = store.Table(),
+  pub visits: store.Table<Text, Visit, store.InMemory, VisitIndexes> = store.Table(),
 }
 
 pub State is store.Tables
@@ -43,7 +66,7 @@ pub State is saved_state.Stored {
 
   fn rules(before: State, after: State, edit tx: Tx) {
     // A new table won't compile until it's listed here.
-    State { areas, cameras, taxa } = after
+    State { areas, cameras, taxa, frames, visits } = after
 
     areas_stay = areas.all_changes(before.areas, (_, _, now) => now is not none)
     tx.guard_rule("an area is never removed", areas_stay)
@@ -59,5 +82,22 @@ pub State is saved_state.Stored {
     })
 
     tx.guard_rule("a taxon is never moved or removed", taxa_stay)
+
+    frames_stay = frames.all_changes(before.frames, (_, _, now) => {
+      now is some(frame) and visits.get(frame.visit)?.camera == frame.camera
+    })
+
+    tx.guard_rule("a frame stays in one of its camera's visits", frames_stay)
+
+    counts_match = frames.totals_match(
+      before.frames,
+      key: frame => frame.visit,
+      amount: _ => 1,
+      totals: visits,
+      totals_before: before.visits,
+      total: visit => visit.frame_count,
+    )
+
+    tx.guard_rule("a visit counts the frames that are in it", counts_match)
   }
 }

@@ -1,0 +1,82 @@
+import server/scenarios
+import ./scenes { add_sites, appoint, log_in, send_frames, sign_up, with_server }
+
+fn frame_at(second: Int, image: Int) -> NewFrame {
+  NewFrame { taken_at: Moment.from_seconds(second), image_url: "https://img.example/{image}" }
+}
+
+// Returns each visit's first second, last second and number of frames, earliest first.
+fn visits_of(seconds: [Int]) -> List<(Int, Int, Int)> {
+  var state = State {}, tx = saved_state.fake_tx("uma", Moment.epoch())
+  for image, second in seconds {
+    _ = add_frame(edit state, edit tx, "ridge", "hills", frame_at(second, image))
+  }
+
+  for (id, visit) in state.visits.all().to_list() {
+    frames = state.frames.all().values().filter(frame => frame.visit == id)
+    expect frames.size == visit.frame_count
+    expect frames.all(frame => visit.first_at <= frame.taken_at <= visit.last_at)
+  }
+
+  visits = state.visits.all().values()
+  visits.map(it => (it.first_at.seconds(), it.last_at.seconds(), it.frame_count)).sorted()
+}
+
+test visits_of {
+  [0, 60]           => [(0, 60, 2)]
+  [60, 0]           => [(0, 60, 2)]
+  [0, 61]           => [(0, 0, 1), (61, 61, 1)]
+  [61, 0]           => [(0, 0, 1), (61, 61, 1)]
+  [5, 5]            => [(5, 5, 2)]
+  [0, 120, 60]      => [(0, 120, 3)]
+  [0, 120, 121, 60] => [(0, 121, 4)]
+}
+
+type Tick = Int where 0 <= it <= 30
+
+test "in whatever order frames arrive, visits are the runs with no gap over a minute" (
+  ticks: List<Tick>,
+) {
+  seconds = ticks.map(tick => tick * 20)
+  var runs = List<(Int, Int, Int)>()
+  for second in seconds.sorted() {
+    if runs.last() is some((first, last, count)) and second - last <= 60 {
+      runs[runs.size - 1] = (first, second, count + 1)
+    } else {
+      runs.push((second, second, 1))
+    }
+  }
+
+  expect visits_of(seconds) == runs
+}
+
+test "cameras don't share visits, and a frame that's sent twice is saved once" with scenarios {
+  with_server(() => {
+    admin = log_in("admin")
+    add_sites(admin)
+    uploader = appoint(admin, "uma", :uploader)
+    first = send_frames(uploader, "ridge", [0, 120, 60])
+    expect first.text_at("frames.0.visit") == first.text_at("frames.1.visit")
+    expect send_frames(uploader, "ridge", [0, 120, 60]).body == first.body
+    expect send_frames(uploader, "fence", [0]).text_at("frames.0.visit")
+      != first.text_at("frames.0.visit")
+  })
+}
+
+test "a bad upload is refused whole" with scenarios {
+  with_server(() => {
+    admin = log_in("admin")
+    add_sites(admin)
+    expect send_frames(sign_up("ann"), "ridge", [0]).status() == 403
+    expect send_frames(admin, "nowhere", [0]).status() == 404
+    expect send_frames(admin, "ridge", []).status() == 400
+
+    send = "/cameras/ridge/frames"
+    script = `{"taken_at":"2027-01-01T00:00:00Z","image_url":"javascript:alert(1)"}`
+    early = `{"taken_at":"2027-01-01T00:00:00Z","image_url":"https://img.example/a"}`
+    late = early.replace("2027", "2028")
+    expect admin.post(send, "\{\"frames\":[{script}]}").status() == 400
+    expect admin.post(send, "\{\"frames\":[{early},{late}]}").status() == 409
+    expect admin.post(send, "\{\"frames\":[{late}]}").status() == 200
+  })
+}
