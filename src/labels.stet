@@ -11,6 +11,13 @@ pub fn Label.id(self) -> Str { @path[@path.size - 1] }
 // The tops are "animal" and "nothing", which don't say what kind of animal was there.
 pub fn Label.is_top(self) -> Bool { @path.size == 1 }
 
+// The group at that depth on the way down to this label, where the top is at depth 1.
+pub fn Label.group_at(self, depth: Int) -> Label {
+  require 1 <= depth <= @path.size
+
+  Label { path: copy @path[..depth] }
+}
+
 // Whether this is `group`, or is somewhere below it.
 pub fn Label.is_within(self, group: Label) -> Bool {
   claim result
