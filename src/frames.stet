@@ -26,7 +26,11 @@ fn is_image_url(text: Str) -> Bool {
   text.size <= 2_000 and text.starts_with("https://") and url.parse(text) is not none
 }
 
-data NewFrame is Json { taken_at: Moment, image_url: ImageUrl }
+// A camera's clock may be far out, but replies have to be able to show its time in RFC 3339.
+type TakenAt = Moment
+  where -62_167_219_200_000 <= it.ms() < 253_402_300_800_000, "must be in the years 0 to 9999"
+
+data NewFrame is Json { taken_at: TakenAt, image_url: ImageUrl }
 type NewFrames = List<NewFrame> where 1 <= it.size <= max_frames_per_upload
 data Upload is Json { frames: NewFrames }
 

@@ -18,6 +18,7 @@ import ./first_taxa
 import ./frames
 import ./state { database }
 import ./taxa
+import ./visits
 
 fn add_routes(edit router: http.Router<Text>) {
   accounts.add_routes(edit router)
@@ -25,6 +26,7 @@ fn add_routes(edit router: http.Router<Text>) {
   cameras.add_routes(edit router)
   taxa.add_routes(edit router)
   frames.add_routes(edit router)
+  visits.add_routes(edit router)
   router.health("/healthz", () => true)
 }
 

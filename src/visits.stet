@@ -1,0 +1,69 @@
+// The routes that show visits.
+import error
+import json { Json }
+import server/http { Request, SignedIn }
+import server/verbs { Verbs }
+import ./paging { Page, Wanted }
+import ./state { State, Visit, database }
+
+pub fn add_routes(edit router: http.Router<Text>) {
+  router.read("GET /visits", list_visits)
+  router.read("GET /visits/:id", show_visit)
+  router.read("GET /visits/:id/frames", list_frames)
+}
+
+// Returns a visit with its current id. A visit's id is also one of its frames', so the id of one
+// that was merged away still leads to the visit that took it in.
+pub fn find(state: State, id: Str) -> (Text, Visit) {
+  current_id = error.found(state.frames.get(id)).visit
+  (current_id, state.visits.get(current_id) else panic("every frame is in a visit"))
+}
+
+pub data VisitReply {
+  id: Text,
+  camera: Text,
+  area: Text,
+  first_at: Moment,
+  last_at: Moment,
+  frame_count: Int,
+}
+
+pub VisitReply is Json { writes_null = true }
+
+pub fn reply(id: Str, visit: Visit) -> VisitReply {
+  VisitReply {
+    id,
+    camera: visit.camera,
+    area: visit.area,
+    first_at: visit.first_at,
+    last_at: visit.last_at,
+    frame_count: visit.frame_count,
+  }
+}
+
+fn list_visits(_: SignedIn<Text>, request: Request, wanted: Wanted) -> Page<VisitReply> {
+  database.read(request, state => {
+    rows = state.visits.all()
+    paging.reply(rows.page(wanted.from, wanted.limit, (id, visit) => some(reply(id, visit))))
+  })
+}
+
+fn show_visit(_: SignedIn<Text>, request: Request, id: Str) -> VisitReply {
+  database.read(request, state => {
+    (current_id, visit) = find(state, id)
+    reply(current_id, visit)
+  })
+}
+
+data FrameReply is Json { id: Text, taken_at: Moment, image_url: Text }
+
+fn list_frames(_: SignedIn<Text>, request: Request, id: Str, wanted: Wanted) -> Page<FrameReply> {
+  database.read(request, state => {
+    rows = state.frames.all_by(it => it.in_visit).under(find(state, id).0)
+    page = rows.page(wanted.from, wanted.limit, (frame_id, frame) => {
+      some(FrameReply { id: frame_id, taken_at: frame.taken_at, image_url: frame.image_url })
+    })
+
+    paging.reply(page)
+  })
+}

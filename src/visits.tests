@@ -1,0 +1,43 @@
+import server/scenarios { anonymous }
+import ./scenes { add_sites, log_in, send_frames, sign_up, with_server }
+
+test "after two visits merge, either id shows all the frames in order" with scenarios {
+  with_server(() => {
+    (admin, ann) = (log_in("admin"), sign_up("ann"))
+    add_sites(admin)
+    apart = send_frames(admin, "ridge", [120, 0])
+    expect ann.get("/visits").int_at("items.size") == 2
+
+    _ = send_frames(admin, "ridge", [60])
+    expect ann.get("/visits").int_at("items.size") == 1
+    for id in [apart.text_at("frames.0.visit"), apart.text_at("frames.1.visit")] {
+      expect ann.get("/visits/{id}").int_at("frame_count") == 3
+      frames = ann.get("/visits/{id}/frames")
+      for i in 0..3 {
+        expect frames.text_at("items.{i}.image_url") == "https://img.example/{i * 60}"
+      }
+    }
+
+    expect ann.get("/visits/unknown").status() == 404
+    expect anonymous().get("/visits").status() == 401
+  })
+}
+
+test "a camera whose clock is far out can't spoil the list of visits" with scenarios {
+  with_server(() => {
+    admin = log_in("admin")
+    add_sites(admin)
+    for (taken_at, status) in [
+      ("0000-01-01T00:00:00Z", 200),
+      ("0000-01-01T00:00:00+13:00", 400),
+      ("9999-12-31T23:59:59.999Z", 200),
+      ("9999-12-31T23:59:59-13:00", 400),
+    ] {
+      frame = json.object().put("taken_at", taken_at).put("image_url", "https://a.nz/{taken_at}")
+      body = "\{\"frames\":[{frame.finish()}]}"
+      expect admin.post("/cameras/ridge/frames", body).status() == status
+    }
+
+    expect admin.get("/visits").int_at("items.size") == 2
+  })
+}
