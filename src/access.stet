@@ -13,13 +13,14 @@ pub table Role | rank: Int {
 
 pub Role is Json
 
-pub type Action = manage_members | manage_sites | edit_species | upload_frames
+pub type Action = manage_members | manage_sites | edit_species | upload_frames | vote
 
 // A higher rank doesn't include the lower ones' work.
 pub table may(role: Role, action: Action) -> Bool {
   :admin                         | :manage_members or :manage_sites => true
   :admin or :expert              | :edit_species                    => true
   :admin or :ranger or :uploader | :upload_frames                   => true
+  :admin or :ranger or :expert or :volunteer | :vote                => true
   _                              | _                                => false
 }
 

@@ -82,7 +82,8 @@ fn add_frame(edit state: State, edit tx: Tx, camera: Str, area: Str, new: NewFra
   id
 }
 
-// There are two if the frame fills the gap between them.
+// Only unreviewed visits count, since nobody who reviewed one has seen the new frame. There are two
+// if the frame fills the gap between them.
 fn nearby_visits(state: State, camera: Str, taken_at: Moment) -> List<(Text, Visit)> {
   var nearby = List<(Text, Visit)>()
   for row in state.visits

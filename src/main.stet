@@ -16,6 +16,7 @@ import ./areas
 import ./cameras
 import ./first_taxa
 import ./frames
+import ./reviewing
 import ./state { database }
 import ./taxa
 import ./visits
@@ -27,6 +28,7 @@ fn add_routes(edit router: http.Router<Text>) {
   taxa.add_routes(edit router)
   frames.add_routes(edit router)
   visits.add_routes(edit router)
+  reviewing.add_routes(edit router)
   router.health("/healthz", () => true)
 }
 

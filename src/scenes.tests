@@ -43,3 +43,40 @@ pub fn send_frames(uploader: TestClient, camera: Str, seconds: [Int]) -> Reply {
 
   uploader.post("/cameras/{camera}/frames", json.object().put("frames", frames).finish())
 }
+
+pub data Team {
+  admin: TestClient,
+  expert: TestClient,
+  ranger: TestClient,
+  volunteers: [TestClient; 3],
+}
+
+// Runs a scene on a server that has the sites of `add_sites`, and someone for each job.
+pub fn with_network(scene: fn(Team)) {
+  with_server(() => {
+    admin = log_in("admin")
+    add_sites(admin)
+    (expert, ranger) = (appoint(admin, "eva", :expert), appoint(admin, "rua", :ranger))
+    scene(Team {
+      admin,
+      expert,
+      ranger,
+      volunteers: [sign_up("ann"), sign_up("bo"), sign_up("cy")],
+    })
+  })
+}
+
+// Sends one frame, and returns the path of its visit.
+pub fn add_visit(uploader: TestClient, camera: Str, second: Int) -> Text {
+  "/visits/{send_frames(uploader, camera, [second]).text_at("frames.0.visit")}"
+}
+
+pub fn cast(reviewer: TestClient, visit: Str, label: Str) -> Reply {
+  reviewer.put("{visit}/vote", json.object().put("label", label).finish())
+}
+
+// Returns a visit's status and any label, as in "settled stoat".
+pub fn standing(visit: Reply) -> Text {
+  status = visit.text_at("status")
+  if visit.json_at("label") == "null" { status } else { "{status} {visit.text_at("label")}" }
+}

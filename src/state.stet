@@ -3,6 +3,7 @@ import server/saved_state { Tx }
 import server/store
 import ./labels { Label }
 import ./names { Name }
+import ./review { Review }
 
 pub data Area { name: Name, is_sanctuary: Bool }
 
@@ -34,13 +35,22 @@ pub FrameIndexes is store.Indexes<Text, Frame> {
 }
 
 // A visit has the id of the frame that began it.
-pub data Visit { camera: Text, area: Text, first_at: Moment, last_at: Moment, frame_count: Int }
+pub data Visit {
+  camera: Text,
+  area: Text,
+  first_at: Moment,
+  last_at: Moment,
+  frame_count: Int,
+  review: Review = Review {},
+}
 
 // `growing` has the visits that can take more frames, by their camera and their end.
 pub data VisitIndexes { growing: store.Index<(Text, Moment)> }
 
 pub VisitIndexes is store.Indexes<Text, Visit> {
-  fn add_keys(edit self, _id: Text, visit: Visit) { @growing.add((visit.camera, visit.last_at)) }
+  fn add_keys(edit self, _id: Text, visit: Visit) {
+    if not visit.review.has_begun { @growing.add((visit.camera, visit.last_at)) }
+  }
 }
 
 pub type State {
@@ -99,5 +109,29 @@ pub State is saved_state.Stored {
     )
 
     tx.guard_rule("a visit counts the frames that are in it", counts_match)
+
+    reviewed_frames_stay = frames.all_changes(before.frames, (_, was, now) => {
+      not is_reviewed(before, was?.visit) and not is_reviewed(before, now?.visit)
+    })
+
+    tx.guard_rule("no frame joins or leaves a reviewed visit", reviewed_frames_stay)
+
+    only_own_vote = visits.all_changes(before.visits, (_, was, now) => {
+      keeps_votes(was, now, tx.user_id) and keeps_votes(now, was, tx.user_id)
+    })
+
+    tx.guard_rule("a reviewer can change only their own vote", only_own_vote)
   }
+}
+
+fn is_reviewed(state: State, visit_id: Text?) -> Bool {
+  visit_id is some(id) and state.visits.get(id) is some(visit) and visit.review.has_begun
+}
+
+// Whether each vote in one version of a visit is also in the other, apart from one reviewer's.
+fn keeps_votes(one: Visit?, other: Visit?, reviewer: Str) -> Bool {
+  visit = one else return true
+  visit.review.votes.all((id, label) => {
+    id == reviewer or (other is some(it) and it.review.votes.get(id) == label)
+  })
 }

@@ -4,6 +4,7 @@ import json { Json }
 import server/http { Request, SignedIn }
 import server/verbs { Verbs }
 import ./paging { Page, Wanted }
+import ./review { Status }
 import ./state { State, Visit, database }
 
 pub fn add_routes(edit router: http.Router<Text>) {
@@ -19,6 +20,9 @@ pub fn find(state: State, id: Str) -> (Text, Visit) {
   (current_id, state.visits.get(current_id) else panic("every frame is in a visit"))
 }
 
+pub data Tally is Json { label: Text, votes: Int }
+
+// It doesn't say who cast the other votes.
 pub data VisitReply {
   id: Text,
   camera: Text,
@@ -26,11 +30,19 @@ pub data VisitReply {
   first_at: Moment,
   last_at: Moment,
   frame_count: Int,
+  status: Status,
+  label: Text?,
+  tally: List<Tally>,
+  my_vote: Text?,
 }
 
 pub VisitReply is Json { writes_null = true }
 
-pub fn reply(id: Str, visit: Visit) -> VisitReply {
+pub fn reply(id: Str, visit: Visit, viewer: Str) -> VisitReply {
+  var counts = Map<Text, Int>()
+  for _, label in visit.review.votes { counts.increment(label.id()) }
+  tally = counts.map((label, votes) => Tally { label, votes })
+
   VisitReply {
     id,
     camera: visit.camera,
@@ -38,20 +50,26 @@ pub fn reply(id: Str, visit: Visit) -> VisitReply {
     first_at: visit.first_at,
     last_at: visit.last_at,
     frame_count: visit.frame_count,
+    status: visit.review.status(),
+    label: visit.review.label()?.id(),
+    tally: tally.sorted_by(line => (-line.votes, line.label[..])),
+    my_vote: visit.review.votes.get(viewer)?.id(),
   }
 }
 
-fn list_visits(_: SignedIn<Text>, request: Request, wanted: Wanted) -> Page<VisitReply> {
+fn list_visits(caller: SignedIn<Text>, request: Request, wanted: Wanted) -> Page<VisitReply> {
   database.read(request, state => {
     rows = state.visits.all()
-    paging.reply(rows.page(wanted.from, wanted.limit, (id, visit) => some(reply(id, visit))))
+    paging.reply(
+      rows.page(wanted.from, wanted.limit, (id, visit) => some(reply(id, visit, caller.id)))
+    )
   })
 }
 
-fn show_visit(_: SignedIn<Text>, request: Request, id: Str) -> VisitReply {
+fn show_visit(caller: SignedIn<Text>, request: Request, id: Str) -> VisitReply {
   database.read(request, state => {
     (current_id, visit) = find(state, id)
-    reply(current_id, visit)
+    reply(current_id, visit, caller.id)
   })
 }
 
