@@ -13,7 +13,7 @@ pub table Role | rank: Int {
 
 pub Role is Json
 
-pub type Action = manage_members | manage_sites | edit_species | upload_frames | vote
+pub type Action = manage_members | manage_sites | edit_species | upload_frames | vote | check_field
 
 // A higher rank doesn't include the lower ones' work.
 pub table may(role: Role, action: Action) -> Bool {
@@ -21,6 +21,7 @@ pub table may(role: Role, action: Action) -> Bool {
   :admin or :expert              | :edit_species                    => true
   :admin or :ranger or :uploader | :upload_frames                   => true
   :admin or :ranger or :expert or :volunteer | :vote                => true
+  :ranger                        | :check_field                     => true
   _                              | _                                => false
 }
 

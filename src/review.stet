@@ -6,6 +6,22 @@ import ./labels { Label }
 // This keeps a visit quick to count and to save.
 pub const max_votes = 100
 
+// The first word of a possible predator in a sanctuary. It outlasts the vote that raised it.
+pub data Report { by: Text, at: Moment, label: Label }
+
+pub type Note = Text where it.size <= 4_000
+
+// `label` is what the ranger takes the pictures to show, and `found_predator` is whether they found
+// one, or signs of one, on the ground.
+pub data FieldCheck { by: Text, at: Moment, label: Label, found_predator: Bool, note: Note }
+
+// What matters about a visit's area at the moment that someone reviews it.
+pub data Place { is_sanctuary: Bool, predators: List<Label> }
+
+fn Place.needs_ranger(self, label: Label) -> Bool {
+  @is_sanctuary and label.may_be_predator(@predators)
+}
+
 // - `votes` has each reviewer's current vote, by their id.
 // - `has_begun` stays true once anyone has reviewed the visit, which then takes no more frames.
 // - `consensus` is what the votes add up to. It's kept so that lists don't have to count them.
@@ -13,14 +29,18 @@ pub data Review {
   votes: Map<Text, Label> = Map(),
   has_begun: Bool = false,
   consensus: Consensus = :undecided,
+  report: Report? = none,
+  field_check: FieldCheck? = none,
 }
 
-pub type Status = open | settled | disputed
+pub type Status = open | settled | disputed | with_ranger | closed
 pub Status is Json
 
-pub type Refusal = too_many_votes
+pub type Refusal = too_many_votes | case_closed | no_report
 
 pub fn Review.status(self) -> Status {
+  if @field_check is not none { return :closed }
+  if @report is not none { return :with_ranger }
   match @consensus {
     :undecided => :open
     :disputed => :disputed
@@ -30,13 +50,22 @@ pub fn Review.status(self) -> Status {
 
 // The label that goes with the status.
 pub fn Review.label(self) -> Label? {
+  if @field_check is some(field_check) { return field_check.label }
+  if @report is some(report) { return report.label }
   if @consensus is :agreed(label) { label } else { none }
 }
 
 // Casts a reviewer's vote, in place of any that they had.
-pub fn Review.vote(edit self, reviewer: Str, label: Label) {
-  if @votes.size >= max_votes and not @votes.has(reviewer) { fail Refusal.too_many_votes }
+pub fn Review.vote(edit self, reviewer: Str, label: Label, place: Place, now: Moment) {
+  if @field_check is not none { fail Refusal.case_closed }
 
+  // A full visit still takes a report, or a crowd of votes could keep it from the ranger.
+  is_report = @report is none and place.needs_ranger(label)
+  if @votes.size >= max_votes and not @votes.has(reviewer) and not is_report {
+    fail Refusal.too_many_votes
+  }
+
+  if is_report { @report = Report { by: reviewer, at: now, label } }
   @votes[reviewer] = label
   @has_begun = true
   @recount()
@@ -44,7 +73,14 @@ pub fn Review.vote(edit self, reviewer: Str, label: Label) {
 
 // Takes back a reviewer's vote, if they have one.
 pub fn Review.withdraw(edit self, reviewer: Str) {
+  if @field_check is not none { fail Refusal.case_closed }
   if @votes.swap_remove(reviewer) is not none { @recount() }
+}
+
+pub fn Review.close(edit self, field_check: FieldCheck) {
+  if @field_check is not none { fail Refusal.case_closed }
+  if @report is none { fail Refusal.no_report }
+  @field_check = field_check
 }
 
 fn Review.recount(edit self) { @consensus = consensus.of(@votes.values()) }

@@ -1,12 +1,12 @@
 // The routes by which people review a visit.
 import error
 import json { Json }
-import server/http { Request, Response, SignedIn }
+import server/http { Request, Response, SignedIn, Staff }
 import server/saved_state { Tx }
 import server/verbs { Verbs }
 import ./access
 import ./names { Slug }
-import ./review { Refusal }
+import ./review { FieldCheck, Note, Refusal }
 import ./state { State, Visit, database }
 import ./taxa
 import ./visits
@@ -14,11 +14,14 @@ import ./visits
 pub fn add_routes(edit router: http.Router<Text>) {
   router.write("PUT /visits/:id/vote", vote)
   router.write("DELETE /visits/:id/vote", withdraw)
+  router.write("POST /visits/:id/field-check", close)
 }
 
 fn refuse(refusal: Refusal) -> error.Error {
   match refusal {
     :too_many_votes => error.conflict("This visit has enough votes.", code: "too_many_votes")
+    :case_closed => error.conflict("A ranger has closed this case.", code: "case_closed")
+    :no_report => error.conflict("No predator has been reported in this visit.", code: "no_report")
   }
 }
 
@@ -35,7 +38,8 @@ fn vote(caller: SignedIn<Text>, request: Request, id: Str, form: VoteForm) -> Re
     access.permit(tx.role, :vote)
     var (visit_id, visit) = visits.find(state, id)
     label = taxa.label_in(state, "label", form.label)
-    visit.review.vote(tx.user_id, label) catch refusal { fail refuse(refusal) }
+    place = state.place(visit.area)
+    visit.review.vote(tx.user_id, label, place, tx.now) catch refusal { fail refuse(refusal) }
     save(edit state, tx, visit_id, visit)
   })
 }
@@ -44,7 +48,26 @@ fn vote(caller: SignedIn<Text>, request: Request, id: Str, form: VoteForm) -> Re
 fn withdraw(caller: SignedIn<Text>, request: Request, id: Str) -> Response {
   database.write(request, caller, (state, tx) => {
     var (visit_id, visit) = visits.find(state, id)
-    visit.review.withdraw(tx.user_id)
+    visit.review.withdraw(tx.user_id) catch refusal { fail refuse(refusal) }
+    save(edit state, tx, visit_id, visit)
+  })
+}
+
+data FieldCheckForm is Json { label: Slug, found_predator: Bool, note: Note = "" }
+
+fn close(caller: Staff<Text>, request: Request, id: Str, form: FieldCheckForm) -> Response {
+  database.write(request, caller, (state, tx) => {
+    access.permit(tx.role, :check_field)
+    var (visit_id, visit) = visits.find(state, id)
+    field_check = FieldCheck {
+      by: tx.user_id,
+      at: tx.now,
+      label: taxa.label_in(state, "label", form.label),
+      found_predator: form.found_predator,
+      note: form.note,
+    }
+
+    visit.review.close(field_check) catch refusal { fail refuse(refusal) }
     save(edit state, tx, visit_id, visit)
   })
 }

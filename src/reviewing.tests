@@ -43,3 +43,50 @@ test "a late frame doesn't join a visit that has been reviewed" with scenarios {
     expect team.admin.get(reviewed).int_at("frame_count") == 1
   })
 }
+
+test "one vote for a possible predator in a sanctuary goes to a ranger" with scenarios {
+  with_network(team => {
+    ann = team.volunteers[0]
+    for i, label in ["stoat", "mustelid", "mammal", "animal"] {
+      expect standing(cast(ann, add_visit(team.admin, "fence", i), label)) == "with_ranger {label}"
+      expect standing(cast(ann, add_visit(team.admin, "ridge", i), label)) == "open"
+    }
+
+    for i, label in ["kiwi", "bird", "bat", "nothing"] {
+      expect standing(cast(ann, add_visit(team.admin, "fence", 1000 + i), label)) == "open"
+    }
+  })
+}
+
+test "no votes dismiss a report, and only a ranger's field check closes it" with scenarios {
+  with_network(team => {
+    visit = add_visit(team.admin, "fence", 0)
+    [ann, bo, cy] = team.volunteers
+    finding = `{"label":"weka","found_predator":false,"note":"Only weka prints."}`
+    expect team.ranger.post("{visit}/field-check", finding).contains("no_report")
+
+    _ = cast(ann, visit, "stoat")
+    expect standing(ann.delete("{visit}/vote")) == "with_ranger stoat"
+    for reviewer in [ann, bo, cy, team.expert] {
+      expect standing(cast(reviewer, visit, "nothing")) == "with_ranger stoat"
+    }
+
+    for other in [ann, team.expert, team.admin] {
+      expect other.post("{visit}/field-check", finding).status() == 403
+    }
+
+    expect standing(team.ranger.post("{visit}/field-check", finding)) == "closed weka"
+    expect team.ranger.post("{visit}/field-check", finding).contains("case_closed")
+    expect cast(ann, visit, "stoat").contains("case_closed")
+    expect ann.delete("{visit}/vote").contains("case_closed")
+  })
+}
+
+test "a report stands when its area stops being a sanctuary" with scenarios {
+  with_network(team => {
+    visit = add_visit(team.admin, "fence", 0)
+    _ = cast(team.volunteers[0], visit, "cat")
+    expect team.admin.put("/areas/valley", `{"name":"Valley","is_sanctuary":false}`).status() == 200
+    expect standing(cast(team.volunteers[0], visit, "kiwi")) == "with_ranger cat"
+  })
+}

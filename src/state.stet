@@ -1,9 +1,10 @@
 // The stored data, and the rules that every change to it has to pass.
 import server/saved_state { Tx }
 import server/store
+import ./access { Role }
 import ./labels { Label }
 import ./names { Name }
-import ./review { Review }
+import ./review { Place, Review }
 
 pub data Area { name: Name, is_sanctuary: Bool }
 
@@ -69,6 +70,11 @@ pub fn State.predators(self) -> List<Label> {
   @taxa.all_with_key(it => it.predator, 1).to_list().map(((id, taxon)) => taxon.label(id))
 }
 
+pub fn State.place(self, area_id: Str) -> Place {
+  area = @areas.get(area_id) else panic("an area is never removed")
+  Place { is_sanctuary: area.is_sanctuary, predators: @predators() }
+}
+
 pub const database = saved_state.Database<State>.new()
 
 pub State is saved_state.Stored {
@@ -121,6 +127,21 @@ pub State is saved_state.Stored {
     })
 
     tx.guard_rule("a reviewer can change only their own vote", only_own_vote)
+
+    reports_stay = visits.all_changes(before.visits, (_, was, now) => {
+      was?.review.report is none or was?.review.report == now?.review.report
+    })
+
+    tx.guard_rule("a predator report is never changed or removed", reports_stay)
+
+    only_rangers_close = visits.all_changes(before.visits, (_, was, now) => {
+      now?.review.field_check == was?.review.field_check or tx.role == Role.ranger.rank
+    })
+
+    tx.guard_rule("only a ranger can close a case", only_rangers_close)
+
+    closed_stay = visits.all_old_rows(before.visits, visit => visit.review.field_check is none)
+    tx.guard_rule("a closed case never changes", closed_stay)
   }
 }
 
