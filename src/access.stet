@@ -13,7 +13,14 @@ pub table Role | rank: Int {
 
 pub Role is Json
 
-pub type Action = manage_members | manage_sites | edit_species | upload_frames | vote | check_field
+pub type Action =
+  | manage_members
+  | manage_sites
+  | edit_species
+  | upload_frames
+  | vote
+  | check_field
+  | list_species
 
 // A higher rank doesn't include the lower ones' work.
 pub table may(role: Role, action: Action) -> Bool {
@@ -22,6 +29,7 @@ pub table may(role: Role, action: Action) -> Bool {
   :admin or :ranger or :uploader | :upload_frames                   => true
   :admin or :ranger or :expert or :volunteer | :vote                => true
   :ranger                        | :check_field                     => true
+  :expert                        | :list_species                    => true
   _                              | _                                => false
 }
 

@@ -12,6 +12,7 @@ import server/rules
 import server/saved_state
 import ./access { Role }
 import ./accounts
+import ./area_species
 import ./areas
 import ./cameras
 import ./first_taxa
@@ -24,6 +25,7 @@ import ./visits
 fn add_routes(edit router: http.Router<Text>) {
   accounts.add_routes(edit router)
   areas.add_routes(edit router)
+  area_species.add_routes(edit router)
   cameras.add_routes(edit router)
   taxa.add_routes(edit router)
   frames.add_routes(edit router)

@@ -16,24 +16,30 @@ pub type Note = Text where it.size <= 4_000
 pub data FieldCheck { by: Text, at: Moment, label: Label, found_predator: Bool, note: Note }
 
 // What matters about a visit's area at the moment that someone reviews it.
-pub data Place { is_sanctuary: Bool, predators: List<Label> }
+pub data Place { is_sanctuary: Bool, predators: List<Label>, known: List<Label> }
 
 fn Place.needs_ranger(self, label: Label) -> Bool {
   @is_sanctuary and label.may_be_predator(@predators)
 }
 
+fn Place.is_news(self, label: Label) -> Bool {
+  not label.is_top() and not @known.any(animal => animal.is_within(label))
+}
+
 // - `votes` has each reviewer's current vote, by their id.
 // - `has_begun` stays true once anyone has reviewed the visit, which then takes no more frames.
 // - `consensus` is what the votes add up to. It's kept so that lists don't have to count them.
+// - `is_news` is whether they agree on an animal that isn't on the area's list.
 pub data Review {
   votes: Map<Text, Label> = Map(),
   has_begun: Bool = false,
   consensus: Consensus = :undecided,
+  is_news: Bool = false,
   report: Report? = none,
   field_check: FieldCheck? = none,
 }
 
-pub type Status = open | settled | disputed | with_ranger | closed
+pub type Status = open | settled | disputed | new_to_area | with_ranger | closed
 pub Status is Json
 
 pub type Refusal = too_many_votes | case_closed | no_report
@@ -44,7 +50,7 @@ pub fn Review.status(self) -> Status {
   match @consensus {
     :undecided => :open
     :disputed => :disputed
-    :agreed(_) => :settled
+    :agreed(_) => if @is_news { :new_to_area } else { :settled }
   }
 }
 
@@ -68,13 +74,13 @@ pub fn Review.vote(edit self, reviewer: Str, label: Label, place: Place, now: Mo
   if is_report { @report = Report { by: reviewer, at: now, label } }
   @votes[reviewer] = label
   @has_begun = true
-  @recount()
+  @recount(place)
 }
 
 // Takes back a reviewer's vote, if they have one.
-pub fn Review.withdraw(edit self, reviewer: Str) {
+pub fn Review.withdraw(edit self, reviewer: Str, place: Place) {
   if @field_check is not none { fail Refusal.case_closed }
-  if @votes.swap_remove(reviewer) is not none { @recount() }
+  if @votes.swap_remove(reviewer) is not none { @recount(place) }
 }
 
 pub fn Review.close(edit self, field_check: FieldCheck) {
@@ -83,4 +89,7 @@ pub fn Review.close(edit self, field_check: FieldCheck) {
   @field_check = field_check
 }
 
-fn Review.recount(edit self) { @consensus = consensus.of(@votes.values()) }
+fn Review.recount(edit self, place: Place) {
+  @consensus = consensus.of(@votes.values())
+  @is_news = @consensus is :agreed(label) and place.is_news(label)
+}

@@ -3,7 +3,7 @@ import ./small_tree { Kind }
 const now = Moment.epoch()
 
 fn sanctuary() -> Place {
-  Place { is_sanctuary: true, predators: [Kind.mustelid.label()] }
+  Place { is_sanctuary: true, predators: [Kind.mustelid.label()], known: [] }
 }
 
 fn full_review() -> Review {

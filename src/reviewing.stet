@@ -48,7 +48,8 @@ fn vote(caller: SignedIn<Text>, request: Request, id: Str, form: VoteForm) -> Re
 fn withdraw(caller: SignedIn<Text>, request: Request, id: Str) -> Response {
   database.write(request, caller, (state, tx) => {
     var (visit_id, visit) = visits.find(state, id)
-    visit.review.withdraw(tx.user_id) catch refusal { fail refuse(refusal) }
+    place = state.place(visit.area)
+    visit.review.withdraw(tx.user_id, place) catch refusal { fail refuse(refusal) }
     save(edit state, tx, visit_id, visit)
   })
 }

@@ -1,8 +1,9 @@
 import server/scenarios
-import ./scenes { add_visit, cast, standing, with_network }
+import ./scenes { add_visit, cast, make_known, standing, with_network }
 
 test "a visit settles more precisely as precise votes come in" with scenarios {
   with_network(team => {
+    make_known(team.expert, "hills", ["stoat"])
     visit = add_visit(team.admin, "ridge", 0)
     [ann, bo, cy] = team.volunteers
     expect standing(cast(ann, visit, "stoat")) == "open"
@@ -16,6 +17,7 @@ test "a visit settles more precisely as precise votes come in" with scenarios {
 
 test "a reviewer's new vote replaces their old one, and they can take it back" with scenarios {
   with_network(team => {
+    make_known(team.expert, "hills", ["kiwi"])
     visit = add_visit(team.admin, "ridge", 0)
     [ann, bo, cy] = team.volunteers
     for _ in 0..3 { expect standing(cast(ann, visit, "kiwi")) == "open" }

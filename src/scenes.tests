@@ -80,3 +80,9 @@ pub fn standing(visit: Reply) -> Text {
   status = visit.text_at("status")
   if visit.json_at("label") == "null" { status } else { "{status} {visit.text_at("label")}" }
 }
+
+pub fn make_known(expert: TestClient, area: Str, taxa: [Str]) {
+  for taxon in taxa {
+    expect expert.put("/areas/{area}/species/{taxon}", "").status() == 204
+  }
+}

@@ -24,6 +24,9 @@ pub TaxonIndexes is store.Indexes<Text, Taxon> {
   }
 }
 
+// An animal on an area's list, and the expert who put it there.
+pub data Listing { label: Label, by: Text, at: Moment }
+
 pub data Frame { camera: Text, visit: Text, taken_at: Moment, image_url: Text }
 
 pub data FrameIndexes { image: store.Index<(Text, Text)>, in_visit: store.Index<(Text, Moment)> }
@@ -45,12 +48,17 @@ pub data Visit {
   review: Review = Review {},
 }
 
-// `growing` has the visits that can take more frames, by their camera and their end.
-pub data VisitIndexes { growing: store.Index<(Text, Moment)> }
+pub data VisitIndexes {
+  growing: store.Index<(Text, Moment)>,  // those that can take more frames, by camera and end
+  news: store.Index<(Text, Text)>,       // those that are new to their area, by area and taxon
+}
 
 pub VisitIndexes is store.Indexes<Text, Visit> {
   fn add_keys(edit self, _id: Text, visit: Visit) {
     if not visit.review.has_begun { @growing.add((visit.camera, visit.last_at)) }
+    if visit.review.status() == :new_to_area and visit.review.consensus is :agreed(label) {
+      @news.add((visit.area, label.id()))
+    }
   }
 }
 
@@ -58,6 +66,7 @@ pub type State {
   pub areas: store.Table<Text, Area> = store.Table(),
   pub cameras: store.Table<Text, Camera> = store.Table(),
   pub taxa: store.Table<Text, Taxon, store.InMemory, TaxonIndexes> = store.Table(),
+  pub listings: store.Table<(Text, Text), Listing> = store.Table(),  // by area and taxon
   pub frames: store.Table<Text, Frame, store.InMemory, FrameIndexes> = store.Table(),
   pub visits: store.Table<Text, Visit, store.InMemory, VisitIndexes> = store.Table(),
 }
@@ -72,7 +81,8 @@ pub fn State.predators(self) -> List<Label> {
 
 pub fn State.place(self, area_id: Str) -> Place {
   area = @areas.get(area_id) else panic("an area is never removed")
-  Place { is_sanctuary: area.is_sanctuary, predators: @predators() }
+  known = @listings.all().under(area_id).values().map(listing => listing.label)
+  Place { is_sanctuary: area.is_sanctuary, predators: @predators(), known }
 }
 
 pub const database = saved_state.Database<State>.new()
@@ -82,7 +92,7 @@ pub State is saved_state.Stored {
 
   fn rules(before: State, after: State, edit tx: Tx) {
     // A new table won't compile until it's listed here.
-    State { areas, cameras, taxa, frames, visits } = after
+    State { areas, cameras, taxa, listings, frames, visits } = after
 
     areas_stay = areas.all_changes(before.areas, (_, _, now) => now is not none)
     tx.guard_rule("an area is never removed", areas_stay)
@@ -98,6 +108,10 @@ pub State is saved_state.Stored {
     })
 
     tx.guard_rule("a taxon is never moved or removed", taxa_stay)
+
+    only_experts_list =
+      listings.all_changes(before.listings, (_, _, _) => tx.role == Role.expert.rank)
+    tx.guard_rule("only an expert can change what's known in an area", only_experts_list)
 
     frames_stay = frames.all_changes(before.frames, (_, _, now) => {
       now is some(frame) and visits.get(frame.visit)?.camera == frame.camera
