@@ -21,6 +21,7 @@ pub type Action =
   | vote
   | check_field
   | list_species
+  | decide
 
 // A higher rank doesn't include the lower ones' work.
 pub table may(role: Role, action: Action) -> Bool {
@@ -29,7 +30,7 @@ pub table may(role: Role, action: Action) -> Bool {
   :admin or :ranger or :uploader | :upload_frames                   => true
   :admin or :ranger or :expert or :volunteer | :vote                => true
   :ranger                        | :check_field                     => true
-  :expert                        | :list_species                    => true
+  :expert                        | :list_species or :decide         => true
   _                              | _                                => false
 }
 

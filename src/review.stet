@@ -11,6 +11,9 @@ pub data Report { by: Text, at: Moment, label: Label }
 
 pub type Note = Text where it.size <= 4_000
 
+// An expert's decision on what a visit shows.
+pub data Ruling { by: Text, at: Moment, label: Label, note: Note }
+
 // `label` is what the ranger takes the pictures to show, and `found_predator` is whether they found
 // one, or signs of one, on the ground.
 pub data FieldCheck { by: Text, at: Moment, label: Label, found_predator: Bool, note: Note }
@@ -35,18 +38,20 @@ pub data Review {
   has_begun: Bool = false,
   consensus: Consensus = :undecided,
   is_news: Bool = false,
+  ruling: Ruling? = none,
   report: Report? = none,
   field_check: FieldCheck? = none,
 }
 
-pub type Status = open | settled | disputed | new_to_area | with_ranger | closed
+pub type Status = open | settled | disputed | new_to_area | decided | with_ranger | closed
 pub Status is Json
 
-pub type Refusal = too_many_votes | case_closed | no_report
+pub type Refusal = too_many_votes | case_closed | no_report | with_ranger
 
 pub fn Review.status(self) -> Status {
   if @field_check is not none { return :closed }
   if @report is not none { return :with_ranger }
+  if @ruling is not none { return :decided }
   match @consensus {
     :undecided => :open
     :disputed => :disputed
@@ -58,10 +63,12 @@ pub fn Review.status(self) -> Status {
 pub fn Review.label(self) -> Label? {
   if @field_check is some(field_check) { return field_check.label }
   if @report is some(report) { return report.label }
+  if @ruling is some(ruling) { return ruling.label }
   if @consensus is :agreed(label) { label } else { none }
 }
 
-// Casts a reviewer's vote, in place of any that they had.
+// Casts a reviewer's vote, in place of any that they had. It can't overturn a ruling, but may still
+// report a predator that the expert missed.
 pub fn Review.vote(edit self, reviewer: Str, label: Label, place: Place, now: Moment) {
   if @field_check is not none { fail Refusal.case_closed }
 
@@ -81,6 +88,19 @@ pub fn Review.vote(edit self, reviewer: Str, label: Label, place: Place, now: Mo
 pub fn Review.withdraw(edit self, reviewer: Str, place: Place) {
   if @field_check is not none { fail Refusal.case_closed }
   if @votes.swap_remove(reviewer) is not none { @recount(place) }
+}
+
+// Records an expert's ruling, in place of any earlier one.
+pub fn Review.decide(edit self, ruling: Ruling, place: Place) {
+  if @field_check is not none { fail Refusal.case_closed }
+  if @report is not none { fail Refusal.with_ranger }
+
+  if place.needs_ranger(ruling.label) {
+    @report = Report { by: ruling.by, at: ruling.at, label: ruling.label }
+  }
+
+  @ruling = ruling
+  @has_begun = true
 }
 
 pub fn Review.close(edit self, field_check: FieldCheck) {

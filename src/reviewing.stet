@@ -5,8 +5,9 @@ import server/http { Request, Response, SignedIn, Staff }
 import server/saved_state { Tx }
 import server/verbs { Verbs }
 import ./access
+import ./area_species
 import ./names { Slug }
-import ./review { FieldCheck, Note, Refusal }
+import ./review { FieldCheck, Note, Refusal, Ruling }
 import ./state { State, Visit, database }
 import ./taxa
 import ./visits
@@ -14,6 +15,7 @@ import ./visits
 pub fn add_routes(edit router: http.Router<Text>) {
   router.write("PUT /visits/:id/vote", vote)
   router.write("DELETE /visits/:id/vote", withdraw)
+  router.write("PUT /visits/:id/ruling", decide)
   router.write("POST /visits/:id/field-check", close)
 }
 
@@ -22,6 +24,8 @@ fn refuse(refusal: Refusal) -> error.Error {
     :too_many_votes => error.conflict("This visit has enough votes.", code: "too_many_votes")
     :case_closed => error.conflict("A ranger has closed this case.", code: "case_closed")
     :no_report => error.conflict("No predator has been reported in this visit.", code: "no_report")
+    :with_ranger =>
+      error.conflict("Only a field check can end a predator report.", code: "with_ranger")
   }
 }
 
@@ -51,6 +55,26 @@ fn withdraw(caller: SignedIn<Text>, request: Request, id: Str) -> Response {
     place = state.place(visit.area)
     visit.review.withdraw(tx.user_id, place) catch refusal { fail refuse(refusal) }
     save(edit state, tx, visit_id, visit)
+  })
+}
+
+data RulingForm is Json { label: Slug, note: Note = "" }
+
+fn decide(caller: Staff<Text>, request: Request, id: Str, form: RulingForm) -> Response {
+  database.write(request, caller, (state, tx) => {
+    access.permit(tx.role, :decide)
+    var (visit_id, visit) = visits.find(state, id)
+    label = taxa.label_in(state, "label", form.label)
+    ruling = Ruling { by: tx.user_id, at: tx.now, label, note: form.note }
+    visit.review.decide(ruling, state.place(visit.area)) catch refusal { fail refuse(refusal) }
+    response = save(edit state, tx, visit_id, visit)
+
+    // A possible predator in a sanctuary has gone to a ranger instead, and isn't confirmed.
+    if visit.review.status() == :decided and not label.is_top() {
+      area_species.add(edit state, tx, visit.area, label)
+    }
+
+    response
   })
 }
 

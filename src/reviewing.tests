@@ -1,5 +1,5 @@
 import server/scenarios
-import ./scenes { add_visit, cast, make_known, standing, with_network }
+import ./scenes { add_visit, cast, make_known, rule_on, standing, with_network }
 
 test "a visit settles more precisely as precise votes come in" with scenarios {
   with_network(team => {
@@ -90,5 +90,50 @@ test "a report stands when its area stops being a sanctuary" with scenarios {
     _ = cast(team.volunteers[0], visit, "cat")
     expect team.admin.put("/areas/valley", `{"name":"Valley","is_sanctuary":false}`).status() == 200
     expect standing(cast(team.volunteers[0], visit, "kiwi")) == "with_ranger cat"
+  })
+}
+
+test "an expert decides a disagreement, and only another ruling changes that" with scenarios {
+  with_network(team => {
+    visit = add_visit(team.admin, "ridge", 0)
+    for i, label in ["kiwi", "possum", "nothing"] { _ = cast(team.volunteers[i], visit, label) }
+    expect standing(team.expert.get(visit)) == "disputed"
+    for other in [team.volunteers[0], team.ranger, team.admin] {
+      expect rule_on(other, visit, "kiwi").status() == 403
+    }
+
+    expect standing(rule_on(team.expert, visit, "kiwi")) == "decided kiwi"
+    for volunteer in team.volunteers {
+      expect standing(cast(volunteer, visit, "possum")) == "decided kiwi"
+    }
+
+    expect standing(rule_on(team.expert, visit, "possum")) == "decided possum"
+  })
+}
+
+test "once an expert confirms a new animal, its other visits there settle" with scenarios {
+  with_network(team => {
+    (first, second) = (add_visit(team.admin, "ridge", 0), add_visit(team.admin, "ridge", 600))
+    for visit in [first, second] {
+      for volunteer in team.volunteers { _ = cast(volunteer, visit, "takahe") }
+    }
+
+    expect standing(rule_on(team.expert, first, "pukeko")) == "decided pukeko"
+    expect standing(team.expert.get(second)) == "new_to_area takahe"
+    expect standing(rule_on(team.expert, first, "takahe")) == "decided takahe"
+    expect standing(team.expert.get(second)) == "settled takahe"
+  })
+}
+
+test "in a sanctuary, a ruling can raise a report but can't end or prevent one" with scenarios {
+  with_network(team => {
+    raised = add_visit(team.admin, "fence", 0)
+    expect standing(rule_on(team.expert, raised, "ferret")) == "with_ranger ferret"
+    expect rule_on(team.expert, raised, "kiwi").status() == 409
+    expect team.expert.get("/areas/valley/species").int_at("items.size") == 0
+
+    missed = add_visit(team.admin, "fence", 1)
+    expect standing(rule_on(team.expert, missed, "kiwi")) == "decided kiwi"
+    expect standing(cast(team.volunteers[0], missed, "rat")) == "with_ranger rat"
   })
 }

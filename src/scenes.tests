@@ -86,3 +86,7 @@ pub fn make_known(expert: TestClient, area: Str, taxa: [Str]) {
     expect expert.put("/areas/{area}/species/{taxon}", "").status() == 204
   }
 }
+
+pub fn rule_on(expert: TestClient, visit: Str, label: Str) -> Reply {
+  expert.put("{visit}/ruling", json.object().put("label", label).finish())
+}

@@ -142,6 +142,12 @@ pub State is saved_state.Stored {
 
     tx.guard_rule("a reviewer can change only their own vote", only_own_vote)
 
+    only_experts_decide = visits.all_changes(before.visits, (_, was, now) => {
+      now?.review.ruling == was?.review.ruling or tx.role == Role.expert.rank
+    })
+
+    tx.guard_rule("only an expert can rule on a visit", only_experts_decide)
+
     reports_stay = visits.all_changes(before.visits, (_, was, now) => {
       was?.review.report is none or was?.review.report == now?.review.report
     })
