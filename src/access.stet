@@ -22,6 +22,7 @@ pub type Action =
   | check_field
   | list_species
   | decide
+  | see_records
 
 // A higher rank doesn't include the lower ones' work.
 pub table may(role: Role, action: Action) -> Bool {
@@ -31,6 +32,7 @@ pub table may(role: Role, action: Action) -> Bool {
   :admin or :ranger or :expert or :volunteer | :vote                => true
   :ranger                        | :check_field                     => true
   :expert                        | :list_species or :decide         => true
+  :admin or :ranger or :expert   | :see_records                     => true
   _                              | _                                => false
 }
 

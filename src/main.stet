@@ -17,6 +17,7 @@ import ./areas
 import ./cameras
 import ./first_taxa
 import ./frames
+import ./records
 import ./reviewing
 import ./state { database }
 import ./taxa
@@ -31,6 +32,7 @@ fn add_routes(edit router: http.Router<Text>) {
   frames.add_routes(edit router)
   visits.add_routes(edit router)
   reviewing.add_routes(edit router)
+  records.add_routes(edit router)
   router.health("/healthz", () => true)
 }
 

@@ -4,7 +4,7 @@ import server/store
 import ./access { Role }
 import ./labels { Label }
 import ./names { Name }
-import ./review { Place, Review }
+import ./review { Place, Review, Status }
 
 pub data Area { name: Name, is_sanctuary: Bool }
 
@@ -49,14 +49,25 @@ pub data Visit {
 }
 
 pub data VisitIndexes {
+  queue: store.Index<(Text, Text)>,      // by `queue_key`
   growing: store.Index<(Text, Moment)>,  // those that can take more frames, by camera and end
   news: store.Index<(Text, Text)>,       // those that are new to their area, by area and taxon
 }
 
+// The key of the visits that have this status and area. None stands for any.
+pub fn queue_key(status: Status?, area: Str?) -> (Text, Text) {
+  (status?.name else "", area else "")
+}
+
 pub VisitIndexes is store.Indexes<Text, Visit> {
   fn add_keys(edit self, _id: Text, visit: Visit) {
+    status = visit.review.status()
+    @queue.add(queue_key(status, visit.area))
+    @queue.add(queue_key(status, none))
+    @queue.add(queue_key(none, visit.area))
+    @queue.add(queue_key(none, none))
     if not visit.review.has_begun { @growing.add((visit.camera, visit.last_at)) }
-    if visit.review.status() == :new_to_area and visit.review.consensus is :agreed(label) {
+    if status == :new_to_area and visit.review.consensus is :agreed(label) {
       @news.add((visit.area, label.id()))
     }
   }

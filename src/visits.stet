@@ -3,9 +3,10 @@ import error
 import json { Json }
 import server/http { Request, SignedIn }
 import server/verbs { Verbs }
-import ./paging { Page, Wanted }
+import ./names { Slug }
+import ./paging { Page, PageSize, Wanted }
 import ./review { Status }
-import ./state { State, Visit, database }
+import ./state { State, Visit, database, queue_key }
 
 pub fn add_routes(edit router: http.Router<Text>) {
   router.read("GET /visits", list_visits)
@@ -57,12 +58,33 @@ pub fn reply(id: Str, visit: Visit, viewer: Str) -> VisitReply {
   }
 }
 
-fn list_visits(caller: SignedIn<Text>, request: Request, wanted: Wanted) -> Page<VisitReply> {
+// `unvoted` leaves out the visits that the caller has voted on.
+data Search is http.Query {
+  status: Status?,
+  area: Slug?,
+  unvoted: Bool = false,
+  from: Text = "",
+  limit: PageSize = 50,
+}
+
+// Visits are listed in the order that they arrived, so that a wrong clock can't bury one.
+fn list_visits(caller: SignedIn<Text>, request: Request, search: Search) -> Page<VisitReply> {
   database.read(request, state => {
-    rows = state.visits.all()
-    paging.reply(
-      rows.page(wanted.from, wanted.limit, (id, visit) => some(reply(id, visit, caller.id)))
-    )
+    // A mistyped area mustn't look like one with no reports.
+    if search.area is some(area) {
+      _ = error.check_field("area", state.areas.get(area), "isn't an area")
+    }
+
+    rows = state.visits.all_with_key(it => it.queue, queue_key(search.status, search.area))
+    page = rows.page(search.from, search.limit, (id, visit) => {
+      if search.unvoted and visit.review.votes.has(caller.id) {
+        none
+      } else {
+        some(reply(id, visit, caller.id))
+      }
+    })
+
+    paging.reply(page)
   })
 }
 

@@ -1,5 +1,7 @@
 import server/scenarios { anonymous }
-import ./scenes { add_sites, log_in, send_frames, sign_up, with_server }
+import ./scenes {
+  add_sites, add_visit, cast, log_in, send_frames, sign_up, with_network, with_server,
+}
 
 test "after two visits merge, either id shows all the frames in order" with scenarios {
   with_server(() => {
@@ -39,5 +41,29 @@ test "a camera whose clock is far out can't spoil the list of visits" with scena
     }
 
     expect admin.get("/visits").int_at("items.size") == 2
+  })
+}
+
+fn paths(page: scenarios.Reply) -> List<Text> {
+  List.filled_by(page.int_at("items.size"), i => "/visits/{page.text_at("items.{i}.id")}")
+}
+
+test "each kind of reviewer can list the visits that wait for them" with scenarios {
+  with_network(team => {
+    [ann, bo, _] = team.volunteers
+    (report, quiet) = (add_visit(team.admin, "fence", 900), add_visit(team.admin, "fence", 600))
+    (begun, fresh) = (add_visit(team.admin, "ridge", 300), add_visit(team.admin, "ridge", 0))
+    for visit in [report, begun] { _ = cast(ann, visit, "stoat") }
+
+    expect paths(team.ranger.get("/visits?status=with_ranger")) == [report]
+    expect paths(team.ranger.get("/visits?status=with_ranger&area=hills")) == []
+    expect paths(team.ranger.get("/visits?area=valley")) == [report, quiet]
+    expect paths(ann.get("/visits?status=open&unvoted=true")) == [quiet, fresh]
+    expect paths(bo.get("/visits?status=open&unvoted=true")) == [quiet, begun, fresh]
+
+    next = ann.get("/visits?limit=3").text_at("next")
+    expect paths(ann.get("/visits?limit=3&from={next}")) == [fresh]
+    expect ann.get("/visits?area=vally").status() == 400
+    expect ann.get("/visits?status=lost").status() == 400
   })
 }

@@ -1,0 +1,47 @@
+// A visit's full record, which says who said what. Volunteers can't see it, since anyone may join
+// and a note may say where a nest or a trap is.
+import json { Json }
+import server/http { Request, Staff }
+import server/verbs { Verbs }
+import ./access
+import ./state { database }
+import ./visits
+
+pub fn add_routes(edit router: http.Router<Text>) {
+  router.read("GET /visits/:id/record", show_record)
+}
+
+data VoteReply is Json { by: Text, label: Text }
+data ReportReply is Json { by: Text, at: Moment, label: Text }
+data RulingReply is Json { by: Text, at: Moment, label: Text, note: Text }
+data FieldCheckReply is Json { by: Text, at: Moment, label: Text, found_predator: Bool, note: Text }
+
+data RecordReply {
+  votes: List<VoteReply>,
+  report: ReportReply?,
+  ruling: RulingReply?,
+  field_check: FieldCheckReply?,
+}
+
+RecordReply is Json { writes_null = true }
+
+fn show_record(caller: Staff<Text>, request: Request, id: Str) -> RecordReply {
+  access.permit(caller.role, :see_records)
+  review = database.read(request, state => visits.find(state, id).1.review)
+  RecordReply {
+    votes: review.votes.map((by, label) => VoteReply { by, label: label.id() }),
+    report: review.report.map(it => ReportReply { by: it.by, at: it.at, label: it.label.id() }),
+    ruling: review.ruling.map(it => {
+      RulingReply { by: it.by, at: it.at, label: it.label.id(), note: it.note }
+    }),
+    field_check: review.field_check.map(it => {
+      FieldCheckReply {
+        by: it.by,
+        at: it.at,
+        label: it.label.id(),
+        found_predator: it.found_predator,
+        note: it.note,
+      }
+    }),
+  }
+}
