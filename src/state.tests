@@ -1,0 +1,123 @@
+// These break each rule in `State.rules` on purpose. The routes never do, so nothing else would
+// notice if a rule were weakened or removed.
+import ./first_taxa
+import ./review { FieldCheck, Ruling }
+import ./small_tree { Kind }
+
+const now = Moment.epoch()
+
+fn add_frame(edit state: State, id: Str, visit: Str) {
+  state.frames.put(id, Frame { camera: "fence", visit, taken_at: now, image_url: id })
+  if not state.visits.update(visit, it => { it.frame_count += 1 }) {
+    state.visits.put(visit, Visit {
+      camera: "fence",
+      area: "valley",
+      first_at: now,
+      last_at: now,
+      frame_count: 1,
+    })
+  }
+}
+
+fn change(edit state: State, visit: Str, make_edit: fn(edit Review)) {
+  expect state.visits.update(visit, it => make_edit(edit it.review))
+}
+
+fn vote(edit state: State, visit: Str, reviewer: Str, kind: Kind) {
+  place = state.place("valley")
+  change(edit state, visit, review => review.vote(reviewer, kind.label(), place, now))
+}
+
+fn close(edit state: State, visit: Str) {
+  found = FieldCheck {
+    by: "rua",
+    at: now,
+    label: Kind.stoat.label(),
+    found_predator: true,
+    note: "",
+  }
+
+  change(edit state, visit, review => review.field_check = found)
+}
+
+// A sanctuary with the visits "fresh", "voted", "reported" and "closed". Ann has voted on all but
+// the first.
+fn sample() -> State {
+  var state = State {}
+  first_taxa.plant(edit state)
+  for id in ["valley", "island"] {
+    state.areas.put(id, Area { name: "Area", is_sanctuary: true })
+  }
+
+  state.cameras.put("fence", Camera { name: "Fence", area: "valley" })
+  for id in ["fresh", "voted", "reported", "closed"] { add_frame(edit state, id, id) }
+  vote(edit state, "voted", "ann", :kiwi)
+  for id in ["reported", "closed"] { vote(edit state, id, "ann", :stoat) }
+  close(edit state, "closed")
+  state
+}
+
+// Returns the name of the rule that stops Bo from making this edit in that role, or else "".
+fn broken_by(role: Role, make_edit: fn(edit State)) -> Text {
+  before = sample()
+  var after = copy before, tx = saved_state.fake_tx("bo", now, role.rank)
+  make_edit(edit after)
+  saved_state.run_rules(before, after, edit tx)
+  if tx.broken_rule is some(rule) { "{rule.text()}" } else { "" }
+}
+
+test "areas, cameras and taxa stay where they are" {
+  expect broken_by(:admin, state => state.areas.remove("island")) == "an area is never removed"
+  expect broken_by(:admin, state => state.cameras.put("fence", Camera {
+    name: "Fence",
+    area: "island",
+  })) == "a camera stays in the area that it was added to"
+
+  expect broken_by(:admin, state => state.taxa.remove("kea")) == "a taxon is never moved or removed"
+}
+
+test "frames stay in their visits, and a reviewed visit takes no more" {
+  expect broken_by(:uploader, state => add_frame(edit state, "new", "fresh")) == ""
+  expect broken_by(:uploader, state => add_frame(edit state, "new", "voted"))
+    == "no frame joins or leaves a reviewed visit"
+  expect broken_by(:admin, state => state.frames.remove("fresh"))
+    == "a frame stays in one of its camera's visits"
+  expect broken_by(:admin, state => state.visits.remove("fresh"))
+    == "a visit counts the frames that are in it"
+}
+
+test "a reviewer can change only their own vote" {
+  rule = "a reviewer can change only their own vote"
+  expect broken_by(:volunteer, state => vote(edit state, "voted", "bo", :bat)) == ""
+  expect broken_by(:admin, state => vote(edit state, "voted", "ann", :bat)) == rule
+  expect broken_by(:admin, state => vote(edit state, "voted", "cy", :bat)) == rule
+  expect broken_by(:admin, state => change(edit state, "voted", review => review.votes.clear()))
+    == rule
+}
+
+test "only a ranger ends a report, and then for good" {
+  expect broken_by(:ranger, state => close(edit state, "reported")) == ""
+  for role in [Role.volunteer, :uploader, :expert, :admin] {
+    expect broken_by(role, state => close(edit state, "reported"))
+      == "only a ranger can close a case"
+  }
+
+  expect broken_by(:ranger, state => change(edit state, "reported", review => review.report = none))
+    == "a predator report is never changed or removed"
+  expect broken_by(
+    :ranger,
+    state => change(edit state, "closed", review => review.field_check = none),
+  ) == "a closed case never changes"
+}
+
+test "only an expert rules on a visit or lists an animal" {
+  ruling = Ruling { by: "bo", at: now, label: Kind.kiwi.label(), note: "" }
+  listing = Listing { label: Kind.kiwi.label(), by: "bo", at: now }
+  for role in Role.all {
+    ruled = broken_by(role, state => change(edit state, "voted", review => review.ruling = ruling))
+    expect ruled == if role == :expert { "" } else { "only an expert can rule on a visit" }
+    listed = broken_by(role, state => state.listings.put(("valley", "kiwi"), listing))
+    expect listed
+      == if role == :expert { "" } else { "only an expert can change what's known in an area" }
+  }
+}
