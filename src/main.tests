@@ -1,0 +1,127 @@
+// Tests of the whole service: races, failures, access, and agreement with a plain model.
+import json
+import tasks
+import server/access_test { Customer }
+import server/request_search
+import server/scenarios { kill, start }
+import ./scenes {
+  add_sites, add_visit, appoint, cast, log_in, make_known, rule_on, send_frames, sign_up, standing,
+  with_network, with_server,
+}
+
+const finding = `{"label":"bat","found_predator":false}`
+
+// ## Races and failures
+
+test "votes that arrive together are all counted, once for each reviewer" with scenarios {
+  with_network(team => {
+    visit = add_visit(team.admin, "ridge", 0)
+    statuses = simulate(only: [], () => {
+      tasks.map_index(6, i => cast(team.volunteers[i % 3], visit, "nothing").status())
+    })
+
+    expect statuses.all(status => status == 200)
+    expect team.admin.get(visit).json_at("tally") == `[{"label":"nothing","votes":3}]`
+  })
+}
+
+test "a report that races with a ruling and a merge still reaches the ranger" with scenarios {
+  with_network(team => {
+    (early, late) = (add_visit(team.admin, "fence", 0), add_visit(team.admin, "fence", 120))
+    replies = simulate(only: [], () => {
+      tasks.map_index(3, i => match i {
+        0 => send_frames(team.admin, "fence", [60])
+        1 => rule_on(team.expert, early, "nothing")
+        else => cast(team.volunteers[0], late, "stoat")
+      })
+    })
+
+    expect replies[0].status() == 200 and replies[2].status() == 200
+    expect standing(team.ranger.get(late)) == "with_ranger stoat"
+    expect team.ranger.get("/visits?status=with_ranger").int_at("items.size") == 1
+  })
+}
+
+test "when two field checks race, only one closes the case" with scenarios {
+  with_network(team => {
+    visit = add_visit(team.admin, "fence", 0)
+    _ = cast(team.volunteers[0], visit, "rat")
+    statuses = simulate(only: [], () => {
+      tasks.map_index(2, _ => team.ranger.post("{visit}/field-check", finding).status())
+    })
+
+    expect statuses.sorted() == [200, 409]
+  })
+}
+
+test "whatever fails, an acknowledged report is kept and a resent frame is saved once"
+    with scenarios {
+  with_network(team => {
+    visit = add_visit(team.admin, "fence", 0)
+    (voted, sent) = simulate(() => {
+      (cast(team.volunteers[0], visit, "stoat"), send_frames(team.admin, "ridge", [0, 120, 60]))
+    })
+
+    // The vote and its report are saved together or not at all.
+    saved = team.volunteers[0].get(visit)
+    has_vote = saved.json_at("my_vote") != "null"
+    expect standing(saved) == if has_vote { "with_ranger stoat" } else { "open" }
+    if voted.end is :status(200) { expect has_vote }
+
+    resent = send_frames(team.admin, "ridge", [0, 120, 60])
+    if sent.end is :status(200) { expect resent.body == sent.body }
+    listed = team.admin.get("/visits?area=hills")
+    expect listed.int_at("items.size") == 1 and listed.int_at("items.0.frame_count") == 3
+  })
+}
+
+// ## Every route
+
+// Everyone shares one network, so a "customer" is only a volunteer and the staff beside them.
+fn set_up_customer(name: Str) -> Customer {
+  admin = log_in("admin")
+  (expert, ranger) =
+    (appoint(admin, "{name}-expert", :expert), appoint(admin, "{name}-ranger", :ranger))
+  uploader = appoint(admin, "{name}-uploader", :uploader)
+  (volunteer, spare) = (sign_up(name), log_in(name))
+  _ = spare.post("/logout", "")
+  passwords = json.object().put("old_password", "{name}-2 password").put("new_password", "a secret")
+  _ = sign_up("{name}-2").put("/me/password", passwords.finish())
+
+  _ = admin.put("/areas/{name}", `{"name":"Area","is_sanctuary":true}`)
+  _ = admin.put("/cameras/{name}", json.object().put("name", "Camera").put("area", name).finish())
+  _ = expert.put("/taxa/{name}", `{"name":"Magpie","parent":"bird","is_predator":false}`)
+  make_known(expert, name, ["weka", "kea"])
+  _ = expert.delete("/areas/{name}/species/kea")
+  for second, label in ["stoat", "rat", "kiwi", "kaka"] {
+    visit = add_visit(uploader, name, second)
+    _ = cast(volunteer, visit, label)
+    if label == "rat" { _ = ranger.post("{visit}/field-check", finding) }
+    if label == "kiwi" { _ = rule_on(expert, visit, label) }
+  }
+
+  Customer {
+    people: [admin, expert, ranger, uploader, volunteer],
+    refused: [
+      (
+        volunteer,
+        "POST PUT PATCH DELETE /* except /visits/:id/vote /me/password /logout /join /login",
+      ),
+      (volunteer, "GET /members"),
+      (volunteer, "GET /visits/:id/record"),
+      (uploader, "PUT PATCH /* except /me/password"),
+      (expert, "POST /visits/:id/field-check"),
+      (ranger, "PUT /visits/:id/ruling"),
+      (spare, "/* except /join /login /healthz"),
+    ],
+  }
+}
+
+test "each route refuses strangers and the wrong roles" with scenarios {
+  set_time_limit(5m)
+  access_test.run(with_server, set_up_customer, [:shared("/*")])
+}
+
+test "no sequence of requests breaks a rule" (seed: request_search.Seed) with scenarios {
+  request_search.run(with_server, seed, set_up_customer)
+}
