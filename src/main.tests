@@ -86,7 +86,7 @@ fn set_up_customer(name: Str) -> Customer {
   (volunteer, spare) = (sign_up(name), log_in(name))
   _ = spare.post("/logout", "")
   passwords = json.object().put("old_password", "{name}-2 password").put("new_password", "a secret")
-  _ = sign_up("{name}-2").put("/me/password", passwords.finish())
+  expect sign_up("{name}-2").put("/me/password", passwords.finish()).status() == 200
 
   _ = admin.put("/areas/{name}", `{"name":"Area","is_sanctuary":true}`)
   _ = admin.put("/cameras/{name}", json.object().put("name", "Camera").put("area", name).finish())
