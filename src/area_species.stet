@@ -15,16 +15,23 @@ pub fn add_routes(edit router: http.Router<Text>) {
   router.write("DELETE /areas/:id/species/:taxon", delete_species)
 }
 
+// One change only has time for so many. The rest stay in the experts' queue, and listing the animal
+// again settles more.
+const max_settled_at_once = 5_000
+
 // Puts an animal on an area's list, and settles the visits that were only waiting for that.
-pub fn add(edit state: State, tx: Tx, area: Str, label: Label) {
-  if state.listings.has((area, label.id())) { return }
-  state.listings.insert((area, label.id()), Listing { label, by: tx.user_id, at: tx.now })
+pub fn add(edit state: State, tx: Tx, area: Str, label: Label, limit: Int = max_settled_at_once) {
+  if not state.listings.has((area, label.id())) {
+    state.listings.insert((area, label.id()), Listing { label, by: tx.user_id, at: tx.now })
+  }
 
   // A known stoat makes "mustelid" old news too.
-  for group in label.path {
-    for id in state.visits.all_with_key(it => it.news, (area, group)).keys() {
-      _ = state.visits.update(id, visit => { visit.review.is_news = false })
-    }
+  waiting = label.path.flat_map(group => {
+    state.visits.all_with_key(it => it.news, (area, group)).limit(limit).keys()
+  })
+
+  for id in waiting.first_items(limit) {
+    _ = state.visits.update(id, visit => { visit.review.is_news = false })
   }
 }
 

@@ -1,4 +1,7 @@
 import server/scenarios
+import ./review { Review }
+import ./small_tree { Kind }
+import ./state { Visit, queue_key }
 import ./scenes { Team, add_visit, cast, make_known, standing, with_network }
 
 // Has all three volunteers give a new visit the same label, and returns its path.
@@ -60,4 +63,27 @@ test "only an expert edits a list, and only with real animals and areas" with sc
     expect team.expert.put("/areas/nowhere/species/kiwi", "").status() == 404
     expect team.expert.put("/areas/hills/species/nothing", "").status() == 400
   })
+}
+
+test "a long queue is settled a part at a time" {
+  now = Moment.epoch()
+  var state = State {}
+  for i, kind in [Kind.kiwi, :bird, :kiwi] {
+    review = Review { has_begun: true, consensus: :agreed(kind.label()), is_news: true }
+    visit = Visit {
+      camera: "ridge",
+      area: "hills",
+      first_at: now,
+      last_at: now,
+      frame_count: 1,
+      review,
+    }
+
+    state.visits.put("{i}", visit)
+  }
+
+  for settled in [2, 3] {
+    add(edit state, saved_state.fake_tx("eva", now), "hills", Kind.kiwi.label(), limit: 2)
+    expect state.visits.count_by(it => it.queue, queue_key(:settled, none)) == settled
+  }
 }
