@@ -2,16 +2,22 @@
 //
 // A vote supports its label and every group above it. It's against a label only if one animal
 // couldn't be both, so "mammal" is neither for "stoat" nor against it.
-import ./labels { Label }
+import ./labels { Label, conflict, lies_in }
 
 const min_support = 3
 const support_per_opponent = 3
 
 pub type Consensus = undecided | disputed | agreed(Label)
 
-pub fn support(votes: [Label], group: Label) -> Int { votes.count(vote => vote.is_within(group)) }
+fn support(votes: [Label], group: Label) -> Int {
+  claim result == votes_for(votes, group)
 
-pub fn opposition(votes: [Label], group: Label) -> Int {
+  votes.count(vote => vote.is_within(group))
+}
+
+fn opposition(votes: [Label], group: Label) -> Int {
+  claim result == votes_against(votes, group)
+
   votes.count(vote => not vote.fits_with(group))
 }
 
@@ -25,7 +31,11 @@ fn is_contested(votes: [Label], group: Label) -> Bool {
 }
 
 // Every label that some vote supports, once each.
-pub fn supported_groups(votes: [Label]) -> List<Label> {
+fn supported_groups(votes: [Label]) -> List<Label> {
+  claim every group: Label {
+    if votes.any(vote => lies_in(vote, group)) { result.has(group) }
+  }
+
   var groups = List<Label>()
   for vote in votes {
     for depth in 1..=vote.path.size { groups.push_unique(vote.group_at(depth)) }
@@ -36,18 +46,119 @@ pub fn supported_groups(votes: [Label]) -> List<Label> {
 
 // There's never a tie, since two labels that conflict can't both have enough support.
 fn deepest_supported(votes: [Label]) -> Label? {
+  claim if result is some(label) { is_backed(votes, label) }
+  claim every group: Label {
+    if is_backed(votes, group) { result is some(label) and group.path.size <= label.path.size }
+  }
+
   supported = supported_groups(votes).filter(group => has_enough_support(votes, group))
   supported.max_by(group => group.path.size)
 }
 
-fn has_conflict(votes: [Label]) -> Bool { votes.any(vote => opposition(votes, vote) > 0) }
+fn has_conflict_within(votes: [Label], group: Label) -> Bool {
+  claim result == is_split(votes, group)
+
+  votes.any(a => a.is_within(group) and votes.any(b => b.is_within(group) and not a.fits_with(b)))
+}
 
 pub fn of(votes: [Label]) -> Consensus {
+  claim (result is :undecided) == (votes.size < 3)
+
+  claim every label: Label { (result == :agreed(label)) == settles_at(votes, label) }
+
+  // Three reviewers who saw something else are never overruled without an expert.
+  claim if result is :agreed(label) {
+    every rival: Label {
+      if conflict(rival, label) { votes_for(votes, rival) < 3 }
+    }
+  }
+
+  // Votes that differ only in how precise they are don't need an expert.
+  claim if result is :disputed {
+    any a in votes {
+      any b in votes { conflict(a, b) }
+    }
+  }
+
   if votes.size < min_support { return :undecided }
-  if supported_groups(votes).any(group => is_contested(votes, group)) { return :disputed }
-  label = deepest_supported(votes) else return :disputed
+  if supported_groups(votes).first_where(group => is_contested(votes, group)) is some(contested) {
+    proof opposition_is_a_conflict(votes, contested)
+    return :disputed
+  }
+
+  label = deepest_supported(votes) else {
+    proof opposition_is_a_conflict(votes, votes[0].group_at(1))
+    proof no_vote_is_above_a_top(votes, votes[0].group_at(1))
+    return :disputed
+  }
+
+  prove every group: Label {
+    if is_backed(votes, group) { lies_in(label, group) }
+  } by {
+    backed_groups_fit(votes, label, group)
+  }
 
   // Those who say "kiwi" and "stoat" both say "animal", but that's no agreement.
-  is_hollow = label.is_top() and has_conflict(votes.filter(vote => vote.is_within(label)))
-  if is_hollow { :disputed } else { :agreed(label) }
+  if label.is_top() and has_conflict_within(votes, label) { :disputed } else { :agreed(label) }
+}
+
+// ## Terms for claims
+// These restate the rules, numbers and all, so that one slip can't change both them and the code.
+
+spec fn votes_for(votes: [Label], group: Label) -> Int { votes.count(vote => lies_in(vote, group)) }
+
+spec fn votes_against(votes: [Label], group: Label) -> Int {
+  votes.count(vote => conflict(vote, group))
+}
+
+spec fn is_backed(votes: [Label], group: Label) -> Bool {
+  votes_for(votes, group) >= 3 and votes_for(votes, group) >= 3 * votes_against(votes, group)
+}
+
+spec fn is_split(votes: [Label], group: Label) -> Bool {
+  any a in votes {
+    lies_in(a, group) and any b in votes { lies_in(b, group) and conflict(a, b) }
+  }
+}
+
+// The label has enough support, and so has every group that three reviewers back. It lies within
+// all of those, and isn't just the top of the tree standing in for a disagreement.
+pub spec fn settles_at(votes: [Label], label: Label) -> Bool {
+  is_backed(votes, label)
+    and (every group: Label {
+      if votes_for(votes, group) >= 3 { is_backed(votes, group) and lies_in(label, group) }
+    })
+    and not (label.path.size == 1 and is_split(votes, label))
+}
+
+// ## Proofs
+
+pub proof fn a_broad_vote_never_counts_against(votes: [Label], broad: Label, species: Label) {
+  require lies_in(species, broad)
+
+  claim votes_against(votes + [broad], species) == votes_against(votes, species)
+  claim if settles_at(votes, species) { settles_at(votes + [broad], species) }
+}
+
+proof fn backed_groups_fit(votes: [Label], a: Label, b: Label) {
+  claim if is_backed(votes, a) and is_backed(votes, b) { not conflict(a, b) }
+
+  if conflict(a, b) {
+    prove votes_for(votes, a) <= votes_against(votes, b)
+    prove votes_for(votes, b) <= votes_against(votes, a)
+  }
+}
+
+proof fn opposition_is_a_conflict(votes: [Label], group: Label) {
+  claim if votes_for(votes, group) > 0 and votes_against(votes, group) > 0 {
+    any a in votes {
+      any b in votes { conflict(a, b) }
+    }
+  }
+}
+
+proof fn no_vote_is_above_a_top(votes: [Label], top: Label) {
+  require top.path.size == 1
+
+  claim votes_for(votes, top) + votes_against(votes, top) == votes.size
 }

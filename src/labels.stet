@@ -20,9 +20,7 @@ pub fn Label.group_at(self, depth: Int) -> Label {
 
 // Whether this is `group`, or is somewhere below it.
 pub fn Label.is_within(self, group: Label) -> Bool {
-  claim result
-    == (group.path.size <= @path.size
-      and every i in 0..group.path.size { @path[i] == group.path[i] })
+  claim result == lies_in(self, group)
 
   group.path.size <= @path.size and @path[..group.path.size] == group.path[..]
 }
@@ -32,5 +30,16 @@ pub fn Label.fits_with(self, other: Label) -> Bool { @is_within(other) or other.
 
 // Whether this label fails to rule out a predator.
 pub fn Label.may_be_predator(self, predators: [Label]) -> Bool {
+  claim result == any predator in predators { not conflict(self, predator) }
+
   predators.any(predator => @fits_with(predator))
 }
+
+// ## Terms for claims
+
+pub spec fn lies_in(label: Label, group: Label) -> Bool {
+  group.path.size <= label.path.size
+    and every i in 0..group.path.size { label.path[i] == group.path[i] }
+}
+
+pub spec fn conflict(a: Label, b: Label) -> Bool { not lies_in(a, b) and not lies_in(b, a) }
