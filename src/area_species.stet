@@ -31,7 +31,7 @@ pub fn add(edit state: State, tx: Tx, area: Str, label: Label, limit: Int = max_
   })
 
   for id in waiting.first_items(limit) {
-    _ = state.visits.update(id, visit => { visit.review.is_news = false })
+    _ = state.visits.update(id, visit => visit.review.clear_news())
   }
 }
 

@@ -6,6 +6,7 @@ import server/http { Request, Response, Staff }
 import server/saved_state { Tx }
 import server/verbs { Verbs }
 import ./access
+import ./review { Review }
 import ./state { Frame, State, Visit, database }
 
 // The longest time between one frame and the next in a visit.
@@ -69,15 +70,17 @@ fn add_frame(edit state: State, edit tx: Tx, camera: Str, area: Str, new: NewFra
 
   // The largest visit takes in the others, so that the fewest frames have to move.
   visit_id = nearby.max_by(((_, visit)) => visit.frame_count)?.0 else id
-  var joined = Visit { camera, area, first_at: taken_at, last_at: taken_at, frame_count: 1 }
-  for (nearby_id, visit) in nearby {
-    joined.first_at = min(joined.first_at, visit.first_at)
-    joined.last_at = max(joined.last_at, visit.last_at)
-    joined.frame_count += visit.frame_count
+  alone = Visit { camera, area, first_at: taken_at, last_at: taken_at, frame_count: 1 }
+  if nearby.is_empty() {
+    state.visits.insert(visit_id, alone)
+  } else {
+    grow(edit state, visit_id, by: alone)
+  }
+
+  for (nearby_id, _) in nearby {
     if nearby_id != visit_id { merge(edit state, nearby_id, into: visit_id) }
   }
 
-  state.visits.put(visit_id, joined)
   state.frames.insert(id, Frame { camera, visit: visit_id, taken_at, image_url })
   id
 }
@@ -98,10 +101,24 @@ fn nearby_visits(state: State, camera: Str, taken_at: Moment) -> List<(Text, Vis
   nearby
 }
 
+fn grow(edit state: State, visit_id: Str, by: Visit) {
+  var visit = unreviewed_visit(state, visit_id)
+  visit.first_at = min(visit.first_at, by.first_at)
+  visit.last_at = max(visit.last_at, by.last_at)
+  visit.frame_count += by.frame_count
+  state.visits.put(visit_id, visit)
+}
+
 fn merge(edit state: State, visit_id: Str, into: Str) {
+  grow(edit state, into, by: unreviewed_visit(state, visit_id))
   for id in state.frames.all_by(it => it.in_visit).under(visit_id).keys() {
     _ = state.frames.update(id, frame => { frame.visit = into })
   }
 
   state.visits.remove(visit_id)
+}
+
+fn unreviewed_visit(state: State, id: Str) -> Visit {
+  if state.visits.get(id) is some(visit) and visit.review == (Review {}) { return visit }
+  panic("only unreviewed visits are in the `growing` index")
 }

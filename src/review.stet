@@ -1,7 +1,7 @@
 // What people have said about one visit, and where that leaves it.
 import json { Json }
-import ./consensus { Consensus }
-import ./labels { Label }
+import ./consensus { Consensus, settles_at }
+import ./labels { Label, conflict, lies_in }
 
 // This keeps a visit quick to count and to save.
 pub const max_votes = 100
@@ -21,7 +21,7 @@ pub data FieldCheck { by: Text, at: Moment, label: Label, found_predator: Bool, 
 // What matters about a visit's area at the moment that someone reviews it.
 pub data Place { is_sanctuary: Bool, predators: List<Label>, known: List<Label> }
 
-fn Place.needs_ranger(self, label: Label) -> Bool {
+pub fn Place.needs_ranger(self, label: Label) -> Bool {
   @is_sanctuary and label.may_be_predator(@predators)
 }
 
@@ -49,6 +49,10 @@ pub Status is Json
 pub type Refusal = too_many_votes | case_closed | no_report | with_ranger
 
 pub fn Review.status(self) -> Status {
+  // No votes, and no ruling, take a report away from the rangers.
+  claim (result == :with_ranger) == (@report is not none and @field_check is none)
+  claim (result == :closed) == (@field_check is not none)
+
   if @field_check is not none { return :closed }
   if @report is not none { return :with_ranger }
   if @ruling is not none { return :decided }
@@ -70,6 +74,15 @@ pub fn Review.label(self) -> Label? {
 // Casts a reviewer's vote, in place of any that they had. It can't overturn a ruling, but may still
 // report a predator that the expert missed.
 pub fn Review.vote(edit self, reviewer: Str, label: Label, place: Place, now: Moment) {
+  claim if old @field_check is none and is_alarm(place, label) { @status() == :with_ranger }
+  claim if not is_alarm(place, label) { @report == old @report }
+  claim if old @field_check is none and ((old @votes).size < 100 or (old @votes).has(reviewer)) {
+    succeeds
+  }
+
+  claim if succeeds { @votes.get(reviewer) == label and is_counted(self, place) }
+  claim if fails { identical(self, old self) }
+
   if @field_check is not none { fail Refusal.case_closed }
 
   // A full visit still takes a report, or a crowd of votes could keep it from the ranger.
@@ -86,12 +99,21 @@ pub fn Review.vote(edit self, reviewer: Str, label: Label, place: Place, now: Mo
 
 // Takes back a reviewer's vote, if they have one.
 pub fn Review.withdraw(edit self, reviewer: Str, place: Place) {
+  claim succeeds == (old @field_check is none)
+  claim if succeeds { not @votes.has(reviewer) }
+  claim if succeeds and (old @votes).has(reviewer) { is_counted(self, place) }
+
   if @field_check is not none { fail Refusal.case_closed }
   if @votes.swap_remove(reviewer) is not none { @recount(place) }
 }
 
 // Records an expert's ruling, in place of any earlier one.
 pub fn Review.decide(edit self, ruling: Ruling, place: Place) {
+  claim succeeds == (old @field_check is none and old @report is none)
+  claim if succeeds {
+    @status() == if is_alarm(place, ruling.label) { :with_ranger } else { :decided }
+  }
+
   if @field_check is not none { fail Refusal.case_closed }
   if @report is not none { fail Refusal.with_ranger }
 
@@ -104,12 +126,44 @@ pub fn Review.decide(edit self, ruling: Ruling, place: Place) {
 }
 
 pub fn Review.close(edit self, field_check: FieldCheck) {
+  claim succeeds == ((old self).status() == :with_ranger)
+  claim if succeeds { @status() == :closed }
+
   if @field_check is not none { fail Refusal.case_closed }
   if @report is none { fail Refusal.no_report }
   @field_check = field_check
 }
 
+// Settles a visit that was waiting for its animal to be put on the area's list.
+pub fn Review.clear_news(edit self) {
+  require @status() == :new_to_area
+  claim @status() == :settled
+
+  @is_news = false
+}
+
 fn Review.recount(edit self, place: Place) {
   @consensus = consensus.of(@votes.values())
   @is_news = @consensus is :agreed(label) and place.is_news(label)
+}
+
+// ## Terms for claims
+
+// In a sanctuary, a label that doesn't rule out every predator.
+spec fn is_alarm(place: Place, label: Label) -> Bool {
+  place.is_sanctuary and any predator in place.predators { not conflict(label, predator) }
+}
+
+// Unless an expert or a ranger has the visit, it's settled exactly if its current votes settle on
+// something that isn't news, and it then shows that label.
+spec fn is_counted(review: Review, place: Place) -> Bool {
+  if review.ruling is none and review.report is none and review.field_check is none {
+    every label: Label {
+      is_agreed = settles_at(review.votes.values(), label)
+      is_known = label.path.size == 1 or any animal in place.known { lies_in(animal, label) }
+      (review.status() == :settled and review.label() == label) == (is_agreed and is_known)
+        and (review.status() == :new_to_area and review.label() == label)
+          == (is_agreed and not is_known)
+    }
+  }
 }

@@ -106,23 +106,29 @@ pub State is saved_state.Stored {
     State { areas, cameras, taxa, listings, frames, visits } = after
 
     areas_stay = areas.all_changes(before.areas, (_, _, now) => now is not none)
-    tx.guard_rule("an area is never removed", areas_stay)
+    kept_areas_stay = tx.keeps_rule("an area is never removed", areas_stay)
+    proved require kept_areas_stay
 
     cameras_stay = cameras.all_changes(before.cameras, (_, was, now) => {
       now is some(camera) and areas.has(camera.area) and (was is none or was?.area == camera.area)
     })
 
-    tx.guard_rule("a camera stays in the area that it was added to", cameras_stay)
+    kept_cameras_stay =
+      tx.keeps_rule("a camera stays in the area that it was added to", cameras_stay)
+    proved require kept_cameras_stay
 
     taxa_stay = taxa.all_changes(before.taxa, (_, was, now) => {
       was is none or was?.ancestors == now?.ancestors
     })
 
-    tx.guard_rule("a taxon is never moved or removed", taxa_stay)
+    kept_taxa_stay = tx.keeps_rule("a taxon is never moved or removed", taxa_stay)
+    proved require kept_taxa_stay
 
     only_experts_list =
       listings.all_changes(before.listings, (_, _, _) => tx.role == Role.expert.rank)
-    tx.guard_rule("only an expert can change what's known in an area", only_experts_list)
+    kept_only_experts_list =
+      tx.keeps_rule("only an expert can change what's known in an area", only_experts_list)
+    proved require kept_only_experts_list
 
     frames_stay = frames.all_changes(before.frames, (_, _, now) => {
       now is some(frame) and visits.get(frame.visit)?.camera == frame.camera
@@ -151,28 +157,47 @@ pub State is saved_state.Stored {
       keeps_votes(was, now, tx.user_id) and keeps_votes(now, was, tx.user_id)
     })
 
-    tx.guard_rule("a reviewer can change only their own vote", only_own_vote)
+    kept_only_own_vote = tx.keeps_rule("a reviewer can change only their own vote", only_own_vote)
+    proved require kept_only_own_vote
 
     only_experts_decide = visits.all_changes(before.visits, (_, was, now) => {
       now?.review.ruling == was?.review.ruling or tx.role == Role.expert.rank
     })
 
-    tx.guard_rule("only an expert can rule on a visit", only_experts_decide)
+    kept_only_experts_decide =
+      tx.keeps_rule("only an expert can rule on a visit", only_experts_decide)
+    proved require kept_only_experts_decide
+
+    predators_are_reported = visits.all_changes(before.visits, (_, was, now) => {
+      visit = now else return true
+      vote = visit.review.votes.get(tx.user_id) else return true
+      is_old = was is some(earlier) and earlier.review.votes.get(tx.user_id) == vote
+      is_old or visit.review.report is not none or not before.place(visit.area).needs_ranger(vote)
+    })
+
+    kept_predators_are_reported = tx.keeps_rule(
+      "a vote for a possible predator in a sanctuary raises a report",
+      predators_are_reported,
+    )
+    proved require kept_predators_are_reported
 
     reports_stay = visits.all_changes(before.visits, (_, was, now) => {
       was?.review.report is none or was?.review.report == now?.review.report
     })
 
-    tx.guard_rule("a predator report is never changed or removed", reports_stay)
+    kept_reports_stay = tx.keeps_rule("a predator report is never changed or removed", reports_stay)
+    proved require kept_reports_stay
 
     only_rangers_close = visits.all_changes(before.visits, (_, was, now) => {
       now?.review.field_check == was?.review.field_check or tx.role == Role.ranger.rank
     })
 
-    tx.guard_rule("only a ranger can close a case", only_rangers_close)
+    kept_only_rangers_close = tx.keeps_rule("only a ranger can close a case", only_rangers_close)
+    proved require kept_only_rangers_close
 
     closed_stay = visits.all_old_rows(before.visits, visit => visit.review.field_check is none)
-    tx.guard_rule("a closed case never changes", closed_stay)
+    kept_closed_stay = tx.keeps_rule("a closed case never changes", closed_stay)
+    proved require kept_closed_stay
   }
 }
 

@@ -95,6 +95,14 @@ test "a reviewer can change only their own vote" {
     == rule
 }
 
+test "a vote for a possible predator in a sanctuary raises a report" {
+  expect broken_by(:volunteer, state => vote(edit state, "voted", "bo", :mammal)) == ""
+  expect broken_by(
+    :volunteer,
+    state => change(edit state, "voted", review => review.votes["bo"] = Kind.mammal.label()),
+  ) == "a vote for a possible predator in a sanctuary raises a report"
+}
+
 test "only a ranger ends a report, and then for good" {
   expect broken_by(:ranger, state => close(edit state, "reported")) == ""
   for role in [Role.volunteer, :uploader, :expert, :admin] {
