@@ -75,7 +75,8 @@ pub fn Review.label(self) -> Label? {
 // report a predator that the expert missed.
 pub fn Review.vote(edit self, reviewer: Str, label: Label, place: Place, now: Moment) {
   claim if old @field_check is none and is_alarm(place, label) { @status() == :with_ranger }
-  claim if not is_alarm(place, label) { @report == old @report }
+  claim if succeeds and has_alarm(old self, place) { @status() == :with_ranger }
+  claim if not is_alarm(place, label) and not has_alarm(old self, place) { @report == old @report }
   claim if old @field_check is none and ((old @votes).size < 100 or (old @votes).has(reviewer)) {
     succeeds
   }
@@ -92,18 +93,21 @@ pub fn Review.vote(edit self, reviewer: Str, label: Label, place: Place, now: Mo
   }
 
   if is_report { @report = Report { by: reviewer, at: now, label } }
+  @report_earlier_votes(place, now)
   @votes[reviewer] = label
   @has_begun = true
   @recount(place)
 }
 
 // Takes back a reviewer's vote, if they have one.
-pub fn Review.withdraw(edit self, reviewer: Str, place: Place) {
+pub fn Review.withdraw(edit self, reviewer: Str, place: Place, now: Moment) {
   claim succeeds == (old @field_check is none)
   claim if succeeds { not @votes.has(reviewer) }
+  claim if succeeds and has_alarm(old self, place) { @status() == :with_ranger }
   claim if succeeds and (old @votes).has(reviewer) { is_counted(self, place) }
 
   if @field_check is not none { fail Refusal.case_closed }
+  @report_earlier_votes(place, now)
   if @votes.swap_remove(reviewer) is not none { @recount(place) }
 }
 
@@ -111,7 +115,12 @@ pub fn Review.withdraw(edit self, reviewer: Str, place: Place) {
 pub fn Review.decide(edit self, ruling: Ruling, place: Place) {
   claim succeeds == (old @field_check is none and old @report is none)
   claim if succeeds {
-    @status() == if is_alarm(place, ruling.label) { :with_ranger } else { :decided }
+    @status()
+      == if is_alarm(place, ruling.label) or has_alarm(old self, place) {
+        :with_ranger
+      } else {
+        :decided
+      }
   }
 
   if @field_check is not none { fail Refusal.case_closed }
@@ -121,6 +130,7 @@ pub fn Review.decide(edit self, ruling: Ruling, place: Place) {
     @report = Report { by: ruling.by, at: ruling.at, label: ruling.label }
   }
 
+  @report_earlier_votes(place, ruling.at)
   @ruling = ruling
   @has_begun = true
 }
@@ -142,6 +152,14 @@ pub fn Review.clear_news(edit self) {
   @is_news = false
 }
 
+// Since a vote was cast, its area may have become a sanctuary, or its label a possible predator.
+// This reports such a vote before anything can outweigh or replace it.
+fn Review.report_earlier_votes(edit self, place: Place, now: Moment) {
+  if @report is not none { return }
+  alarm = @votes.entry_list().first_where(vote => place.needs_ranger(vote.value)) else return
+  @report = Report { by: alarm.key, at: now, label: alarm.value }
+}
+
 fn Review.recount(edit self, place: Place) {
   @consensus = consensus.of(@votes.values())
   @is_news = @consensus is :agreed(label) and place.is_news(label)
@@ -152,6 +170,10 @@ fn Review.recount(edit self, place: Place) {
 // In a sanctuary, a label that doesn't rule out every predator.
 spec fn is_alarm(place: Place, label: Label) -> Bool {
   place.is_sanctuary and any predator in place.predators { not conflict(label, predator) }
+}
+
+spec fn has_alarm(review: Review, place: Place) -> Bool {
+  any _, label in review.votes { is_alarm(place, label) }
 }
 
 // Unless an expert or a ranger has the visit, it's settled exactly if its current votes settle on

@@ -53,7 +53,7 @@ fn withdraw(caller: SignedIn<Text>, request: Request, id: Str) -> Response {
   database.write(request, caller, (state, tx) => {
     var (visit_id, visit) = visits.find(state, id)
     place = state.place(visit.area)
-    visit.review.withdraw(tx.user_id, place) catch refusal { fail refuse(refusal) }
+    visit.review.withdraw(tx.user_id, place, tx.now) catch refusal { fail refuse(refusal) }
     save(edit state, tx, visit_id, visit)
   })
 }

@@ -137,3 +137,17 @@ test "in a sanctuary, a ruling can raise a report but can't end or prevent one" 
     expect standing(cast(team.volunteers[0], missed, "rat")) == "with_ranger rat"
   })
 }
+
+test "a vote from before its area was a sanctuary can't be outvoted, withdrawn or overruled"
+    with scenarios {
+  with_network(team => {
+    [ann, bo, _] = team.volunteers
+    paths = List.filled_by(3, i => add_visit(team.admin, "ridge", i * 600))
+    for visit in paths { _ = cast(ann, visit, "stoat") }
+    expect team.admin.put("/areas/hills", `{"name":"Hills","is_sanctuary":true}`).status() == 200
+
+    expect standing(cast(bo, paths[0], "nothing")) == "with_ranger stoat"
+    expect standing(ann.delete("{paths[1]}/vote")) == "with_ranger stoat"
+    expect standing(rule_on(team.expert, paths[2], "kiwi")) == "with_ranger stoat"
+  })
+}
