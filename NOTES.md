@@ -14,6 +14,12 @@ SPEC.md leaves these open. Each has the answer that the service gives today.
 5. **What if a frame arrives after its visit was reviewed?** It starts a new visit. Otherwise a late
    picture of a stoat could vanish into a visit that was already settled as empty.
 6. **May an expert dismiss a predator report?** No. Only a ranger's field check ends one.
+7. **Does a new sanctuary or predator reach back to old votes?** Only when the visit is next voted on,
+   withdrawn from or ruled on. Old visits that nobody touches aren't sent to the rangers.
+8. **How does a ranger hear of a report?** By listing `with_ranger` visits. Nothing is pushed or
+   mailed, and any ranger may close a case in any sanctuary.
+9. **Who may volunteer?** Anyone may join, and then sees every visit's area and picture links. One
+   person with three accounts could settle a visit, though not dismiss a report.
 
 ## What must always hold
 1. A possible predator in a sanctuary goes to a ranger on its first vote, and stays there until a
@@ -24,3 +30,24 @@ SPEC.md leaves these open. Each has the answer that the service gives today.
 5. Volunteers alone never settle a disagreement, or an animal that's new to the area.
 6. Every frame is in exactly one visit, and none is added to a visit that has been reviewed.
 7. A closed case never changes.
+
+## Other rules
+- The service keeps an https link to each picture, and never fetches it.
+- An upload is saved whole or not at all. Sending a camera's link again changes nothing, and is
+  refused if its time differs. Any time in the years 0 to 9999 is accepted, even a future one.
+- A frame that fills the gap between two unreviewed visits merges them. Both ids go on working.
+- Visits are listed in the order that they arrived, and not by the camera's clock.
+- A visit takes 100 voters. After that, a new voter gets 409, unless theirs is its first report.
+- A vote can't overturn a ruling, but can still raise a report. Any expert may replace a ruling.
+- A ruling of a possible predator in a sanctuary raises a report. Any other ruling that leaves the
+  visit `decided` puts its animal on the area's list. Replacing the ruling doesn't take it off.
+- A field check is final, and doesn't add to the area's list or go on to an expert.
+- `animal` and `nothing` are never news, and can't be listed.
+- Listing an animal settles up to 5,000 of the visits that were waiting for it. Listing it again
+  settles more. Taking one off the list leaves a settled visit so until its votes next change.
+- Areas, cameras and taxa are never removed. A taxon keeps its parent, and a camera keeps its area.
+  The tree is at most 12 levels deep.
+- `is_predator` on a group covers everything within it.
+- A member has one role. An admin can't change another admin, or themselves.
+- Accounts are disabled and never deleted. A disabled member's votes still count.
+- Names are at most 120 characters, ids 64, links 2,000 bytes and notes 4,000 bytes.
