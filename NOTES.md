@@ -27,7 +27,9 @@ SPEC.md leaves these open. Each has the answer that the service gives today.
 2. A visit settles at the most specific group that has enough support, and at nothing else.
 3. A broad label never counts against a species within it.
 4. I have one current vote on a visit, and nobody else can change it.
-5. Volunteers alone never settle a disagreement, or an animal that's new to the area.
+5. No visit is `settled` while its current votes are in dispute. Later votes can end a dispute
+   without an expert: stoat, stoat, nothing is `disputed`, and a fourth vote of stoat settles it where
+   stoats are listed. Volunteers alone never settle an animal that's new to the area.
 6. Every frame is in exactly one visit, and none is added to a visit that has been reviewed.
 7. A closed case never changes.
 

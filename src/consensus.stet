@@ -63,7 +63,7 @@ fn has_conflict_within(votes: [Label], group: Label) -> Bool {
 
 pub fn of(votes: [Label]) -> Consensus {
   claim (result is :undecided) == (votes.size < 3)
-
+  claim (result is :disputed) == are_in_dispute(votes)
   claim every label: Label { (result == :agreed(label)) == settles_at(votes, label) }
 
   // Three reviewers who saw something else are never overruled without an expert.
@@ -129,6 +129,20 @@ pub spec fn settles_at(votes: [Label], label: Label) -> Bool {
       if votes_for(votes, group) >= 3 { is_backed(votes, group) and lies_in(label, group) }
     })
     and not (label.path.size == 1 and is_split(votes, label))
+}
+
+// Three reviewers back a group that too many are against, or no three share more than a top of the
+// tree that they disagree within.
+pub spec fn are_in_dispute(votes: [Label]) -> Bool {
+  is_any_contested = any group: Label {
+    votes_for(votes, group) >= 3 and not is_backed(votes, group)
+  }
+
+  is_nothing_shared = every group: Label {
+    if votes_for(votes, group) >= 3 { group.path.size == 1 and is_split(votes, group) }
+  }
+
+  votes.size >= 3 and (is_any_contested or is_nothing_shared)
 }
 
 // ## Proofs

@@ -1,6 +1,6 @@
 // What people have said about one visit, and where that leaves it.
 import json { Json }
-import ./consensus { Consensus, settles_at }
+import ./consensus { Consensus, are_in_dispute, settles_at }
 import ./labels { Label, conflict, lies_in }
 
 // This keeps a visit quick to count and to save.
@@ -52,6 +52,7 @@ pub fn Review.status(self) -> Status {
   // No votes, and no ruling, take a report away from the rangers.
   claim (result == :with_ranger) == (@report is not none and @field_check is none)
   claim (result == :closed) == (@field_check is not none)
+  claim (result == :decided) == (@ruling is not none and @report is none and @field_check is none)
 
   if @field_check is not none { return :closed }
   if @report is not none { return :with_ranger }
@@ -105,6 +106,7 @@ pub fn Review.withdraw(edit self, reviewer: Str, place: Place, now: Moment) {
   claim if succeeds { not @votes.has(reviewer) }
   claim if succeeds and has_alarm(old self, place) { @status() == :with_ranger }
   claim if succeeds and (old @votes).has(reviewer) { is_counted(self, place) }
+  claim if not has_alarm(old self, place) { @report == old @report }
 
   if @field_check is not none { fail Refusal.case_closed }
   @report_earlier_votes(place, now)
@@ -176,16 +178,22 @@ spec fn has_alarm(review: Review, place: Place) -> Bool {
   any _, label in review.votes { is_alarm(place, label) }
 }
 
-// Unless an expert or a ranger has the visit, it's settled exactly if its current votes settle on
-// something that isn't news, and it then shows that label.
+// Unless an expert or a ranger has the visit, its status and label follow from its current votes,
+// and it's settled only on something that isn't news.
 spec fn is_counted(review: Review, place: Place) -> Bool {
-  if review.ruling is none and review.report is none and review.field_check is none {
-    every label: Label {
-      is_agreed = settles_at(review.votes.values(), label)
+  shows_its_votes(review)
+    and if review.status() is :settled | :new_to_area and review.label() is some(label) {
       is_known = label.path.size == 1 or any animal in place.known { lies_in(animal, label) }
-      (review.status() == :settled and review.label() == label) == (is_agreed and is_known)
-        and (review.status() == :new_to_area and review.label() == label)
-          == (is_agreed and not is_known)
+      (review.status() == :settled) == is_known
     }
+}
+
+pub spec fn shows_its_votes(review: Review) -> Bool {
+  votes = review.votes.values()
+  if review.ruling is none and review.report is none and review.field_check is none {
+    (review.status() == :open) == (votes.size < 3)
+      and (review.status() == :disputed) == are_in_dispute(votes)
+      and (review.status() is :settled | :new_to_area) == (review.label() is not none)
+      and every label: Label { (review.label() == label) == settles_at(votes, label) }
   }
 }

@@ -1,5 +1,5 @@
 import server/scenarios
-import ./scenes { add_visit, cast, make_known, rule_on, standing, with_network }
+import ./scenes { add_visit, cast, make_known, rule_on, sign_up, standing, with_network }
 
 test "a visit settles more precisely as precise votes come in" with scenarios {
   with_network(team => {
@@ -31,6 +31,26 @@ test "a reviewer's new vote replaces their old one, and they can take it back" w
     withdrawn = cy.delete("{visit}/vote")
     expect standing(withdrawn) == "open" and withdrawn.json_at("my_vote") == "null"
     expect cy.delete("{visit}/vote").body == withdrawn.body
+  })
+}
+
+test "a visit is with the experts for just as long as its votes are in dispute" with scenarios {
+  with_network(team => {
+    make_known(team.expert, "hills", ["stoat"])
+    visit = add_visit(team.admin, "ridge", 0)
+    [ann, bo, cy] = team.volunteers
+    (di, ed) = (sign_up("di"), sign_up("ed"))
+    for volunteer in [ann, bo] { _ = cast(volunteer, visit, "stoat") }
+    expect standing(cast(cy, visit, "nothing")) == "disputed"
+    expect team.expert.get("/visits?status=disputed").int_at("items.size") == 1
+
+    expect standing(cast(di, visit, "stoat")) == "settled stoat"
+    expect team.expert.get("/visits?status=disputed").int_at("items.size") == 0
+
+    expect standing(cast(ed, visit, "nothing")) == "disputed"
+    expect standing(ed.delete("{visit}/vote")) == "settled stoat"
+    expect standing(di.delete("{visit}/vote")) == "disputed"
+    expect team.expert.get("/visits?status=disputed").int_at("items.size") == 1
   })
 }
 
