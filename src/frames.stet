@@ -42,10 +42,7 @@ fn upload(caller: Staff<Text>, request: Request, id: Str, body: Upload) -> Respo
   database.write(request, caller, (state, tx) => {
     access.permit(tx.role, :upload_frames)
     area = error.found(state.cameras.get(id)).area
-    var frame_ids = List<Text>()
-    for new in body.frames {
-      frame_ids.push(add_frame(edit state, edit tx, id, area, new))
-    }
+    frame_ids = add_frames(edit state, edit tx, id, area, body.frames)
 
     // A later frame may have merged an earlier one's visit away, so they're looked up last.
     frames = frame_ids.map(frame_id => {
@@ -57,8 +54,29 @@ fn upload(caller: Staff<Text>, request: Request, id: Str, body: Upload) -> Respo
   })
 }
 
+fn add_frames(
+  edit state: State,
+  edit tx: Tx,
+  camera: Str,
+  area: Str,
+  frames: [NewFrame],
+) -> List<Text> {
+  claim if succeeds and (old state).is_valid() { is_upload(old state, state, camera) }
+
+  var ids = List<Text>()
+  for new in frames {
+    invariant if (old state).is_valid() { is_upload(old state, state, camera) }
+
+    ids.push(add_frame(edit state, edit tx, camera, area, new))
+  }
+
+  ids
+}
+
 // Returns the frame's id. A frame that was already sent is left as it is.
 fn add_frame(edit state: State, edit tx: Tx, camera: Str, area: Str, new: NewFrame) -> Text {
+  claim if succeeds and (old state).is_valid() { is_upload(old state, state, camera) }
+
   NewFrame { taken_at, image_url } = new
   if state.frames.find(it => it.image, (camera, image_url)) is some((id, existing)) {
     if existing.taken_at == taken_at { return id }
@@ -78,6 +96,10 @@ fn add_frame(edit state: State, edit tx: Tx, camera: Str, area: Str, new: NewFra
   }
 
   for (nearby_id, _) in nearby {
+    invariant if (old state).is_valid() { is_upload(old state, state, camera) }
+    invariant state.visits.row(visit_id) is not none and is_free(state, visit_id, camera)
+    invariant every (other_id, _) in nearby { is_free(state, other_id, camera) }
+
     if nearby_id != visit_id { merge(edit state, nearby_id, into: visit_id) }
   }
 
@@ -88,6 +110,10 @@ fn add_frame(edit state: State, edit tx: Tx, camera: Str, area: Str, new: NewFra
 // Only unreviewed visits count, since nobody who reviewed one has seen the new frame. There are two
 // if the frame fills the gap between them.
 fn nearby_visits(state: State, camera: Str, taken_at: Moment) -> List<(Text, Visit)> {
+  claim every (id, _) in result {
+    state.visits.row(id) is some(visit) and visit.camera == camera and not visit.review.has_begun
+  }
+
   var nearby = List<(Text, Visit)>()
   for row in state.visits
       .all_by(it => it.growing)
@@ -102,6 +128,14 @@ fn nearby_visits(state: State, camera: Str, taken_at: Moment) -> List<(Text, Vis
 }
 
 fn grow(edit state: State, visit_id: Str, by: Visit) {
+  claim identical(state, State { ..old state, visits: state.visits })
+  claim state.visits.differs_only_at(old state.visits, visit_id)
+  claim (old state).visits.row(visit_id) is some(was)
+    and state.visits.row(visit_id) is some(now)
+    and now.camera == was.camera
+    and now.area == was.area
+    and identical(now.review, was.review)
+
   var visit = unreviewed_visit(state, visit_id)
   visit.first_at = min(visit.first_at, by.first_at)
   visit.last_at = max(visit.last_at, by.last_at)
@@ -111,14 +145,67 @@ fn grow(edit state: State, visit_id: Str, by: Visit) {
 
 fn merge(edit state: State, visit_id: Str, into: Str) {
   grow(edit state, into, by: unreviewed_visit(state, visit_id))
-  for id in state.frames.all_by(it => it.in_visit).under(visit_id).keys() {
-    _ = state.frames.update(id, frame => { frame.visit = into })
+  move_frames(edit state, visit_id, into)
+  state.visits.remove(visit_id)
+}
+
+fn move_frames(edit state: State, visit_id: Str, into: Str) {
+  claim identical(state, State { ..old state, frames: state.frames })
+  claim every id: Text {
+    match (old state).frames.row(id) {
+      some(frame) if frame.visit == visit_id =>
+        state.frames.row(id) is some(moved) and moved.visit == into and moved.camera == frame.camera
+      else => identical(state.frames.row(id), (old state).frames.row(id))
+    }
   }
 
-  state.visits.remove(visit_id)
+  ids = state.frames.all_by(it => it.in_visit).under(visit_id).keys()
+  prove every id in ids {
+    state.frames.row(id) is some(frame) and frame.visit == visit_id
+  }
+
+  prove every id: Text {
+    if state.frames.row(id) is some(frame) and frame.visit == visit_id { ids.has(id) }
+  }
+
+  for done, id in ids {
+    invariant every other: Text {
+      if ids[..done].has(other) {
+        state.frames.row(other) is some(moved)
+          and moved.visit == into
+          and moved.camera == (old state).frames.row(other)?.camera
+      } else {
+        identical(state.frames.row(other), (old state).frames.row(other))
+      }
+    }
+
+    _ = state.frames.update(id, frame => { frame.visit = into })
+  }
 }
 
 fn unreviewed_visit(state: State, id: Str) -> Visit {
   if state.visits.get(id) is some(visit) and visit.review == (Review {}) { return visit }
   panic("only unreviewed visits are in the `growing` index")
+}
+
+// ## Terms for claims
+
+// All that has changed is unreviewed visits of this camera, and which frames are in them.
+spec fn is_upload(was: State, now: State, camera: Str) -> Bool {
+  now.is_valid()
+    and (every id: Text {
+      identical(was.visits.row(id), now.visits.row(id))
+        or (is_free(was, id, camera) and is_free(now, id, camera))
+    })
+    and every id: Text {
+      identical(was.frames.row(id), now.frames.row(id))
+        or (now.frames.row(id) is some(frame)
+          and is_free(now, frame.visit, camera)
+          and if was.frames.row(id) is some(earlier) { is_free(was, earlier.visit, camera) })
+    }
+}
+
+// If there's a visit with this id, it's this camera's and nobody has reviewed it.
+spec fn is_free(state: State, id: Str, camera: Str) -> Bool {
+  if state.visits.row(id) is some(visit) { visit.camera == camera and not visit.review.has_begun }
 }

@@ -153,6 +153,14 @@ pub State is saved_state.Stored {
 
     tx.guard_rule("no frame joins or leaves a reviewed visit", reviewed_frames_stay)
 
+    // The rule above goes by this mark.
+    reviews_are_marked = visits.all_changes(before.visits, (_, was, now) => {
+      review = now?.review else Review {}
+      review.has_begun or (review == (Review {}) and was?.review.has_begun != true)
+    })
+
+    tx.guard_rule("a reviewed visit is marked so for good", reviews_are_marked)
+
     only_own_vote = visits.all_changes(before.visits, (_, was, now) => {
       keeps_votes(was, now, tx.user_id) and keeps_votes(now, was, tx.user_id)
     })
@@ -198,6 +206,15 @@ pub State is saved_state.Stored {
     closed_stay = visits.all_old_rows(before.visits, visit => visit.review.field_check is none)
     kept_closed_stay = tx.keeps_rule("a closed case never changes", closed_stay)
     proved require kept_closed_stay
+
+    // These rules are proved too, but their proofs need to know about rows that a change doesn't
+    // read.
+    if not tx.skips_proof {
+      proved require if before.is_valid() { after.is_valid() }
+      proved require if before.is_valid() { frames_stay }
+      proved require if before.is_valid() { reviewed_frames_stay }
+      proved require if before.is_valid() { reviews_are_marked }
+    }
   }
 }
 
@@ -212,3 +229,19 @@ fn keeps_votes(one: Visit?, other: Visit?, reviewer: Str) -> Bool {
     id == reviewer or (other is some(it) and it.review.votes.get(id) == label)
   })
 }
+
+// ## Terms for claims
+
+// This holds on a new server, and `rules` has every change prove that it still does.
+pub spec fn State.is_valid(self) -> Bool {
+  (every id: Text {
+    if @frames.row(id) is some(frame) {
+      @visits.row(frame.visit) is some(visit) and visit.camera == frame.camera
+    }
+  })
+    and every id: Text {
+      if @visits.row(id) is some(visit) { visit.review.has_begun or visit.review == (Review {}) }
+    }
+}
+
+pub proof fn a_new_state_is_valid() { claim State {}.is_valid() }

@@ -86,6 +86,17 @@ test "frames stay in their visits, and a reviewed visit takes no more" {
     == "a visit counts the frames that are in it"
 }
 
+test "a reviewed visit can't pass for one that may take frames" {
+  rule = "a reviewed visit is marked so for good"
+  expect broken_by(:admin, state => change(edit state, "voted", review => review.has_begun = false))
+    == rule
+  expect broken_by(:admin, state => change(edit state, "voted", review => review = Review {}))
+    == rule
+  expect broken_by(:volunteer, state => {
+    change(edit state, "fresh", review => review.votes["bo"] = Kind.kiwi.label())
+  }) == rule
+}
+
 test "a reviewer can change only their own vote" {
   rule = "a reviewer can change only their own vote"
   expect broken_by(:volunteer, state => vote(edit state, "voted", "bo", :bat)) == ""
