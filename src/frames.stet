@@ -62,9 +62,11 @@ fn add_frames(
   frames: [NewFrame],
 ) -> List<Text> {
   claim if succeeds and (old state).is_valid() { is_upload(old state, state, camera) }
+  claim if succeeds { keeps_reviews(old state, state) }
 
   var ids = List<Text>()
   for new in frames {
+    invariant keeps_reviews(old state, state)
     invariant if (old state).is_valid() { is_upload(old state, state, camera) }
 
     ids.push(add_frame(edit state, edit tx, camera, area, new))
@@ -76,6 +78,7 @@ fn add_frames(
 // Returns the frame's id. A frame that was already sent is left as it is.
 fn add_frame(edit state: State, edit tx: Tx, camera: Str, area: Str, new: NewFrame) -> Text {
   claim if succeeds and (old state).is_valid() { is_upload(old state, state, camera) }
+  claim keeps_reviews(old state, state)
 
   NewFrame { taken_at, image_url } = new
   if state.frames.find(it => it.image, (camera, image_url)) is some((id, existing)) {
@@ -96,6 +99,7 @@ fn add_frame(edit state: State, edit tx: Tx, camera: Str, area: Str, new: NewFra
   }
 
   for (nearby_id, _) in nearby {
+    invariant keeps_reviews(old state, state)
     invariant if (old state).is_valid() { is_upload(old state, state, camera) }
     invariant state.visits.row(visit_id) is not none and is_free(state, visit_id, camera)
     invariant every (other_id, _) in nearby { is_free(state, other_id, camera) }
@@ -208,4 +212,15 @@ spec fn is_upload(was: State, now: State, camera: Str) -> Bool {
 // If there's a visit with this id, it's this camera's and nobody has reviewed it.
 spec fn is_free(state: State, id: Str, camera: Str) -> Bool {
   if state.visits.row(id) is some(visit) { visit.camera == camera and not visit.review.has_begun }
+}
+
+spec fn keeps_reviews(was: State, now: State) -> Bool {
+  every id: Text {
+    (earlier, later) = (was.visits.row(id), now.visits.row(id))
+    identical(earlier, later) or (is_blank(earlier) and is_blank(later))
+  }
+}
+
+spec fn is_blank(visit: Visit?) -> Bool {
+  if visit is some(it) { it.review == (Review {}) }
 }

@@ -170,7 +170,7 @@ fn Review.recount(edit self, place: Place) {
 // ## Terms for claims
 
 // In a sanctuary, a label that doesn't rule out every predator.
-spec fn is_alarm(place: Place, label: Label) -> Bool {
+pub spec fn is_alarm(place: Place, label: Label) -> Bool {
   place.is_sanctuary and any predator in place.predators { not conflict(label, predator) }
 }
 

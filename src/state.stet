@@ -2,9 +2,9 @@
 import server/saved_state { Tx }
 import server/store
 import ./access { Role }
-import ./labels { Label }
+import ./labels { Label, conflict, lies_in }
 import ./names { Name }
-import ./review { Place, Review, Status }
+import ./review { Place, Review, Status, is_alarm }
 
 pub data Area { name: Name, is_sanctuary: Bool }
 
@@ -14,7 +14,11 @@ pub data Camera { name: Name, area: Text }
 pub data Taxon { name: Name, ancestors: List<Text>, is_predator: Bool }
   where ancestors.size < labels.max_depth
 
-pub fn Taxon.label(self, id: Str) -> Label { Label { path: @ancestors + [copy id] } }
+pub fn Taxon.label(self, id: Str) -> Label {
+  claim result.path == @ancestors + [id]
+
+  Label { path: @ancestors + [copy id] }
+}
 
 pub data TaxonIndexes { predator: store.Index<Int> }
 
@@ -87,10 +91,18 @@ pub State is store.Tables
 pub fn State.label(self, id: Str) -> Label? { (try @taxa.get(id)).label(id) }
 
 pub fn State.predators(self) -> List<Label> {
+  claim every label: Label {
+    (any predator in result { not conflict(label, predator) }) == @is_possible_predator(label)
+  }
+
   @taxa.all_with_key(it => it.predator, 1).to_list().map(((id, taxon)) => taxon.label(id))
 }
 
 pub fn State.place(self, area_id: Str) -> Place {
+  claim every label: Label {
+    is_alarm(result, label) == (@is_sanctuary(area_id) and @is_possible_predator(label))
+  }
+
   area = @areas.get(area_id) else panic("an area is never removed")
   known = @listings.all().under(area_id).values().map(listing => listing.label)
   Place { is_sanctuary: area.is_sanctuary, predators: @predators(), known }
@@ -178,13 +190,14 @@ pub State is saved_state.Stored {
 
     predators_are_reported = visits.all_changes(before.visits, (_, was, now) => {
       visit = now else return true
-      vote = visit.review.votes.get(tx.user_id) else return true
-      is_old = was is some(earlier) and earlier.review.votes.get(tx.user_id) == vote
-      is_old or visit.review.report is not none or not before.place(visit.area).needs_ranger(vote)
+      earlier = was?.review else Review {}
+      (earlier.votes == visit.review.votes and earlier.ruling == visit.review.ruling)
+        or visit.review.report is not none
+        or not after.any_needs_ranger(visit.area, labels_at_stake(earlier, visit.review))
     })
 
     kept_predators_are_reported = tx.keeps_rule(
-      "a vote for a possible predator in a sanctuary raises a report",
+      "a vote or ruling for a possible predator in a sanctuary raises a report",
       predators_are_reported,
     )
     proved require kept_predators_are_reported
@@ -218,6 +231,24 @@ pub State is saved_state.Stored {
   }
 }
 
+// A change to a visit's votes or ruling puts these at stake: each vote from before or after it, and
+// any new ruling.
+fn labels_at_stake(was: Review, now: Review) -> List<Label> {
+  var at_stake = was.votes.values() + now.votes.values()
+  if now.ruling is some(ruling) and was.ruling != ruling { at_stake.push(ruling.label) }
+  at_stake
+}
+
+// The claim holds this to the rows, so a slip in a lookup can't blind the rule along with the
+// routes.
+fn State.any_needs_ranger(self, area_id: Str, seen: [Label]) -> Bool {
+  claim result == (@is_sanctuary(area_id) and any label in seen { @is_possible_predator(label) })
+
+  if @areas.get(area_id)?.is_sanctuary != true { return false }
+  predators = @predators()
+  seen.any(label => label.may_be_predator(predators))
+}
+
 fn is_reviewed(state: State, visit_id: Text?) -> Bool {
   visit_id is some(id) and state.visits.get(id) is some(visit) and visit.review.has_begun
 }
@@ -245,3 +276,15 @@ pub spec fn State.is_valid(self) -> Bool {
 }
 
 pub proof fn a_new_state_is_valid() { claim State {}.is_valid() }
+
+// These read the rows themselves, and use none of the indexes or lookups that the routes do.
+
+spec fn State.is_sanctuary(self, area_id: Str) -> Bool {
+  @areas.row(area_id) is some(area) and area.is_sanctuary
+}
+
+spec fn State.is_possible_predator(self, label: Label) -> Bool {
+  any id: Text {
+    @taxa.row(id) is some(taxon) and taxon.is_predator and not conflict(label, taxon.label(id))
+  }
+}

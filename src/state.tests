@@ -5,6 +5,7 @@ import ./review { FieldCheck, Ruling }
 import ./small_tree { Kind }
 
 const now = Moment.epoch()
+const unreported = "a vote or ruling for a possible predator in a sanctuary raises a report"
 
 fn add_frame(edit state: State, id: Str, visit: Str) {
   state.frames.put(id, Frame { camera: "fence", visit, taken_at: now, image_url: id })
@@ -59,7 +60,10 @@ fn sample() -> State {
 
 // Returns the name of the rule that stops Bo from making this edit in that role, or else "".
 fn broken_by(role: Role, make_edit: fn(edit State)) -> Text {
-  before = sample()
+  broken_from(sample(), role, make_edit)
+}
+
+fn broken_from(before: State, role: Role, make_edit: fn(edit State)) -> Text {
   var after = copy before, tx = saved_state.fake_tx("bo", now, role.rank)
   make_edit(edit after)
   saved_state.run_rules(before, after, edit tx)
@@ -106,12 +110,33 @@ test "a reviewer can change only their own vote" {
     == rule
 }
 
-test "a vote for a possible predator in a sanctuary raises a report" {
-  expect broken_by(:volunteer, state => vote(edit state, "voted", "bo", :mammal)) == ""
+test "a vote or ruling for a possible predator in a sanctuary raises a report" {
+  kind = each(Kind.all)
+  expected = if kind is :animal | :mammal | :mustelid | :stoat | :weasel { unreported } else { "" }
+  expect broken_by(:volunteer, state => vote(edit state, "voted", "bo", kind)) == ""
   expect broken_by(
     :volunteer,
-    state => change(edit state, "voted", review => review.votes["bo"] = Kind.mammal.label()),
-  ) == "a vote for a possible predator in a sanctuary raises a report"
+    state => change(edit state, "voted", review => review.votes["bo"] = kind.label()),
+  ) == expected
+
+  ruling = Ruling { by: "bo", at: now, label: kind.label(), note: "" }
+  expect broken_by(:expert, state => change(edit state, "voted", review => review.ruling = ruling))
+    == expected
+}
+
+test "a vote from before its label was a predator can't be outvoted or withdrawn unreported" {
+  var before = sample()
+  vote(edit before, "fresh", "bo", :kiwi)
+  expect before.taxa.update("brown-kiwi", taxon => { taxon.is_predator = true })
+
+  expect broken_from(before, :volunteer, state => vote(edit state, "voted", "bo", :nothing)) == ""
+  expect broken_from(before, :volunteer, state => {
+    change(edit state, "voted", review => review.votes["bo"] = Kind.nothing.label())
+  }) == unreported
+
+  expect broken_from(before, :volunteer, state => {
+    change(edit state, "fresh", review => review.votes.clear())
+  }) == unreported
 }
 
 test "only a ranger ends a report, and then for good" {
