@@ -61,6 +61,7 @@ fn add_frames(
   area: Str,
   frames: [NewFrame],
 ) -> List<Text> {
+  proved require state.cameras.row(camera)?.area == area
   claim if succeeds and (old state).is_valid() { is_upload(old state, state, camera) }
   claim if succeeds { keeps_reviews(old state, state) }
 
@@ -77,6 +78,7 @@ fn add_frames(
 
 // Returns the frame's id. A frame that was already sent is left as it is.
 fn add_frame(edit state: State, edit tx: Tx, camera: Str, area: Str, new: NewFrame) -> Text {
+  proved require state.cameras.row(camera)?.area == area
   claim if succeeds and (old state).is_valid() { is_upload(old state, state, camera) }
   claim keeps_reviews(old state, state)
 

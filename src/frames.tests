@@ -1,5 +1,6 @@
 import server/scenarios
 import ./scenes { add_sites, appoint, log_in, send_frames, sign_up, with_server }
+import ./state { Camera }
 
 fn frame_at(second: Int, image: Int) -> NewFrame {
   NewFrame { taken_at: Moment.from_seconds(second), image_url: "https://img.example/{image}" }
@@ -8,6 +9,7 @@ fn frame_at(second: Int, image: Int) -> NewFrame {
 // Returns each visit's first second, last second and number of frames, earliest first.
 fn visits_of(seconds: [Int]) -> List<(Int, Int, Int)> {
   var state = State {}, tx = saved_state.fake_tx("uma", Moment.epoch())
+  state.cameras.put("ridge", Camera { name: "Ridge", area: "hills" })
   for image, second in seconds {
     _ = add_frame(edit state, edit tx, "ridge", "hills", frame_at(second, image))
   }

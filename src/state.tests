@@ -80,6 +80,37 @@ test "areas, cameras and taxa stay where they are" {
   expect broken_by(:admin, state => state.taxa.remove("kea")) == "a taxon is never moved or removed"
 }
 
+test "a visit can't be moved out of its sanctuary" {
+  rule = "a visit stays with its camera, in that camera's area"
+  expect broken_by(:admin, state => {
+    _ = state.visits.update("voted", visit => { visit.area = "island" })
+  }) == rule
+
+  expect broken_by(:admin, state => {
+    state.cameras.put("jetty", Camera { name: "Jetty", area: "island" })
+    _ = state.visits.update("voted", visit => {
+      visit.camera = "jetty"
+      visit.area = "island"
+    })
+  }) == rule
+}
+
+test "a predator can't be hidden by giving it the wrong path" {
+  polecat = Taxon { name: "Polecat", ancestors: ["animal", "mustelid"], is_predator: false }
+  expect broken_by(:expert, state => state.taxa.put("polecat", polecat))
+    == "a taxon has its parent's path"
+
+  rule = "a vote or ruling has a label from the tree"
+  label = Label { path: ["animal", "stoat"] }
+  ruling = Ruling { by: "bo", at: now, label, note: "" }
+  expect broken_by(
+    :expert,
+    state => change(edit state, "voted", review => review.votes["bo"] = label),
+  ) == rule
+  expect broken_by(:expert, state => change(edit state, "voted", review => review.ruling = ruling))
+    == rule
+}
+
 test "frames stay in their visits, and a reviewed visit takes no more" {
   expect broken_by(:uploader, state => add_frame(edit state, "new", "fresh")) == ""
   expect broken_by(:uploader, state => add_frame(edit state, "new", "voted"))

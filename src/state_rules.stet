@@ -27,11 +27,30 @@ pub State is saved_state.Stored {
     kept_taxa_stay = tx.keeps_rule("a taxon is never moved or removed", taxa_stay)
     proved require kept_taxa_stay
 
+    taxa_have_parents = taxa.all_new_values(
+      before.taxa,
+      taxon => taxon.ancestors,
+      ancestors => {
+        parent = ancestors.last() else return true
+        after.label(parent)?.path == ancestors
+      },
+    )
+
+    kept_taxa_have_parents = tx.keeps_rule("a taxon has its parent's path", taxa_have_parents)
+    proved require kept_taxa_have_parents
+
     only_experts_list =
       listings.all_changes(before.listings, (_, _, _) => tx.role == Role.expert.rank)
     kept_only_experts_list =
       tx.keeps_rule("only an expert can change what's known in an area", only_experts_list)
     proved require kept_only_experts_list
+
+    visits_stay = visits.all_changes(before.visits, (_, was, now) => {
+      visit = now else return true
+      cameras.get(visit.camera)?.area == visit.area and (was is none or was?.camera == visit.camera)
+    })
+
+    tx.guard_rule("a visit stays with its camera, in that camera's area", visits_stay)
 
     frames_stay = frames.all_changes(before.frames, (_, _, now) => {
       now is some(frame) and visits.get(frame.visit)?.camera == frame.camera
@@ -58,8 +77,8 @@ pub State is saved_state.Stored {
 
     // The rule above goes by this mark.
     reviews_are_marked = visits.all_changes(before.visits, (_, was, now) => {
-      review = now?.review else Review {}
-      review.has_begun or (review == (Review {}) and was?.review.has_begun != true)
+      review = review_of(now)
+      review.has_begun or (review == (Review {}) and not review_of(was).has_begun)
     })
 
     tx.guard_rule("a reviewed visit is marked so for good", reviews_are_marked)
@@ -79,9 +98,20 @@ pub State is saved_state.Stored {
       tx.keeps_rule("only an expert can rule on a visit", only_experts_decide)
     proved require kept_only_experts_decide
 
+    // A stoat with any other path wouldn't be recognized as a predator.
+    labels_are_real = visits.all_changes(before.visits, (_, was, now) => {
+      (earlier, review) = (review_of(was), review_of(now))
+      after.is_old_or_in_tree(earlier.votes.get(tx.user_id), review.votes.get(tx.user_id))
+        and after.is_old_or_in_tree(earlier.ruling?.label, review.ruling?.label)
+    })
+
+    kept_labels_are_real =
+      tx.keeps_rule("a vote or ruling has a label from the tree", labels_are_real)
+    proved require kept_labels_are_real
+
     predators_are_reported = visits.all_changes(before.visits, (_, was, now) => {
       visit = now else return true
-      earlier = was?.review else Review {}
+      earlier = review_of(was)
       (earlier.votes == visit.review.votes and earlier.ruling == visit.review.ruling)
         or visit.review.report is not none
         or not after.any_needs_ranger(visit.area, labels_at_stake(earlier, visit.review))
@@ -115,11 +145,20 @@ pub State is saved_state.Stored {
     // read.
     if not tx.skips_proof {
       proved require if before.is_valid() { after.is_valid() }
+      proved require if before.is_valid() { visits_stay }
       proved require if before.is_valid() { frames_stay }
       proved require if before.is_valid() { reviewed_frames_stay }
       proved require if before.is_valid() { reviews_are_marked }
     }
   }
+}
+
+// A visit that doesn't exist yet, or no longer does, counts as unreviewed.
+fn review_of(visit: Visit?) -> Review { visit?.review else Review {} }
+
+fn State.is_old_or_in_tree(self, was: Label?, now: Label?) -> Bool {
+  label = now else return true
+  was == label or @label(label.id()) == label
 }
 
 // A change to a visit's votes or ruling puts these at stake: each vote from before or after it, and
@@ -162,7 +201,10 @@ pub spec fn State.is_valid(self) -> Bool {
     }
   })
     and every id: Text {
-      if @visits.row(id) is some(visit) { visit.review.has_begun or visit.review == (Review {}) }
+      if @visits.row(id) is some(visit) {
+        @cameras.row(visit.camera)?.area == visit.area
+          and (visit.review.has_begun or visit.review == (Review {}))
+      }
     }
 }
 
