@@ -62,9 +62,7 @@ fn has_conflict_within(votes: [Label], group: Label) -> Bool {
 }
 
 pub fn of(votes: [Label]) -> Consensus {
-  claim (result is :undecided) == (votes.size < 3)
-  claim (result is :disputed) == are_in_dispute(votes)
-  claim every label: Label { (result == :agreed(label)) == settles_at(votes, label) }
+  claim adds_up_to(votes, result)
 
   // Three reviewers who saw something else are never overruled without an expert.
   claim if result is :agreed(label) {
@@ -143,6 +141,12 @@ pub spec fn are_in_dispute(votes: [Label]) -> Bool {
   }
 
   votes.size >= 3 and (is_any_contested or is_nothing_shared)
+}
+
+pub spec fn adds_up_to(votes: [Label], consensus: Consensus) -> Bool {
+  (consensus is :undecided) == (votes.size < 3)
+    and (consensus is :disputed) == are_in_dispute(votes)
+    and every label: Label { (consensus == :agreed(label)) == settles_at(votes, label) }
 }
 
 // ## Proofs

@@ -4,9 +4,10 @@ part state_rules
 import server/saved_state { Tx }
 import server/store
 import ./access { Role }
+import ./consensus { adds_up_to, are_in_dispute }
 import ./labels { Label, conflict, lies_in }
 import ./names { Name }
-import ./review { Place, Review, Status, is_alarm }
+import ./review { Place, Review, Status, is_alarm, shows_its_votes }
 
 pub data Area { name: Name, is_sanctuary: Bool }
 

@@ -1,5 +1,6 @@
 // These break each rule in `State.rules` on purpose. The routes never do, so nothing else would
 // notice if a rule were weakened or removed.
+import ./consensus { Consensus }
 import ./first_taxa
 import ./review { FieldCheck, Ruling }
 import ./small_tree { Kind }
@@ -168,6 +169,32 @@ test "a vote from before its label was a predator can't be outvoted or withdrawn
   expect broken_from(before, :volunteer, state => {
     change(edit state, "fresh", review => review.votes.clear())
   }) == unreported
+}
+
+// The sample, where three people have voted on "fresh". The last of them is Bo.
+fn sample_with_votes(kinds: [Kind; 3]) -> State {
+  var state = sample()
+  for i, reviewer in ["ann", "cy", "bo"] { vote(edit state, "fresh", reviewer, kinds[i]) }
+  state
+}
+
+test "nobody takes a dispute from the experts, except by a vote that ends it" {
+  rule = "a visit shows what its current votes add up to"
+  disputed = sample_with_votes([:nothing, :nothing, :kiwi])
+  (role, consensus) = (each(Role.all), each(Consensus.undecided, :agreed(Kind.nothing.label())))
+  expect broken_from(disputed, role, state => {
+    change(edit state, "fresh", review => review.consensus = consensus)
+  }) == rule
+
+  expect broken_from(disputed, role, state => vote(edit state, "fresh", "bo", :nothing)) == ""
+}
+
+test "a visit can't stay settled once a vote puts it in dispute" {
+  settled = sample_with_votes([:nothing, :nothing, :nothing])
+  expect broken_from(settled, :volunteer, state => vote(edit state, "fresh", "bo", :kiwi)) == ""
+  expect broken_from(settled, :volunteer, state => {
+    change(edit state, "fresh", review => review.votes["bo"] = Kind.kiwi.label())
+  }) == "a visit shows what its current votes add up to"
 }
 
 test "only a ranger ends a report, and then for good" {

@@ -90,6 +90,18 @@ pub State is saved_state.Stored {
     kept_only_own_vote = tx.keeps_rule("a reviewer can change only their own vote", only_own_vote)
     proved require kept_only_own_vote
 
+    // Votes that haven't changed aren't counted again, since one change may settle thousands of
+    // visits.
+    votes_are_counted = visits.all_changes(before.visits, (_, was, now) => {
+      (earlier, review) = (review_of(was), review_of(now))
+      (earlier.votes == review.votes and earlier.consensus == review.consensus)
+        or review.consensus == consensus.of(review.votes.values())
+    })
+
+    kept_votes_are_counted =
+      tx.keeps_rule("a visit shows what its current votes add up to", votes_are_counted)
+    proved require kept_votes_are_counted
+
     only_experts_decide = visits.all_changes(before.visits, (_, was, now) => {
       now?.review.ruling == was?.review.ruling or tx.role == Role.expert.rank
     })
@@ -204,8 +216,18 @@ pub spec fn State.is_valid(self) -> Bool {
       if @visits.row(id) is some(visit) {
         @cameras.row(visit.camera)?.area == visit.area
           and (visit.review.has_begun or visit.review == (Review {}))
+          and adds_up_to(visit.review.votes.values(), visit.review.consensus)
       }
     }
 }
 
 pub proof fn a_new_state_is_valid() { claim State {}.is_valid() }
+
+pub proof fn no_visit_is_settled_while_in_dispute(state: State, id: Text) {
+  require state.is_valid()
+
+  claim if state.visits.row(id) is some(visit) { shows_its_votes(visit.review) }
+  claim if state.visits.row(id) is some(visit) and are_in_dispute(visit.review.votes.values()) {
+    visit.review.status() is :disputed | :decided | :with_ranger | :closed
+  }
+}
