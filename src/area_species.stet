@@ -5,9 +5,10 @@ import server/http { Request, Response, SignedIn, Staff }
 import server/saved_state { Tx }
 import server/verbs { Verbs }
 import ./access
-import ./labels { Label }
+import ./labels { Label, lies_in }
 import ./paging { Page, Wanted }
-import ./state { Listing, State, database }
+import ./review { Review }
+import ./state { Listing, State, Visit, database }
 
 pub fn add_routes(edit router: http.Router<Text>) {
   router.read("GET /areas/:id/species", list_species)
@@ -21,18 +22,31 @@ const max_settled_at_once = 5_000
 
 // Puts an animal on an area's list, and settles the visits that were only waiting for that.
 pub fn add(edit state: State, tx: Tx, area: Str, label: Label, limit: Int = max_settled_at_once) {
-  if not state.listings.has((area, label.id())) {
-    state.listings.insert((area, label.id()), Listing { label, by: tx.user_id, at: tx.now })
-  }
+  key = (area, label.id())
+  listing = state.listings.get(key) else Listing { label, by: tx.user_id, at: tx.now }
+  if not state.listings.has(key) { state.listings.insert(key, listing) }
 
-  // A known stoat makes "mustelid" old news too.
-  waiting = label.path.flat_map(group => {
+  settle_waiting(edit state, area, listing.label, limit)
+}
+
+fn settle_waiting(edit state: State, area: Str, listed: Label, limit: Int) {
+  claim identical(state, State { ..old state, visits: state.visits })
+  claim only_settles(old state, state, area, listed)
+
+  for id in waiting_for(state, area, listed, limit).first_items(limit) {
+    invariant only_settles(old state, state, area, listed)
+
+    _ = state.visits.update(id, visit => visit.review.clear_news(listed))
+  }
+}
+
+// A known stoat makes "mustelid" old news too.
+fn waiting_for(state: State, area: Str, listed: Label, limit: Int) -> List<Text> {
+  claim every id in result { state.visits.row(id)?.area == area }
+
+  listed.path.flat_map(group => {
     state.visits.all_with_key(it => it.news, (area, group)).limit(limit).keys()
   })
-
-  for id in waiting.first_items(limit) {
-    _ = state.visits.update(id, visit => visit.review.clear_news())
-  }
 }
 
 data ListingReply is Json { taxon: Text, listed_at: Moment }
@@ -73,4 +87,22 @@ fn delete_species(caller: Staff<Text>, request: Request, id: Str, taxon: Str) ->
     state.listings.remove((id, taxon))
     http.empty(204)
   })
+}
+
+// ## Terms for claims
+
+// Each visit that has changed was waiting in this area for this animal, and is now settled.
+spec fn only_settles(was: State, now: State, area: Str, listed: Label) -> Bool {
+  every id: Text {
+    identical(was.visits.row(id), now.visits.row(id))
+      or (was.visits.row(id) is some(visit)
+        and visit.area == area
+        and visit.review.status() == :new_to_area
+        and visit.review.consensus is :agreed(label)
+        and lies_in(listed, label)
+        and identical(
+          now.visits.row(id),
+          some(Visit { ..visit, review: Review { ..visit.review, is_news: false } }),
+        ))
+  }
 }

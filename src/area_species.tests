@@ -1,7 +1,6 @@
 import server/scenarios
-import ./review { Review }
 import ./small_tree { Kind }
-import ./state { Visit, queue_key }
+import ./state { queue_key }
 import ./scenes { Team, add_visit, cast, make_known, standing, with_network }
 
 // Has all three volunteers give a new visit the same label, and returns its path.

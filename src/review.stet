@@ -146,12 +146,13 @@ pub fn Review.close(edit self, field_check: FieldCheck) {
   @field_check = field_check
 }
 
-// Settles a visit that was waiting for its animal to be put on the area's list.
-pub fn Review.clear_news(edit self) {
+// Settles the visit if it was waiting for this animal, which is now on the area's list.
+pub fn Review.clear_news(edit self, listed: Label) {
   require @status() == :new_to_area
-  claim @status() == :settled
+  claim @label() is some(label)
+    and @status() == if lies_in(listed, label) { :settled } else { :new_to_area }
 
-  @is_news = false
+  if @consensus is :agreed(label) and listed.is_within(label) { @is_news = false }
 }
 
 // Since a vote was cast, its area may have become a sanctuary, or its label a possible predator.

@@ -34,6 +34,20 @@ pub TaxonIndexes is store.Indexes<Text, Taxon> {
 // An animal on an area's list, and the expert who put it there.
 pub data Listing { label: Label, by: Text, at: Moment }
 
+// A listing is found by its area with its taxon, or with any group above that.
+pub data ListingIndexes { within: store.Index<(Text, Text)> }
+
+pub ListingIndexes is store.Indexes<(Text, Text), Listing> {
+  fn add_keys(edit self, key: (Text, Text), listing: Listing) {
+    claim every found: (Text, Text) {
+      @within.has(found)
+        == ((old @within).has(found) or (found.0 == key.0 and listing.label.path.has(found.1)))
+    }
+
+    for group in listing.label.path { @within.add((key.0, group)) }
+  }
+}
+
 pub data Frame { camera: Text, visit: Text, taken_at: Moment, image_url: Text }
 
 pub data FrameIndexes { image: store.Index<(Text, Text)>, in_visit: store.Index<(Text, Moment)> }
@@ -84,7 +98,8 @@ pub type State {
   pub areas: store.Table<Text, Area> = store.Table(),
   pub cameras: store.Table<Text, Camera> = store.Table(),
   pub taxa: store.Table<Text, Taxon, store.InMemory, TaxonIndexes> = store.Table(),
-  pub listings: store.Table<(Text, Text), Listing> = store.Table(),  // by area and taxon
+  // The key of a listing is its area and taxon.
+  pub listings: store.Table<(Text, Text), Listing, store.InMemory, ListingIndexes> = store.Table(),
   pub frames: store.Table<Text, Frame, store.InMemory, FrameIndexes> = store.Table(),
   pub visits: store.Table<Text, Visit, store.InMemory, VisitIndexes> = store.Table(),
 }
@@ -106,9 +121,26 @@ pub fn State.place(self, area_id: Str) -> Place {
     is_alarm(result, label) == (@is_sanctuary(area_id) and @is_possible_predator(label))
   }
 
+  claim every label: Label {
+    (any animal in result.known { lies_in(animal, label) }) == @lists(area_id, label)
+  }
+
   area = @areas.get(area_id) else panic("an area is never removed")
-  known = @listings.all().under(area_id).values().map(listing => listing.label)
-  Place { is_sanctuary: area.is_sanctuary, predators: @predators(), known }
+  Place { is_sanctuary: area.is_sanctuary, predators: @predators(), known: @known_in(area_id) }
+}
+
+fn State.known_in(self, area_id: Str) -> List<Label> {
+  claim every label: Label {
+    (any animal in result { lies_in(animal, label) }) == @lists(area_id, label)
+  }
+
+  rows = @listings.all().under(area_id).to_list()
+  prove every (key, listing) in rows { key.0 == area_id and @listings.row(key) == listing }
+  prove every key: (Text, Text) {
+    if key.0 == area_id and @listings.row(key) is some(listing) { rows.has((key, listing)) }
+  }
+
+  rows.map(((_, listing)) => listing.label)
 }
 
 pub const database = saved_state.Database<State>.new()
@@ -123,5 +155,12 @@ spec fn State.is_sanctuary(self, area_id: Str) -> Bool {
 spec fn State.is_possible_predator(self, label: Label) -> Bool {
   any id: Text {
     @taxa.row(id) is some(taxon) and taxon.is_predator and not conflict(label, taxon.label(id))
+  }
+}
+
+// Whether something within the label is on the area's list.
+pub spec fn State.lists(self, area_id: Str, label: Label) -> Bool {
+  any key: (Text, Text) {
+    key.0 == area_id and @listings.row(key) is some(listing) and lies_in(listing.label, label)
   }
 }

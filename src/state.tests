@@ -6,6 +6,7 @@ import ./review { FieldCheck, Ruling }
 import ./small_tree { Kind }
 
 const now = Moment.epoch()
+const unlisted = "an agreed visit settles exactly if its animal is listed"
 const unreported = "a vote or ruling for a possible predator in a sanctuary raises a report"
 
 fn add_frame(edit state: State, id: Str, visit: Str) {
@@ -195,6 +196,34 @@ test "a visit can't stay settled once a vote puts it in dispute" {
   expect broken_from(settled, :volunteer, state => {
     change(edit state, "fresh", review => review.votes["bo"] = Kind.kiwi.label())
   }) == "a visit shows what its current votes add up to"
+}
+
+fn list(edit state: State, area: Str, kind: Kind) {
+  state.listings.put((area, kind.name), Listing { label: kind.label(), by: "bo", at: now })
+}
+
+test "a waiting visit is settled only by listing something within its label, in its own area" {
+  waiting = sample_with_votes([:bird, :bird, :bird])
+  (area, kind) = (each("valley", "island"), each(Kind.all))
+  expect broken_from(waiting, :expert, state => {
+    list(edit state, area, kind)
+    change(edit state, "fresh", review => review.is_news = false)
+  }) == if area == "valley" and kind is :bird | :kiwi { "" } else { unlisted }
+}
+
+test "a visit has to match its area's list only when its review changes" {
+  var settled = sample()
+  list(edit settled, "valley", :kiwi)
+  for reviewer in ["cy", "di"] { vote(edit settled, "voted", reviewer, :kiwi) }
+  expect broken_from(settled, :expert, state => {
+    change(edit state, "voted", review => review.is_news = true)
+  }) == unlisted
+
+  expect broken_from(settled, :expert, state => state.listings.remove(("valley", "kiwi"))) == ""
+  expect broken_from(settled, :expert, state => {
+    state.listings.remove(("valley", "kiwi"))
+    change(edit state, "voted", review => review.votes["bo"] = Kind.kiwi.label())
+  }) == unlisted
 }
 
 test "only a ranger ends a report, and then for good" {

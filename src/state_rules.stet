@@ -102,6 +102,19 @@ pub State is saved_state.Stored {
       tx.keeps_rule("a visit shows what its current votes add up to", votes_are_counted)
     proved require kept_votes_are_counted
 
+    // This looks only at visits that change, so taking an animal off a list doesn't unsettle any.
+    news_is_held = visits.all_changes(before.visits, (_, was, now) => {
+      visit = now else return true
+      status = visit.review.status()
+      if status is not :settled | :new_to_area or visit.review == review_of(was) { return true }
+      visit.review.label() is some(label)
+        and (status == :settled) == after.is_old_news(visit.area, label)
+    })
+
+    kept_news_is_held =
+      tx.keeps_rule("an agreed visit settles exactly if its animal is listed", news_is_held)
+    proved require kept_news_is_held
+
     only_experts_decide = visits.all_changes(before.visits, (_, was, now) => {
       now?.review.ruling == was?.review.ruling or tx.role == Role.expert.rank
     })
@@ -189,6 +202,17 @@ fn State.any_needs_ranger(self, area_id: Str, seen: [Label]) -> Bool {
   if @areas.get(area_id)?.is_sanctuary != true { return false }
   predators = @predators()
   seen.any(label => label.may_be_predator(predators))
+}
+
+fn State.is_old_news(self, area_id: Str, label: Label) -> Bool {
+  claim result == (label.path.size == 1 or @lists(area_id, label))
+
+  if label.is_top() { return true }
+  for row in @listings.all_with_key(it => it.within, (area_id, label.id())) {
+    if row.value().label.is_within(label) { return true }
+  }
+
+  false
 }
 
 fn is_reviewed(state: State, visit_id: Text?) -> Bool {
