@@ -1,5 +1,9 @@
-import server/scenarios
-import ./scenes { add_visit, appoint, cast, with_network }
+import json
+import server/scenarios { Reply, TestClient }
+import server/two_worlds
+import ./scenes {
+  Team, add_visit, appoint, cast, rule_on, set_up_network, with_network, with_server,
+}
 
 test "staff see who said what, and volunteers don't" with scenarios {
   with_network(team => {
@@ -24,4 +28,72 @@ test "staff see who said what, and volunteers don't" with scenarios {
       for secret in [ann_id, "burrow", "Trap"] { expect not outsider.get(visit).contains(secret) }
     }
   })
+}
+
+// ## Two worlds
+
+// Only `reported` gets a vote for a predator.
+data TwoVisits { quiet: Text, reported: Text }
+
+// Plays one scene with each secret, and expects every route to send the same bytes in both to Cy,
+// who is a volunteer, and to an uploader.
+fn expect_hidden(
+  first: concurrent fn(Team, TwoVisits) -> Reply,
+  second: concurrent fn(Team, TwoVisits) -> Reply,
+) {
+  two_worlds.run(with_server, worlds => {
+    team = set_up_network()
+    outsiders = [team.volunteers[2], appoint(team.admin, "uma", :uploader)]
+    (quiet, reported) = (add_visit(team.admin, "fence", 0), add_visit(team.admin, "fence", 600))
+    _ = worlds.secretly_either(
+      owner: team.expert,
+      outsiders,
+      () => first(team, TwoVisits { quiet, reported }),
+      () => second(team, TwoVisits { quiet, reported }),
+    )
+
+    for outsider in outsiders {
+      for visit in [quiet, reported] {
+        _ = cast(outsider, visit, "kiwi")
+        _ = outsider.delete("{visit}/vote")
+        _ = rule_on(outsider, visit, "kiwi")
+      }
+    }
+
+    worlds.also_get([
+      "/visits?limit=1", "/visits?unvoted=true", "/visits?status=with_ranger&area=valley",
+    ])
+  })
+}
+
+fn write_notes(team: Team, paths: TwoVisits, note: Str) -> Reply {
+  body = json.object().put("label", "kiwi").put("note", note)
+  expect team.expert.put("{paths.quiet}/ruling", body.finish()).status() == 200
+  _ = cast(team.volunteers[0], paths.reported, "stoat")
+  finding = body.put("found_predator", false).finish()
+  closed = team.ranger.post("{paths.reported}/field-check", finding)
+  expect closed.status() == 200
+  closed
+}
+
+test "no reply to a volunteer or an uploader depends on a note" with scenarios {
+  set_time_limit(5m)
+  expect_hidden(
+    (team, paths) => write_notes(team, paths, "The burrow is by trap 12.".pad_end(4_000, '.')),
+    (team, paths) => write_notes(team, paths, ""),
+  )
+}
+
+fn cast_votes(reporter: TestClient, other: TestClient, paths: TwoVisits) -> Reply {
+  _ = cast(reporter, paths.quiet, "kiwi")
+  _ = cast(other, paths.quiet, "bat")
+  cast(reporter, paths.reported, "stoat")
+}
+
+test "no reply to a volunteer or an uploader depends on who else voted or reported" with scenarios {
+  set_time_limit(5m)
+  expect_hidden(
+    (team, paths) => cast_votes(team.volunteers[0], team.volunteers[1], paths),
+    (team, paths) => cast_votes(team.ranger, team.volunteers[0], paths),
+  )
 }

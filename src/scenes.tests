@@ -51,20 +51,15 @@ pub data Team {
   volunteers: [TestClient; 3],
 }
 
-// Runs a scene on a server that has the sites of `add_sites`, and someone for each job.
-pub fn with_network(scene: fn(Team)) {
-  with_server(() => {
-    admin = log_in("admin")
-    add_sites(admin)
-    (expert, ranger) = (appoint(admin, "eva", :expert), appoint(admin, "rua", :ranger))
-    scene(Team {
-      admin,
-      expert,
-      ranger,
-      volunteers: [sign_up("ann"), sign_up("bo"), sign_up("cy")],
-    })
-  })
+// Adds the sites of `add_sites`, and someone for each job.
+pub fn set_up_network() -> Team {
+  admin = log_in("admin")
+  add_sites(admin)
+  (expert, ranger) = (appoint(admin, "eva", :expert), appoint(admin, "rua", :ranger))
+  Team { admin, expert, ranger, volunteers: [sign_up("ann"), sign_up("bo"), sign_up("cy")] }
 }
+
+pub fn with_network(scene: fn(Team)) { with_server(() => scene(set_up_network())) }
 
 // Sends one frame, and returns the path of its visit.
 pub fn add_visit(uploader: TestClient, camera: Str, second: Int) -> Text {
