@@ -17,6 +17,7 @@ import ./areas
 import ./cameras
 import ./first_taxa
 import ./frames
+import ./privacy
 import ./records
 import ./reviewing
 import ./state { database }

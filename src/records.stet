@@ -4,19 +4,26 @@ import json { Json }
 import server/http { Request, Staff }
 import server/verbs { Verbs }
 import ./access
-import ./state { database }
+import ./state { State, database }
 import ./visits
 
 pub fn add_routes(edit router: http.Router<Text>) {
   router.read("GET /visits/:id/record", show_record)
 }
 
-data VoteReply is Json { by: Text, label: Text }
-data ReportReply is Json { by: Text, at: Moment, label: Text }
-data RulingReply is Json { by: Text, at: Moment, label: Text, note: Text }
-data FieldCheckReply is Json { by: Text, at: Moment, label: Text, found_predator: Bool, note: Text }
+pub data VoteReply is Json { by: Text, label: Text }
+pub data ReportReply is Json { by: Text, at: Moment, label: Text }
+pub data RulingReply is Json { by: Text, at: Moment, label: Text, note: Text }
 
-data RecordReply {
+pub data FieldCheckReply is Json {
+  by: Text,
+  at: Moment,
+  label: Text,
+  found_predator: Bool,
+  note: Text,
+}
+
+pub data RecordReply {
   votes: List<VoteReply>,
   report: ReportReply?,
   ruling: RulingReply?,
@@ -26,8 +33,12 @@ data RecordReply {
 RecordReply is Json { writes_null = true }
 
 fn show_record(caller: Staff<Text>, request: Request, id: Str) -> RecordReply {
-  access.permit(caller.role, :see_records)
-  review = database.read(request, state => visits.find(state, id).1.review)
+  database.read(request, state => show(state, id, caller.role))
+}
+
+pub fn show(state: State, id: Str, rank: Int) -> RecordReply {
+  access.permit(rank, :see_records)
+  review = visits.find(state, id).1.review
   RecordReply {
     votes: review.votes.map((by, label) => VoteReply { by, label: label.id() }),
     report: review.report.map(it => ReportReply { by: it.by, at: it.at, label: it.label.id() }),

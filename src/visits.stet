@@ -23,7 +23,7 @@ pub fn find(state: State, id: Str) -> (Text, Visit) {
 
 pub data Tally is Json { label: Text, votes: Int }
 
-// It doesn't say who cast the other votes.
+// Any member may see this. privacy.stet proves that it gives away no note, and nobody's name.
 pub data VisitReply {
   id: Text,
   camera: Text,
@@ -39,11 +39,14 @@ pub data VisitReply {
 
 pub VisitReply is Json { writes_null = true }
 
-pub fn reply(id: Str, visit: Visit, viewer: Str) -> VisitReply {
+fn tally_of(taxa: [Str]) -> List<Tally> {
   var counts = Map<Text, Int>()
-  for _, label in visit.review.votes { counts.increment(label.id()) }
+  for taxon in taxa { counts.increment(taxon) }
   tally = counts.map((label, votes) => Tally { label, votes })
+  tally.sorted_by(line => (-line.votes, line.label[..]))
+}
 
+pub fn reply(id: Str, visit: Visit, viewer: Str) -> VisitReply {
   VisitReply {
     id,
     camera: visit.camera,
@@ -53,7 +56,7 @@ pub fn reply(id: Str, visit: Visit, viewer: Str) -> VisitReply {
     frame_count: visit.frame_count,
     status: visit.review.status(),
     label: visit.review.label()?.id(),
-    tally: tally.sorted_by(line => (-line.votes, line.label[..])),
+    tally: tally_of(visit.review.votes.map((_, label) => label.id())),
     my_vote: visit.review.votes.get(viewer)?.id(),
   }
 }
@@ -77,22 +80,24 @@ fn list_visits(caller: SignedIn<Text>, request: Request, search: Search) -> Page
 
     rows = state.visits.all_with_key(it => it.queue, queue_key(search.status, search.area))
     page = rows.page(search.from, search.limit, (id, visit) => {
-      if search.unvoted and visit.review.votes.has(caller.id) {
-        none
-      } else {
-        some(reply(id, visit, caller.id))
-      }
+      list_item(id, visit, caller.id, search.unvoted)
     })
 
     paging.reply(page)
   })
 }
 
+pub fn list_item(id: Str, visit: Visit, viewer: Str, only_unvoted: Bool) -> VisitReply? {
+  if only_unvoted and visit.review.votes.has(viewer) { none } else { reply(id, visit, viewer) }
+}
+
 fn show_visit(caller: SignedIn<Text>, request: Request, id: Str) -> VisitReply {
-  database.read(request, state => {
-    (current_id, visit) = find(state, id)
-    reply(current_id, visit, caller.id)
-  })
+  database.read(request, state => show(state, id, caller.id))
+}
+
+pub fn show(state: State, id: Str, viewer: Str) -> VisitReply {
+  (current_id, visit) = find(state, id)
+  reply(current_id, visit, viewer)
 }
 
 data FrameReply is Json { id: Text, taken_at: Moment, image_url: Text }

@@ -1,0 +1,87 @@
+// Proves that what a volunteer or an uploader is told about a visit doesn't depend on its notes, or
+// on who else reviewed it. Nothing calls this code. records.tests tries the same on every route.
+import error
+import ./access { Role }
+import ./labels { Label }
+import ./records
+import ./review { Review }
+import ./state { State, Visit }
+import ./visits
+
+// The votes as one viewer may know them: each label, and whether it's theirs.
+spec fn votes_look_alike(a: Map<Text, Label>, b: Map<Text, Label>, viewer: Str) -> Bool {
+  (ours, theirs) = (a.entry_list(), b.entry_list())
+  ours.size == theirs.size and every i in 0..ours.size {
+    ours[i].value == theirs[i].value and (ours[i].key == viewer) == (theirs[i].key == viewer)
+  }
+}
+
+// They may differ in their notes, in who cast the other votes, and in who reported, ruled or
+// checked and when.
+spec fn reviews_look_alike(a: Review, b: Review, viewer: Str) -> Bool {
+  votes_look_alike(a.votes, b.votes, viewer)
+    and a.has_begun == b.has_begun
+    and a.consensus == b.consensus
+    and a.is_news == b.is_news
+    and a.ruling?.label == b.ruling?.label
+    and a.report?.label == b.report?.label
+    and a.field_check?.label == b.field_check?.label
+}
+
+type Outcome<T> = replied(T) | refused(error.Error)
+
+fn outcome<T>(respond: fn() -> T fails error.Error) -> Outcome<T> {
+  :replied(respond() catch refusal { return :refused(refusal) })
+}
+
+// This covers GET /visits/:id and GET /visits/:id/record, for any id that's asked for.
+pub fn reading_tells_no_secret(
+  edit state: State,
+  viewer: Str,
+  role: Role,
+  asked_id: Str,
+  id: Str,
+  other: Review,
+) -> ProofOnly<Bool> fails nothing {
+  claim result
+
+  if role is not :volunteer | :uploader { return proof_only(true) }
+  visit = state.visits.get(id) else return proof_only(true)
+  shown = outcome(() => visits.show(state, asked_id, viewer))
+  record = outcome(() => records.show(state, asked_id, role.rank))
+
+  spec are_alike = reviews_look_alike(visit.review, other, viewer)
+  proof replies_are_the_same(id, visit, other, viewer)
+  state.visits.put(id, Visit { ..visit, review: other })
+  other_shown = outcome(() => visits.show(state, asked_id, viewer))
+  other_record = outcome(() => records.show(state, asked_id, role.rank))
+  proof_only(
+    if are_alike {
+      identical(shown, other_shown) and identical(record, other_record)
+    }
+  )
+}
+
+// GET /visits finds visits by their status and area, and sends each as a `list_item`.
+pub proof fn a_list_item_tells_no_secret(
+  id: Str,
+  visit: Visit,
+  other: Review,
+  viewer: Str,
+  only_unvoted: Bool,
+) {
+  require reviews_look_alike(visit.review, other, viewer)
+
+  claim visit.review.status() == other.status()
+  claim visits.list_item(id, visit, viewer, only_unvoted)
+    == visits.list_item(id, Visit { ..visit, review: other }, viewer, only_unvoted)
+}
+
+proof fn replies_are_the_same(id: Str, visit: Visit, other: Review, viewer: Str) {
+  claim if reviews_look_alike(visit.review, other, viewer) {
+    identical(
+      visit.review.votes.map((_, label) => label.id()),
+      other.votes.map((_, label) => label.id()),
+    ) and visit.review.votes.get(viewer) == other.votes.get(viewer)
+  }
+}
