@@ -4,7 +4,7 @@ import error
 import ./access { Role }
 import ./labels { Label }
 import ./records
-import ./review { Review }
+import ./review { Place, Refusal, Review }
 import ./state { State, Visit }
 import ./visits
 
@@ -51,7 +51,7 @@ pub fn reading_tells_no_secret(
   record = outcome(() => records.show(state, asked_id, role.rank))
 
   spec are_alike = reviews_look_alike(visit.review, other, viewer)
-  proof replies_are_the_same(id, visit, other, viewer)
+  proof tallies_are_the_same(visit.review, other, viewer)
   state.visits.put(id, Visit { ..visit, review: other })
   other_shown = outcome(() => visits.show(state, asked_id, viewer))
   other_record = outcome(() => records.show(state, asked_id, role.rank))
@@ -77,11 +77,52 @@ pub proof fn a_list_item_tells_no_secret(
     == visits.list_item(id, Visit { ..visit, review: other }, viewer, only_unvoted)
 }
 
-proof fn replies_are_the_same(id: Str, visit: Visit, other: Review, viewer: Str) {
-  claim if reviews_look_alike(visit.review, other, viewer) {
-    identical(
-      visit.review.votes.map((_, label) => label.id()),
-      other.votes.map((_, label) => label.id()),
-    ) and visit.review.votes.get(viewer) == other.votes.get(viewer)
+data Voted { review: Review, refusal: Refusal? = none }
+
+// With no label, this withdraws the viewer's vote.
+fn after_vote(before: Review, viewer: Str, label: Label?, place: Place, now: Moment) -> Voted {
+  var review = copy before
+  if label is some(seen) {
+    review.vote(viewer, seen, place, now) catch refusal { return Voted { review, refusal } }
+  } else {
+    review.withdraw(viewer, place, now) catch refusal { return Voted { review, refusal } }
+  }
+
+  Voted { review }
+}
+
+// A vote or a withdrawal is refused alike, and leaves the reviews looking alike. So by the proofs
+// above, neither its own reply nor any later one tells them apart.
+pub proof fn voting_tells_no_secret(
+  a: Review,
+  b: Review,
+  viewer: Str,
+  label: Label?,
+  place: Place,
+  now: Moment,
+) {
+  require reviews_look_alike(a, b, viewer)
+
+  claim if after_vote(a, viewer, label, place, now) returns ours
+      and after_vote(b, viewer, label, place, now) returns theirs {
+    ours.refusal == theirs.refusal and reviews_look_alike(ours.review, theirs.review, viewer)
+  }
+
+  if after_vote(a, viewer, label, place, now) returns ours
+      and after_vote(b, viewer, label, place, now) returns theirs {
+    prove a.votes.has(viewer) == b.votes.has(viewer)
+    prove ours.refusal == theirs.refusal
+    prove votes_look_alike(ours.review.votes, theirs.review.votes, viewer)
+    prove identical(ours.review.votes.values(), theirs.review.votes.values())
+    prove ours.review.consensus == theirs.review.consensus
+    prove ours.review.is_news == theirs.review.is_news
+    prove ours.review.report?.label == theirs.review.report?.label
+  }
+}
+
+proof fn tallies_are_the_same(a: Review, b: Review, viewer: Str) {
+  claim if reviews_look_alike(a, b, viewer) {
+    identical(a.votes.map((_, label) => label.id()), b.votes.map((_, label) => label.id()))
+      and a.votes.get(viewer) == b.votes.get(viewer)
   }
 }
