@@ -1,11 +1,18 @@
-// Runs generated reviews on the server and on a plain model, and compares them after each step.
-import server/scenarios { kill, start }
-import ./scenes { Team, add_visit, cast, rule_on, standing, with_network }
+// Runs generated steps on the server and on a plain model, and compares them after each one.
+import json
+import server/scenarios { Reply, kill, start }
+import ./scenes { Team, cast, rule_on, send_frames, standing, with_network }
 import ./small_tree { Kind }
 
-// The first two visits are in the ordinary area, and the third is in the sanctuary.
-type Which = first | second | in_sanctuary
+table Site | camera: Str {
+  hills    | "ridge"
+  valley   | "fence"
+}
+
+// A step names a visit by one of its frames, counting round them in the order that they were sent.
+type Which = Int where 0 <= it < 6
 type Reviewer = Int where 0 <= it < 5
+type Minute = Int where 0 <= it < 5
 
 type Step =
   | vote(Which, Reviewer, Kind)
@@ -13,115 +20,293 @@ type Step =
   | withdraw(Which, Reviewer)
   | rule(Which, Kind)
   | field_check(Which)
+  | list(Site, Kind)
+  | unlist(Site, Kind)
+  | flip_sanctuary(Site)
+  | flip_predator(Kind)
+  | send_frame(Site, Minute)
   | crash
 
-type Steps = List<Step> where it.size <= 14
+type Steps = List<Step> where it.size <= 30
 
+// ## The model
+// A method that returns an Int gives the HTTP status that the server should.
+
+// - `reported` has several labels if several old votes became alarming at once. Any may be shown.
+// - `was_known` is whether what the votes agree on has been listed at any time since the last vote.
 data ModelVisit {
+  site: Site,
+  minutes: List<Int>,
+  is_reviewed: Bool = false,
   votes: [Kind?; 5] = [none; 5],
+  was_known: Bool = false,
   ruling: Kind? = none,
-  report: Kind? = none,
+  reported: List<Kind> = [],
   is_closed: Bool = false,
 }
 
-// Each animal in `known` is paired with whether it's known in the sanctuary or in the other area.
-data Model { visits: List<ModelVisit>, known: List<(Bool, Kind)> = [] }
+data SentFrame { site: Site, minute: Int, path: Text }
 
-fn is_alarm(which: Which, kind: Kind) -> Bool {
-  which == :in_sanctuary and kind is :animal | :mammal | :mustelid | :stoat | :weasel
+data Model {
+  frames: List<SentFrame> = [],
+  visits: List<ModelVisit> = [],
+  known: List<(Site, Kind)> = [],
+  sanctuaries: List<Site> = [:valley],
+  predators: List<Kind> = [:mustelid],
 }
 
-// This and the next two return the HTTP status that the server should give.
+fn ModelVisit.ballot(self) -> List<Kind> { @votes.filter_map(vote => vote) }
+
+// Every standing that the server may show.
+fn ModelVisit.standings(self) -> List<Text> {
+  if @is_closed { return ["closed bat"] }
+  if not @reported.is_empty() { return @reported.map(kind => "with_ranger {kind.name}") }
+  if @ruling is some(kind) { return ["decided {kind.name}"] }
+  match small_tree.outcome(@ballot()) {
+    "undecided" => ["open"]
+    "disputed" => ["disputed"]
+    agreed => if @was_known { ["settled {agreed}"] } else { ["new_to_area {agreed}"] }
+  }
+}
+
+fn Model.frame(self, which: Which) -> SentFrame { @frames[which % @frames.size] }
+
+fn Model.position_of(self, frame: SentFrame) -> Int {
+  @visits.find_where(visit => visit.site == frame.site and visit.minutes.has(frame.minute))
+    else panic("every frame is in a visit")
+}
+
+// The server's tree has rats and cats too, so a mammal may always be a predator.
+fn Model.is_alarm(self, site: Site, kind: Kind) -> Bool {
+  @sanctuaries.has(site)
+    and (kind is :animal | :mammal or @predators.any(it => it.is_a(kind) or kind.is_a(it)))
+}
+
+// Reports what a reviewer has just seen if it's alarming, or else any earlier vote that is.
+fn Model.raise_alarm(edit self, at: Int, seen: Kind?) {
+  site = @visits[at].site
+  if not @visits[at].reported.is_empty() { return }
+  @visits[at].reported = if seen is some(kind) and @is_alarm(site, kind) {
+    [kind]
+  } else {
+    @visits[at].ballot().filter(vote => @is_alarm(site, vote))
+  }
+}
+
 fn Model.set_vote(edit self, which: Which, reviewer: Reviewer, kind: Kind?) -> Int {
-  edit visit = @visits[Int(which)]
-  if visit.is_closed { return 409 }
+  at = @position_of(@frame(which))
+  if @visits[at].is_closed { return 409 }
+  @raise_alarm(at, kind)
+  edit visit = @visits[at]
+  if kind is none and visit.votes[reviewer] is none { return 200 }
   visit.votes[reviewer] = kind
-  if kind is some(seen) and is_alarm(which, seen) and visit.report is none { visit.report = seen }
+  visit.is_reviewed = true
+  visit.was_known = false
   200
 }
 
 fn Model.rule(edit self, which: Which, kind: Kind) -> Int {
-  if @visits[Int(which)].report is not none { return 409 }
-  if is_alarm(which, kind) {
-    @visits[Int(which)].report = kind
-  } else {
-    @visits[Int(which)].ruling = kind
-    @known.push((which == :in_sanctuary, kind))
-  }
-
+  at = @position_of(@frame(which))
+  if not @visits[at].reported.is_empty() { return 409 }
+  @raise_alarm(at, kind)
+  @visits[at].ruling = kind
+  @visits[at].is_reviewed = true
+  if @visits[at].reported.is_empty() { _ = @list(@visits[at].site, kind) }
   200
 }
 
 fn Model.close(edit self, which: Which) -> Int {
-  edit visit = @visits[Int(which)]
-  if visit.is_closed or visit.report is none { return 409 }
+  edit visit = @visits[@position_of(@frame(which))]
+  if visit.is_closed or visit.reported.is_empty() { return 409 }
   visit.is_closed = true
   200
 }
 
-fn Model.standing(self, which: Which) -> Text {
-  visit = @visits[Int(which)]
-  if visit.is_closed { return "closed bat" }
-  if visit.report is some(kind) { return "with_ranger {kind.name}" }
-  if visit.ruling is some(kind) { return "decided {kind.name}" }
-  outcome = small_tree.outcome(visit.votes.filter_map(vote => vote))
-  agreed = Kind.from_name(outcome)
-    else return if outcome == "disputed" { "disputed" } else { "open" }
-  is_known = @known.any(((area, kind)) => area == (which == :in_sanctuary) and kind.is_a(agreed))
-  if is_known or agreed is :nothing | :animal {
-    "settled {outcome}"
-  } else {
-    "new_to_area {outcome}"
+fn Model.list(edit self, site: Site, kind: Kind) -> Int {
+  if kind is :nothing | :animal { return 400 }
+  @known.push_unique((site, kind))
+  204
+}
+
+fn Model.unlist(edit self, site: Site, kind: Kind) -> Int {
+  _ = @known.remove(@known.find((site, kind)) else return 404)
+  204
+}
+
+fn Model.add_frame(edit self, frame: SentFrame) {
+  if @frames.has(frame) { return }
+  @frames.push(frame)
+  var joined = ModelVisit { site: frame.site, minutes: [frame.minute] }, others = List<ModelVisit>()
+  for visit in @visits {
+    is_near = visit.site == frame.site and visit.minutes.any(it => (it - frame.minute).abs() <= 1)
+    if is_near and not visit.is_reviewed {
+      joined.minutes += visit.minutes
+    } else {
+      others.push(visit)
+    }
+  }
+
+  @visits = others + [joined]
+}
+
+fn Model.note_what_is_known(edit self) {
+  for edit visit in @visits {
+    agreed = Kind.from_name(small_tree.outcome(visit.ballot())) else continue
+    is_listed = @known.any(((site, kind)) => site == visit.site and kind.is_a(agreed))
+    if is_listed or agreed is :nothing | :animal { visit.was_known = true }
   }
 }
 
-fn take_step(edit model: Model, team: Team, visits: [Text], step: Step) {
+// Adds the item or removes it, and returns whether it's now there.
+fn flip<T: Equal + Copy>(edit items: List<T>, take item: T) -> Bool {
+  at = items.find(item) else {
+    items.push(item)
+    return true
+  }
+
+  _ = items.remove(at)
+  false
+}
+
+// ## Comparing it with the server
+
+fn take_step(edit model: Model, team: Team, step: Step) {
   [ann, bo, cy] = team.volunteers
   reviewers = [ann, bo, cy, team.expert, team.ranger]
   match step {
     :vote(which, by, kind) => {
-      reply = cast(reviewers[by], visits[Int(which)], kind.name)
+      reply = cast(reviewers[by], model.frame(which).path, kind.name)
       expect reply.status() == model.set_vote(which, by, kind)
     }
     :three_vote(which, kind) => for by in 0..3 {
-      take_step(edit model, team, visits, :vote(which, by, kind))
+      take_step(edit model, team, :vote(which, by, kind))
     }
     :withdraw(which, by) => {
-      reply = reviewers[by].delete("{visits[Int(which)]}/vote")
+      reply = reviewers[by].delete("{model.frame(which).path}/vote")
       expect reply.status() == model.set_vote(which, by, none)
     }
     :rule(which, kind) => {
-      expect rule_on(team.expert, visits[Int(which)], kind.name).status() == model.rule(which, kind)
+      reply = rule_on(team.expert, model.frame(which).path, kind.name)
+      expect reply.status() == model.rule(which, kind)
     }
     :field_check(which) => {
       finding = `{"label":"bat","found_predator":false}`
-      reply = team.ranger.post("{visits[Int(which)]}/field-check", finding)
+      reply = team.ranger.post("{model.frame(which).path}/field-check", finding)
       expect reply.status() == model.close(which)
+    }
+    :list(site, kind) => {
+      reply = team.expert.put("/areas/{site.name}/species/{kind.name}", "")
+      expect reply.status() == model.list(site, kind)
+    }
+    :unlist(site, kind) => {
+      reply = team.expert.delete("/areas/{site.name}/species/{kind.name}")
+      expect reply.status() == model.unlist(site, kind)
+    }
+    :flip_sanctuary(site) => {
+      is_sanctuary = flip(edit model.sanctuaries, site)
+      area = json.object().put("name", "Area").put("is_sanctuary", is_sanctuary)
+      expect team.admin.put("/areas/{site.name}", area.finish()).status() == 200
+    }
+    :flip_predator(kind) => if kind.path.split('/').list() is [.., parent, _] {
+      is_predator = flip(edit model.predators, kind)
+      taxon =
+        json.object().put("name", "Taxon").put("parent", parent).put("is_predator", is_predator)
+      expect team.expert.put("/taxa/{kind.name}", taxon.finish()).status() == 200
+    }
+    :send_frame(site, minute) => {
+      id = send_frames(team.admin, site.camera, [minute * 60]).text_at("frames.0.id")
+      model.add_frame(SentFrame { site, minute, path: "/visits/{id}" })
     }
     :crash => {
       kill()
       start([])
     }
   }
+
+  model.note_what_is_known()
+}
+
+fn column(page: Reply, field: Str) -> List<Text> {
+  List.filled_by(page.int_at("items.size"), i => page.text_at("items.{i}.{field}"))
+}
+
+fn compare(model: Model, team: Team) {
+  expect team.admin.get("/visits").int_at("items.size") == model.visits.size
+  for frame in model.frames {
+    (shown, expected) = (team.admin.get(frame.path), model.visits[model.position_of(frame)])
+    expect expected.standings().has(standing(shown))
+    expect shown.int_at("frame_count") == expected.minutes.size
+    expect column(team.admin.get("{frame.path}/frames"), "image_url")
+      == expected.minutes.sorted().map(minute => "https://img.example/{minute * 60}")
+
+    status = shown.text_at("status")
+    queue = column(team.admin.get("/visits?status={status}"), "id")
+    expect queue.has(shown.text_at("id"))
+    expect queue.size == model.visits.count(visit => visit.standings()[0].starts_with(status))
+  }
+
+  for site in Site.all {
+    listed = model.known.filter(it => it.0 == site).map(it => copy it.1.name)
+    expect column(team.admin.get("/areas/{site.name}/species"), "taxon") == listed.sorted()
+  }
+}
+
+// At the start, visits 0 and 1 are two minutes apart in the hills, and visit 2 is in the valley.
+fn play(steps: [Step]) {
+  with_network(team => {
+    var model = Model {}
+    for (site, minute) in [(Site.hills, 0), (:hills, 2), (:valley, 0)] {
+      take_step(edit model, team, :send_frame(site, minute))
+    }
+
+    for step in steps {
+      take_step(edit model, team, step)
+      compare(model, team)
+    }
+  })
 }
 
 test "the server agrees with a plain model of reviewing" (steps: Steps) with scenarios {
-  with_network(team => {
-    visits = [
-      add_visit(team.admin, "ridge", 0),
-      add_visit(team.admin, "ridge", 600),
-      add_visit(team.admin, "fence", 0),
-    ]
+  set_time_limit(120s)
+  play(steps)
+}
 
-    var model = Model { visits: List.filled(3, ModelVisit {}) }
-    for step in steps {
-      take_step(edit model, team, visits, step)
-      for which in Which.all {
-        visit = team.admin.get(visits[Int(which)])
-        expect standing(visit) == model.standing(which)
-        queue = team.admin.get("/visits?status={visit.text_at("status")}")
-        expect queue.contains(visit.text_at("id"))
-      }
-    }
-  })
+// Generated steps seldom line up as they do in the rest.
+
+test "they agree as an animal goes on and off an area's list" with scenarios {
+  play([
+    :three_vote(0, :stoat),
+    :three_vote(1, :mustelid),
+    :list(:valley, :stoat),
+    :list(:hills, :weasel),
+    :list(:hills, :stoat),
+    :unlist(:hills, :stoat),
+    :withdraw(0, 4),
+    :crash,
+    :vote(0, 0, :stoat),
+    :vote(1, 3, :mammal),
+  ])
+}
+
+test "they agree when a new sanctuary or predator catches up with old votes" with scenarios {
+  play([
+    :vote(0, 0, :stoat),
+    :vote(0, 1, :weasel),
+    :three_vote(1, :stoat),
+    :three_vote(2, :bird),
+    :flip_sanctuary(:hills),
+    :withdraw(0, 4),
+    :flip_predator(:mustelid),
+    :vote(1, 3, :stoat),
+    :flip_predator(:kiwi),
+    :rule(2, :bat),
+    :flip_sanctuary(:valley),
+    :field_check(2),
+  ])
+}
+
+test "they agree on a frame that arrives between two visits, whatever was said of them"
+    with scenarios {
+  said = each(Step.vote(0, 0, :kiwi), :rule(1, :kiwi), :withdraw(0, 0))
+  play([said, :withdraw(0, 0), :send_frame(:hills, 1), :vote(3, 1, :bat), :send_frame(:hills, 3)])
 }
