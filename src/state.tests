@@ -228,6 +228,8 @@ test "a visit has to match its area's list only when its review changes" {
 
 test "only a ranger ends a report, and then for good" {
   expect broken_by(:ranger, state => close(edit state, "reported")) == ""
+  expect broken_by(:ranger, state => close(edit state, "voted"))
+    == "only a reported visit can be closed"
   for role in [Role.volunteer, :uploader, :expert, :admin] {
     expect broken_by(role, state => close(edit state, "reported"))
       == "only a ranger can close a case"

@@ -162,6 +162,15 @@ pub State is saved_state.Stored {
     kept_only_rangers_close = tx.keeps_rule("only a ranger can close a case", only_rangers_close)
     proved require kept_only_rangers_close
 
+    // Otherwise a field check could take a dispute or a new animal away from the experts.
+    only_reports_close = visits.all_changes(before.visits, (_, _, now) => {
+      now?.review.field_check is none or now?.review.report is not none
+    })
+
+    kept_only_reports_close =
+      tx.keeps_rule("only a reported visit can be closed", only_reports_close)
+    proved require kept_only_reports_close
+
     closed_stay = visits.all_old_rows(before.visits, visit => visit.review.field_check is none)
     kept_closed_stay = tx.keeps_rule("a closed case never changes", closed_stay)
     proved require kept_closed_stay
