@@ -42,6 +42,23 @@ test "a report that races with a ruling and a merge still reaches the ranger" wi
   })
 }
 
+test "a visit settles whether its last vote or its animal's listing comes first" with scenarios {
+  with_network(team => {
+    visit = add_visit(team.admin, "ridge", 0)
+    [ann, bo, cy] = team.volunteers
+    for volunteer in [ann, bo] { _ = cast(volunteer, visit, "bird") }
+    statuses = simulate(only: [], () => {
+      tasks.map_index(2, i => match i {
+        0 => cast(cy, visit, "bird").status()
+        else => team.expert.put("/areas/hills/species/kiwi", "").status()
+      })
+    })
+
+    expect statuses == [200, 204]
+    expect standing(ann.get(visit)) == "settled bird"
+  })
+}
+
 test "when two field checks race, only one closes the case" with scenarios {
   with_network(team => {
     visit = add_visit(team.admin, "fence", 0)
