@@ -134,13 +134,12 @@ fn State.known_in(self, area_id: Str) -> List<Label> {
     (any animal in result { lies_in(animal, label) }) == @lists(area_id, label)
   }
 
-  rows = @listings.all().under(area_id).to_list()
-  prove every (key, listing) in rows { key.0 == area_id and @listings.row(key) == listing }
-  prove every key: (Text, Text) {
-    if key.0 == area_id and @listings.row(key) is some(listing) { rows.has((key, listing)) }
+  var known = List<Label>()
+  for (_, listing) in take @listings.all().under(area_id).to_list() {
+    known.push(take listing.label)
   }
 
-  rows.map(((_, listing)) => listing.label)
+  known
 }
 
 pub const database = saved_state.Database<State>.new()

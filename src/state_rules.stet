@@ -84,7 +84,8 @@ pub State is saved_state.Stored {
     tx.guard_rule("a reviewed visit is marked so for good", reviews_are_marked)
 
     only_own_vote = visits.all_changes(before.visits, (_, was, now) => {
-      keeps_votes(was, now, tx.user_id) and keeps_votes(now, was, tx.user_id)
+      review_of(was).votes == review_of(now).votes
+        or (keeps_votes(was, now, tx.user_id) and keeps_votes(now, was, tx.user_id))
     })
 
     kept_only_own_vote = tx.keeps_rule("a reviewer can change only their own vote", only_own_vote)
@@ -106,7 +107,8 @@ pub State is saved_state.Stored {
     news_is_held = visits.all_changes(before.visits, (_, was, now) => {
       visit = now else return true
       status = visit.review.status()
-      if status is not :settled | :new_to_area or visit.review == review_of(was) { return true }
+      if status is not :settled | :new_to_area { return true }
+      if review_of(was).status() == status and review_of(was) == visit.review { return true }
       visit.review.label() is some(label)
         and (status == :settled) == after.is_old_news(visit.area, label)
     })
@@ -187,8 +189,12 @@ pub State is saved_state.Stored {
   }
 }
 
+const unreviewed = Review {}
+
 // A visit that doesn't exist yet, or no longer does, counts as unreviewed.
-fn review_of(visit: Visit?) -> Review { visit?.review else Review {} }
+fn review_of(visit: Visit?) -> read Review {
+  if visit is some(it) { it.review } else { unreviewed }
+}
 
 fn State.is_old_or_in_tree(self, was: Label?, now: Label?) -> Bool {
   label = now else return true
