@@ -1,5 +1,5 @@
 // The stored data. state_rules.stet has the rules that every change to it has to pass.
-part state_rules
+part state_rules, visit_rules
 
 import server/saved_state { Tx }
 import server/store

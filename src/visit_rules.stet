@@ -1,0 +1,117 @@
+// How one visit may change. `State.rules` gives each of these its wording, and has it proved.
+part of state
+
+type VisitRule =
+  | visits_stay
+  | reviews_are_marked
+  | only_own_vote
+  | votes_are_counted
+  | news_is_held
+  | only_experts_decide
+  | labels_are_real
+  | predators_are_reported
+  | reports_stay
+  | only_rangers_close
+  | only_reports_close
+  | closed_stay
+
+inline fn keeps(rule: VisitRule, before: State, after: State, tx: Tx) -> Bool {
+  after.visits.all_changes(before.visits, (_, was, now) => rule.allows(was, now, after, tx))
+}
+
+inline fn VisitRule.allows(self, was: Visit?, now: Visit?, after: State, tx: Tx) -> Bool {
+  earlier = review_of(was)
+  review = review_of(now)
+  match self {
+    :visits_stay => {
+      visit = now else return true
+      after.cameras.get(visit.camera)?.area == visit.area
+        and (was is none or was?.camera == visit.camera)
+    }
+
+    // This mark is what keeps frames out of a reviewed visit.
+    :reviews_are_marked => review.has_begun or (review == unreviewed and not earlier.has_begun)
+    :only_own_vote => keeps_votes(was, now, tx.user_id) and keeps_votes(now, was, tx.user_id)
+
+    // Votes that haven't changed aren't counted again.
+    :votes_are_counted => (earlier.votes == review.votes and earlier.consensus == review.consensus)
+      or review.consensus == consensus.of(review.votes.values())
+
+    // This looks only at reviews that change, so taking an animal off a list unsettles no visit.
+    :news_is_held => {
+      visit = now else return true
+      status = review.status()
+      if status is not :settled | :new_to_area { return true }
+      if earlier.status() == status and earlier == review { return true }
+      review.label() is some(label) and (status == :settled) == after.is_old_news(visit.area, label)
+    }
+    :only_experts_decide => review.ruling == earlier.ruling or tx.role == Role.expert.rank
+
+    // A stoat with any other path wouldn't be recognized as a predator.
+    :labels_are_real => after.is_old_or_in_tree(
+      earlier.votes.get(tx.user_id),
+      review.votes.get(tx.user_id),
+    ) and after.is_old_or_in_tree(earlier.ruling?.label, review.ruling?.label)
+    :predators_are_reported => {
+      visit = now else return true
+      (earlier.votes == review.votes and earlier.ruling == review.ruling)
+        or review.report is not none
+        or not after.any_needs_ranger(visit.area, labels_at_stake(earlier, review))
+    }
+    :reports_stay => earlier.report is none or earlier.report == review.report
+    :only_rangers_close => review.field_check == earlier.field_check or tx.role == Role.ranger.rank
+
+    // Otherwise a field check could take a dispute or a new animal away from the experts.
+    :only_reports_close => review.field_check is none or review.report is not none
+    :closed_stay => earlier.field_check is none
+  }
+}
+
+const unreviewed = Review {}
+
+// A visit that doesn't exist yet, or no longer does, counts as unreviewed.
+fn review_of(visit: Visit?) -> read Review {
+  if visit is some(it) { it.review } else { unreviewed }
+}
+
+fn State.is_old_or_in_tree(self, was: Label?, now: Label?) -> Bool {
+  label = now else return true
+  was == label or @label(label.id()) == label
+}
+
+// A change to a visit's votes or ruling puts these at stake: each vote from before or after it, and
+// any new ruling.
+fn labels_at_stake(was: Review, now: Review) -> List<Label> {
+  var at_stake = was.votes.values() + now.votes.values()
+  if now.ruling is some(ruling) and was.ruling != ruling { at_stake.push(ruling.label) }
+  at_stake
+}
+
+// The claim holds this to the rows, so a slip in a lookup can't blind the rule along with the
+// routes.
+fn State.any_needs_ranger(self, area_id: Str, seen: [Label]) -> Bool {
+  claim result == (@is_sanctuary(area_id) and any label in seen { @is_possible_predator(label) })
+
+  if @areas.get(area_id)?.is_sanctuary != true { return false }
+  predators = @predators()
+  seen.any(label => label.may_be_predator(predators))
+}
+
+fn State.is_old_news(self, area_id: Str, label: Label) -> Bool {
+  claim result == (label.path.size == 1 or @lists(area_id, label))
+
+  if label.is_top() { return true }
+  for row in @listings.all_with_key(it => it.within, (area_id, label.id())) {
+    if row.value().label.is_within(label) { return true }
+  }
+
+  false
+}
+
+// Whether each vote in one version of a visit is also in the other, apart from one reviewer's.
+fn keeps_votes(one: Visit?, other: Visit?, reviewer: Str) -> Bool {
+  visit = one else return true
+  visit.review.votes.all((id, label) => {
+    id == reviewer or (other is some(it) and it.review.votes.get(id) == label)
+  })
+}
