@@ -15,7 +15,8 @@ SPEC.md leaves these open. Each has the answer that the service gives today.
    picture of a stoat could vanish into a visit that was already settled as empty.
 6. **May an expert dismiss a predator report?** No. Only a ranger's field check ends one.
 7. **Does a new sanctuary or predator reach back to old votes?** Only when the visit is next voted on,
-   withdrawn from or ruled on. Old visits that nobody touches aren't sent to the rangers.
+   withdrawn from or ruled on. Old visits that nobody touches aren't sent to the rangers, and one
+   that was waiting still settles when its animal is listed. An old ruling never raises a report.
 8. **How does a ranger hear of a report?** By listing `with_ranger` visits. Nothing is pushed or
    mailed, and any ranger may close a case in any sanctuary.
 9. **Who may volunteer?** Anyone may join, and then sees every visit's area and picture links. One
@@ -32,6 +33,7 @@ SPEC.md leaves these open. Each has the answer that the service gives today.
    stoats are listed. Volunteers alone never settle an animal that's new to the area.
 6. Every frame is in exactly one visit, and none is added to a visit that has been reviewed.
 7. A closed case never changes.
+8. No reply to a volunteer or an uploader depends on a note, or on who else reviewed a visit.
 
 ## Other rules
 - The service keeps an https link to each picture, and never fetches it.
@@ -43,10 +45,12 @@ SPEC.md leaves these open. Each has the answer that the service gives today.
 - A vote can't overturn a ruling, but can still raise a report. Any expert may replace a ruling.
 - A ruling of a possible predator in a sanctuary raises a report. Any other ruling that leaves the
   visit `decided` puts its animal on the area's list. Replacing the ruling doesn't take it off.
+- If several old votes on a visit have become possible predators, its report names one of them.
 - A field check is final, and doesn't add to the area's list or go on to an expert.
 - `animal` and `nothing` are never news, and can't be listed.
 - Listing an animal settles up to 5,000 of the visits that were waiting for it. Listing it again
-  settles more. Taking one off the list leaves a settled visit so until its votes next change.
+  settles more. Taking one off the list leaves a settled visit so until a vote on it is next cast
+  or withdrawn, even if that only repeats a vote.
 - Areas, cameras and taxa are never removed. A taxon keeps its parent, and a camera keeps its area.
   The tree is at most 12 levels deep.
 - `is_predator` on a group covers everything within it.
