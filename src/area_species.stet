@@ -34,8 +34,6 @@ fn settle_waiting(edit state: State, area: Str, listed: Label, limit: Int) {
   claim only_settles(old state, state, area, listed)
 
   for id in waiting_for(state, area, listed, limit).first_items(limit) {
-    invariant only_settles(old state, state, area, listed)
-
     _ = state.visits.update(id, visit => visit.review.clear_news(listed))
   }
 }

@@ -66,12 +66,7 @@ fn add_frames(
   claim if succeeds { keeps_reviews(old state, state) }
 
   var ids = List<Text>()
-  for new in frames {
-    invariant keeps_reviews(old state, state)
-    invariant if (old state).is_valid() { is_upload(old state, state, camera) }
-
-    ids.push(add_frame(edit state, edit tx, camera, area, new))
-  }
+  for new in frames { ids.push(add_frame(edit state, edit tx, camera, area, new)) }
 
   ids
 }
