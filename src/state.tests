@@ -211,6 +211,12 @@ test "a waiting visit is settled only by listing something within its label, in 
   }) == if area == "valley" and kind is :bird | :kiwi { "" } else { unlisted }
 }
 
+test "one animal can't be listed under another's name" {
+  stoat = Listing { label: Kind.stoat.label(), by: "bo", at: now }
+  expect broken_by(:expert, state => state.listings.put(("valley", "kiwi"), stoat))
+    == "a listing has its taxon's label"
+}
+
 test "a visit has to match its area's list only when its review changes" {
   var settled = sample()
   list(edit settled, "valley", :kiwi)

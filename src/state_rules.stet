@@ -45,6 +45,15 @@ pub State is saved_state.Stored {
       tx.keeps_rule("only an expert can change what's known in an area", only_experts_list)
     proved require kept_only_experts_list
 
+    // A list shows a listing's key, while visits are settled by its label.
+    listings_match = listings.all_changes(before.listings, ((_, taxon), _, now) => {
+      listing = now else return true
+      after.label(taxon) == listing.label
+    })
+
+    kept_listings_match = tx.keeps_rule("a listing has its taxon's label", listings_match)
+    proved require kept_listings_match
+
     frames_stay = frames.all_changes(before.frames, (_, _, now) => {
       now is some(frame) and visits.get(frame.visit)?.camera == frame.camera
     })
