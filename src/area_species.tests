@@ -40,6 +40,20 @@ test "listing an animal settles the visits that were waiting for it, and no othe
   })
 }
 
+test "in a new sanctuary, a listing sends an old vote for a predator to a ranger" with scenarios {
+  with_network(team => {
+    (agreed, outvoted) = (agree_on(team, "ridge", 0, "stoat"), agree_on(team, "ridge", 1, "kea"))
+    harmless = agree_on(team, "ridge", 2, "kea")
+    expect standing(cast(team.ranger, outvoted, "cat")) == "new_to_area kea"
+    expect team.admin.put("/areas/hills", `{"name":"Hills","is_sanctuary":true}`).status() == 200
+
+    make_known(team.expert, "hills", ["stoat", "kea"])
+    expect standing(team.ranger.get(agreed)) == "with_ranger stoat"
+    expect standing(team.ranger.get(outvoted)) == "with_ranger cat"
+    expect standing(team.ranger.get(harmless)) == "settled kea"
+  })
+}
+
 test "an animal that's taken off the list is news again" with scenarios {
   with_network(team => {
     make_known(team.expert, "hills", ["rat"])

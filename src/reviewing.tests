@@ -171,3 +171,15 @@ test "a vote from before its area was a sanctuary can't be outvoted, withdrawn o
     expect standing(rule_on(team.expert, paths[2], "kiwi")) == "with_ranger stoat"
   })
 }
+
+test "a ruling from before its area was a sanctuary can't be voted past or replaced"
+    with scenarios {
+  with_network(team => {
+    (voted, replaced) = (add_visit(team.admin, "ridge", 0), add_visit(team.admin, "ridge", 600))
+    for visit in [voted, replaced] { _ = rule_on(team.expert, visit, "ferret") }
+    expect team.admin.put("/areas/hills", `{"name":"Hills","is_sanctuary":true}`).status() == 200
+
+    expect standing(cast(team.volunteers[0], voted, "nothing")) == "with_ranger ferret"
+    expect standing(rule_on(team.expert, replaced, "nothing")) == "with_ranger ferret"
+  })
+}
