@@ -82,14 +82,16 @@ fn Model.is_alarm(self, site: Site, kind: Kind) -> Bool {
     and (kind is :animal | :mammal or @predators.any(it => it.is_a(kind) or kind.is_a(it)))
 }
 
-// Reports what a reviewer has just seen if it's alarming, or else any earlier vote that is.
+// Reports what a reviewer has just seen if it's alarming, or else an earlier vote or ruling that
+// is.
 fn Model.raise_alarm(edit self, at: Int, seen: Kind?) {
   site = @visits[at].site
   if not @visits[at].reported.is_empty() { return }
   @visits[at].reported = if seen is some(kind) and @is_alarm(site, kind) {
     [kind]
   } else {
-    @visits[at].ballot().filter(vote => @is_alarm(site, vote))
+    earlier = @visits[at].ballot() + [@visits[at].ruling].filter_map(ruling => ruling)
+    earlier.filter(kind => @is_alarm(site, kind))
   }
 }
 
@@ -125,6 +127,11 @@ fn Model.close(edit self, which: Which) -> Int {
 fn Model.list(edit self, site: Site, kind: Kind) -> Int {
   if kind is :nothing | :animal { return 400 }
   @known.push_unique((site, kind))
+  for at in 0..@visits.size {
+    agreed = Kind.from_name(@visits[at].standings()[0].trim_prefix("new_to_area ")) else continue
+    if @visits[at].site == site and kind.is_a(agreed) { @raise_alarm(at, none) }
+  }
+
   204
 }
 
@@ -303,6 +310,21 @@ test "they agree when a new sanctuary or predator catches up with old votes" wit
     :flip_sanctuary(:valley),
     :field_check(2),
   ])
+}
+
+test "they agree on whatever next happens to a predator that was seen before its sanctuary"
+    with scenarios {
+  seen = each(Step.three_vote(0, :stoat), :rule(0, :weasel))
+  next = each(
+    Step.vote(0, 3, :nothing),
+    :withdraw(0, 0),
+    :rule(0, :bat),
+    :rule(1, :bat),
+    :list(:hills, :stoat),
+    :list(:hills, :kiwi),
+  )
+
+  play([seen, :flip_sanctuary(:hills), next])
 }
 
 test "they agree on a frame that arrives between two visits, whatever was said of them"

@@ -211,6 +211,27 @@ test "a waiting visit is settled only by listing something within its label, in 
   }) == if area == "valley" and kind is :bird | :kiwi { "" } else { unlisted }
 }
 
+test "a visit with an old vote or ruling for a predator can't change in any way unreported" {
+  var before = sample_with_votes([:bird, :bird, :bird])
+  ruling = Ruling { by: "bo", at: now, label: Kind.kiwi.label(), note: "" }
+  vote(edit before, "voted", "ann", :nothing)
+  change(edit before, "voted", review => review.ruling = ruling)
+  expect before.taxa.update("kiwi", taxon => { taxon.is_predator = true })
+
+  expect broken_from(before, :expert, state => {
+    list(edit state, "valley", :kiwi)
+    change(edit state, "fresh", review => review.is_news = false)
+  }) == unreported
+
+  expect broken_from(before, :expert, state => {
+    change(edit state, "voted", review => review.ruling = none)
+  }) == unreported
+
+  expect broken_from(before, :volunteer, state => {
+    change(edit state, "voted", review => review.votes["bo"] = Kind.nothing.label())
+  }) == unreported
+}
+
 test "one animal can't be listed under another's name" {
   stoat = Listing { label: Kind.stoat.label(), by: "bo", at: now }
   expect broken_by(:expert, state => state.listings.put(("valley", "kiwi"), stoat))

@@ -113,16 +113,16 @@ pub State is saved_state.Stored {
       tx.keeps_rule("a vote or ruling has a label from the tree", labels_are_real)
     proved require kept_labels_are_real
 
+    reports_stay = are_all_kept or keeps(:reports_stay, before, after, tx)
+    kept_reports_stay = tx.keeps_rule("a predator report is never changed or removed", reports_stay)
+    proved require kept_reports_stay
+
     predators_are_reported = are_all_kept or keeps(:predators_are_reported, before, after, tx)
     kept_predators_are_reported = tx.keeps_rule(
       "a vote or ruling for a possible predator in a sanctuary raises a report",
       predators_are_reported,
     )
     proved require kept_predators_are_reported
-
-    reports_stay = are_all_kept or keeps(:reports_stay, before, after, tx)
-    kept_reports_stay = tx.keeps_rule("a predator report is never changed or removed", reports_stay)
-    proved require kept_reports_stay
 
     only_rangers_close = are_all_kept or keeps(:only_rangers_close, before, after, tx)
     kept_only_rangers_close = tx.keeps_rule("only a ranger can close a case", only_rangers_close)

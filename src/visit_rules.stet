@@ -9,8 +9,8 @@ type VisitRule =
   | news_is_held
   | only_experts_decide
   | labels_are_real
-  | predators_are_reported
   | reports_stay
+  | predators_are_reported
   | only_rangers_close
   | only_reports_close
   | closed_stay
@@ -52,13 +52,13 @@ inline fn VisitRule.allows(self, was: Visit?, now: Visit?, after: State, tx: Tx)
       earlier.votes.get(tx.user_id),
       review.votes.get(tx.user_id),
     ) and after.is_old_or_in_tree(earlier.ruling?.label, review.ruling?.label)
+    :reports_stay => earlier.report is none or earlier.report == review.report
     :predators_are_reported => {
       visit = now else return true
-      (earlier.votes == review.votes and earlier.ruling == review.ruling)
-        or review.report is not none
-        or not after.any_needs_ranger(visit.area, labels_at_stake(earlier, review))
+      review.report is not none
+        or earlier == review
+        or not after.any_needs_ranger(visit.area, labels_in(earlier) + labels_in(review))
     }
-    :reports_stay => earlier.report is none or earlier.report == review.report
     :only_rangers_close => review.field_check == earlier.field_check or tx.role == Role.ranger.rank
 
     // Otherwise a field check could take a dispute or a new animal away from the experts.
@@ -79,12 +79,11 @@ fn State.is_old_or_in_tree(self, was: Label?, now: Label?) -> Bool {
   was == label or @label(label.id()) == label
 }
 
-// A change to a visit's votes or ruling puts these at stake: each vote from before or after it, and
-// any new ruling.
-fn labels_at_stake(was: Review, now: Review) -> List<Label> {
-  var at_stake = was.votes.values() + now.votes.values()
-  if now.ruling is some(ruling) and was.ruling != ruling { at_stake.push(ruling.label) }
-  at_stake
+// What the votes and any ruling say was there.
+fn labels_in(review: Review) -> List<Label> {
+  var seen = review.votes.values()
+  if review.ruling is some(ruling) { seen.push(ruling.label) }
+  seen
 }
 
 // The claim holds this to the rows, so a slip in a lookup can't blind the rule along with the
