@@ -14,9 +14,10 @@ SPEC.md leaves these open. Each has the answer that the service gives today.
 5. **What if a frame arrives after its visit was reviewed?** It starts a new visit. Otherwise a late
    picture of a stoat could vanish into a visit that was already settled as empty.
 6. **May an expert dismiss a predator report?** No. Only a ranger's field check ends one.
-7. **Does a new sanctuary or predator reach back to old votes?** Only when the visit is next voted on,
-   withdrawn from or ruled on. Old visits that nobody touches aren't sent to the rangers, and one
-   that was waiting still settles when its animal is listed. An old ruling never raises a report.
+7. **Does a new sanctuary or predator reach back to old votes and rulings?** Only when the visit is
+   next voted on, withdrawn from or ruled on, or would be settled by a listing. Old visits that
+   nobody touches aren't sent to the rangers, even if the area was left unmarked by mistake.
+   Sending them all at once would also send those from before the fence was built.
 8. **How does a ranger hear of a report?** By listing `with_ranger` visits. Nothing is pushed or
    mailed, and any ranger may close a case in any sanctuary.
 9. **Who may volunteer?** Anyone may join, and then sees every visit's area and picture links. One
@@ -45,7 +46,7 @@ SPEC.md leaves these open. Each has the answer that the service gives today.
 - A vote can't overturn a ruling, but can still raise a report. Any expert may replace a ruling.
 - A ruling of a possible predator in a sanctuary raises a report. Any other ruling that leaves the
   visit `decided` puts its animal on the area's list. Replacing the ruling doesn't take it off.
-- If several old votes on a visit have become possible predators, its report names one of them.
+- If several old labels on a visit have become possible predators, its report names one of them.
 - A field check is final, and doesn't add to the area's list or go on to an expert.
 - `animal` and `nothing` are never news, and can't be listed.
 - Listing an animal settles up to 5,000 of the visits that were waiting for it. Listing it again

@@ -7,7 +7,7 @@ import server/verbs { Verbs }
 import ./access
 import ./labels { Label, lies_in }
 import ./paging { Page, Wanted }
-import ./review { Review }
+import ./review { Place, Review, has_alarm }
 import ./state { Listing, State, Visit, database }
 
 pub fn add_routes(edit router: http.Router<Text>) {
@@ -26,15 +26,23 @@ pub fn add(edit state: State, tx: Tx, area: Str, label: Label, limit: Int = max_
   listing = state.listings.get(key) else Listing { label, by: tx.user_id, at: tx.now }
   if not state.listings.has(key) { state.listings.insert(key, listing) }
 
-  settle_waiting(edit state, area, listing.label, limit)
+  place = state.place(area)
+  settle_waiting(edit state, area, listing.label, place, tx.now, limit)
 }
 
-fn settle_waiting(edit state: State, area: Str, listed: Label, limit: Int) {
+fn settle_waiting(
+  edit state: State,
+  area: Str,
+  listed: Label,
+  place: Place,
+  now: Moment,
+  limit: Int,
+) {
   claim identical(state, State { ..old state, visits: state.visits })
-  claim only_settles(old state, state, area, listed)
+  claim only_settles(old state, state, area, listed, place)
 
   for id in waiting_for(state, area, listed, limit).first_items(limit) {
-    _ = state.visits.update(id, visit => visit.review.clear_news(listed))
+    _ = state.visits.update(id, visit => visit.review.clear_news(listed, place, now))
   }
 }
 
@@ -89,8 +97,9 @@ fn delete_species(caller: Staff<Text>, request: Request, id: Str, taxon: Str) ->
 
 // ## Terms for claims
 
-// Each visit that has changed was waiting in this area for this animal, and is now settled.
-spec fn only_settles(was: State, now: State, area: Str, listed: Label) -> Bool {
+// Each visit that has changed was waiting in this area for this animal, and is now settled, or
+// else reported if it has a vote for a possible predator.
+spec fn only_settles(was: State, now: State, area: Str, listed: Label, place: Place) -> Bool {
   every id: Text {
     identical(was.visits.row(id), now.visits.row(id))
       or (was.visits.row(id) is some(visit)
@@ -98,9 +107,11 @@ spec fn only_settles(was: State, now: State, area: Str, listed: Label) -> Bool {
         and visit.review.status() == :new_to_area
         and visit.review.consensus is :agreed(label)
         and lies_in(listed, label)
-        and identical(
-          now.visits.row(id),
-          some(Visit { ..visit, review: Review { ..visit.review, is_news: false } }),
-        ))
+        and now.visits.row(id) is some(later)
+        and (later.review.report is not none) == has_alarm(visit.review, place)
+        and identical(later, Visit {
+          ..visit,
+          review: Review { ..visit.review, is_news: false, report: later.review.report },
+        }))
   }
 }

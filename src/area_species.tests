@@ -1,6 +1,6 @@
 import server/scenarios
 import ./small_tree { Kind }
-import ./state { queue_key }
+import ./state { Area, queue_key }
 import ./scenes { Team, add_visit, cast, make_known, standing, with_network }
 
 // Has all three volunteers give a new visit the same label, and returns its path.
@@ -81,6 +81,7 @@ test "only an expert edits a list, and only with real animals and areas" with sc
 test "a long queue is settled a part at a time" {
   now = Moment.epoch()
   var state = State {}
+  state.areas.put("hills", Area { name: "Hills", is_sanctuary: false })
   for i, kind in [Kind.kiwi, :bird, :kiwi] {
     review = Review { has_begun: true, consensus: :agreed(kind.label()), is_news: true }
     visit = Visit {

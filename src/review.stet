@@ -94,7 +94,7 @@ pub fn Review.vote(edit self, reviewer: Str, label: Label, place: Place, now: Mo
   }
 
   if is_report { @report = Report { by: reviewer, at: now, label } }
-  @report_earlier_votes(place, now)
+  @report_earlier_alarm(place, now)
   @votes[reviewer] = label
   @has_begun = true
   @recount(place)
@@ -109,13 +109,17 @@ pub fn Review.withdraw(edit self, reviewer: Str, place: Place, now: Moment) {
   claim if not has_alarm(old self, place) { @report == old @report }
 
   if @field_check is not none { fail Refusal.case_closed }
-  @report_earlier_votes(place, now)
+  @report_earlier_alarm(place, now)
   if @votes.swap_remove(reviewer) is not none { @recount(place) }
 }
 
 // Records an expert's ruling, in place of any earlier one.
 pub fn Review.decide(edit self, ruling: Ruling, place: Place) {
   claim succeeds == (old @field_check is none and old @report is none)
+  claim if succeeds {
+    identical(@ruling, some(ruling)) and identical(@votes, old @votes)
+  }
+
   claim if succeeds {
     @status()
       == if is_alarm(place, ruling.label) or has_alarm(old self, place) {
@@ -132,7 +136,7 @@ pub fn Review.decide(edit self, ruling: Ruling, place: Place) {
     @report = Report { by: ruling.by, at: ruling.at, label: ruling.label }
   }
 
-  @report_earlier_votes(place, ruling.at)
+  @report_earlier_alarm(place, ruling.at)
   @ruling = ruling
   @has_begun = true
 }
@@ -146,19 +150,34 @@ pub fn Review.close(edit self, field_check: FieldCheck) {
   @field_check = field_check
 }
 
-// Settles the visit if it was waiting for this animal, which is now on the area's list.
-pub fn Review.clear_news(edit self, listed: Label) {
+// Ends the wait of a visit whose animal is now on the area's list.
+pub fn Review.clear_news(edit self, listed: Label, place: Place, now: Moment) {
   require @status() == :new_to_area
-  claim @label() is some(label)
-    and @status() == if lies_in(listed, label) { :settled } else { :new_to_area }
+  claim (old self).label() is some(label)
+    and @status()
+      == if not lies_in(listed, label) {
+        :new_to_area
+      } else if has_alarm(old self, place) {
+        :with_ranger
+      } else {
+        :settled
+      }
 
-  if @consensus is :agreed(label) and listed.is_within(label) { @is_news = false }
+  if @consensus is :agreed(label) and listed.is_within(label) {
+    @report_earlier_alarm(place, now)
+    @is_news = false
+  }
 }
 
-// Since a vote was cast, its area may have become a sanctuary, or its label a possible predator.
-// This reports such a vote before anything can outweigh or replace it.
-fn Review.report_earlier_votes(edit self, place: Place, now: Moment) {
+// Since a vote or a ruling was given, its area may have become a sanctuary, or its label a possible
+// predator. This reports it before anything can settle, outweigh or replace it.
+fn Review.report_earlier_alarm(edit self, place: Place, now: Moment) {
   if @report is not none { return }
+  if @ruling is some(ruling) and place.needs_ranger(ruling.label) {
+    @report = Report { by: ruling.by, at: now, label: ruling.label }
+    return
+  }
+
   alarm = @votes.entry_list().first_where(vote => place.needs_ranger(vote.value)) else return
   @report = Report { by: alarm.key, at: now, label: alarm.value }
 }
@@ -175,8 +194,9 @@ pub spec fn is_alarm(place: Place, label: Label) -> Bool {
   place.is_sanctuary and any predator in place.predators { not conflict(label, predator) }
 }
 
-spec fn has_alarm(review: Review, place: Place) -> Bool {
-  any _, label in review.votes { is_alarm(place, label) }
+pub spec fn has_alarm(review: Review, place: Place) -> Bool {
+  (review.ruling is some(ruling) and is_alarm(place, ruling.label))
+    or any _, label in review.votes { is_alarm(place, label) }
 }
 
 // Unless an expert or a ranger has the visit, its status and label follow from its current votes,

@@ -157,6 +157,11 @@ spec fn State.is_possible_predator(self, label: Label) -> Bool {
   }
 }
 
+spec fn State.names_a_predator(self, review: Review) -> Bool {
+  (review.ruling is some(ruling) and @is_possible_predator(ruling.label))
+    or any _, label in review.votes { @is_possible_predator(label) }
+}
+
 // Whether something within the label is on the area's list.
 pub spec fn State.lists(self, area_id: Str, label: Label) -> Bool {
   any key: (Text, Text) {

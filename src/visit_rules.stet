@@ -57,7 +57,7 @@ inline fn VisitRule.allows(self, was: Visit?, now: Visit?, after: State, tx: Tx)
       visit = now else return true
       review.report is not none
         or earlier == review
-        or not after.any_needs_ranger(visit.area, labels_in(earlier) + labels_in(review))
+        or not after.either_needs_ranger(visit.area, earlier, review)
     }
     :only_rangers_close => review.field_check == earlier.field_check or tx.role == Role.ranger.rank
 
@@ -79,21 +79,19 @@ fn State.is_old_or_in_tree(self, was: Label?, now: Label?) -> Bool {
   was == label or @label(label.id()) == label
 }
 
-// What the votes and any ruling say was there.
-fn labels_in(review: Review) -> List<Label> {
-  var seen = review.votes.values()
-  if review.ruling is some(ruling) { seen.push(ruling.label) }
-  seen
-}
-
 // The claim holds this to the rows, so a slip in a lookup can't blind the rule along with the
 // routes.
-fn State.any_needs_ranger(self, area_id: Str, seen: [Label]) -> Bool {
-  claim result == (@is_sanctuary(area_id) and any label in seen { @is_possible_predator(label) })
+fn State.either_needs_ranger(self, area_id: Str, was: Review, now: Review) -> Bool {
+  claim result == (@is_sanctuary(area_id) and (@names_a_predator(was) or @names_a_predator(now)))
 
   if @areas.get(area_id)?.is_sanctuary != true { return false }
   predators = @predators()
-  seen.any(label => label.may_be_predator(predators))
+  may_name_any(was, predators) or may_name_any(now, predators)
+}
+
+fn may_name_any(review: Review, predators: [Label]) -> Bool {
+  (review.ruling is some(ruling) and ruling.label.may_be_predator(predators))
+    or review.votes.any((_, label) => label.may_be_predator(predators))
 }
 
 fn State.is_old_news(self, area_id: Str, label: Label) -> Bool {
