@@ -78,26 +78,53 @@ test "only an expert edits a list, and only with real animals and areas" with sc
   })
 }
 
-test "a long queue is settled a part at a time" {
+type Voters = Int where 3 <= it <= 8
+type Limit = Int where 8 <= it <= 30
+
+// Has that many volunteers agree on each kind in the hills, where nothing is listed.
+fn queue_of(agreements: [(Kind, Voters)]) -> State {
   now = Moment.epoch()
   var state = State {}
   state.areas.put("hills", Area { name: "Hills", is_sanctuary: false })
-  for i, kind in [Kind.kiwi, :bird, :kiwi] {
-    review = Review { has_begun: true, consensus: :agreed(kind.label()), is_news: true }
-    visit = Visit {
+  for id, (kind, voters) in agreements {
+    var visit = Visit {
       camera: "ridge",
       area: "hills",
       first_at: now,
       last_at: now,
       frame_count: 1,
-      review,
     }
 
-    state.visits.put("{i}", visit)
+    for voter in 0..voters {
+      visit.review.vote("{voter}", kind.label(), state.place("hills"), now)
+    }
+
+    state.visits.put("{id}", visit)
   }
 
-  for settled in [2, 3] {
-    add(edit state, saved_state.fake_tx("eva", now), "hills", Kind.kiwi.label(), limit: 2)
-    expect state.visits.count_by(it => it.queue, queue_key(:settled, none)) == settled
+  state
+}
+
+fn votes_waiting(state: State) -> Int {
+  waiting = state.visits.all_with_key(it => it.queue, queue_key(:new_to_area, none)).values()
+  waiting.sum(visit => visit.review.votes.size)
+}
+
+test "a listing rewrites no more votes than its limit, and repeats settle the whole queue" (
+  agreements: List<(Kind, Voters)>,
+  listed: Kind,
+  limit: Limit,
+) {
+  var state = queue_of(agreements)
+  others = votes_waiting(queue_of(agreements.filter(((kind, _)) => not listed.is_a(kind))))
+  loop {
+    before = votes_waiting(state)
+    add(edit state, saved_state.fake_tx("eva", Moment.epoch()), "hills", listed.label(), limit)
+    after = votes_waiting(state)
+    expect before - after <= limit
+    if after == others { break }
+
+    // It stops early only if another visit might not fit.
+    expect before - after > limit - 8
   }
 }
