@@ -49,9 +49,9 @@ SPEC.md leaves these open. Each has the answer that the service gives today.
 - If several old labels on a visit have become possible predators, its report names one of them.
 - A field check is final, and doesn't add to the area's list or go on to an expert.
 - `animal` and `nothing` are never news, and can't be listed.
-- Listing an animal settles up to 5,000 of the visits that were waiting for it. Listing it again
-  settles more. Taking one off the list leaves a settled visit so until a vote on it is next cast
-  or withdrawn, even if that only repeats a vote.
+- Listing an animal settles the visits that were waiting for it, up to 20,000 votes in all, which is
+  6,666 visits of three votes. Listing it again settles more. Taking one off the list leaves a
+  settled visit so until a vote on it is next cast or withdrawn, even if that only repeats a vote.
 - Areas, cameras and taxa are never removed. A taxon keeps its parent, and a camera keeps its area.
   The tree is at most 12 levels deep.
 - `is_predator` on a group covers everything within it.

@@ -16,12 +16,12 @@ pub fn add_routes(edit router: http.Router<Text>) {
   router.write("DELETE /areas/:id/species/:taxon", delete_species)
 }
 
-// One change only has time for so many. The rest stay in the experts' queue, and listing the animal
-// again settles more.
-const max_settled_at_once = 5_000
+// Settling a visit saves all of its votes again, and one change can only save so much. The other
+// visits stay in the experts' queue, and listing the animal again settles more.
+const max_votes_at_once = 20_000
 
 // Puts an animal on an area's list, and settles the visits that were only waiting for that.
-pub fn add(edit state: State, tx: Tx, area: Str, label: Label, limit: Int = max_settled_at_once) {
+pub fn add(edit state: State, tx: Tx, area: Str, label: Label, limit: Int = max_votes_at_once) {
   key = (area, label.id())
   listing = state.listings.get(key) else Listing { label, by: tx.user_id, at: tx.now }
   if not state.listings.has(key) { state.listings.insert(key, listing) }
@@ -41,18 +41,26 @@ fn settle_waiting(
   claim identical(state, State { ..old state, visits: state.visits })
   claim only_settles(old state, state, area, listed, place)
 
-  for id in waiting_for(state, area, listed, limit).first_items(limit) {
+  for id in waiting_for(state, area, listed, limit) {
     _ = state.visits.update(id, visit => visit.review.clear_news(listed, place, now))
   }
 }
 
-// A known stoat makes "mustelid" old news too.
+// Returns visits that have at most `limit` votes in all. A known stoat makes "mustelid" old news
+// too.
 fn waiting_for(state: State, area: Str, listed: Label, limit: Int) -> List<Text> {
   claim every id in result { state.visits.row(id)?.area == area }
 
-  listed.path.flat_map(group => {
-    state.visits.all_with_key(it => it.news, (area, group)).limit(limit).keys()
-  })
+  var ids = List<Text>(), votes = 0
+  for group in listed.path {
+    for row in state.visits.all_with_key(it => it.news, (area, group)) {
+      votes += row.value().review.votes.size
+      if votes > limit { return ids }
+      ids.push(row.key())
+    }
+  }
+
+  ids
 }
 
 data ListingReply is Json { taxon: Text, listed_at: Moment }
