@@ -79,8 +79,9 @@ pub State is saved_state.Stored {
 
     // Each pass over the changed visits compares all of their votes, and one change may settle
     // thousands. So one pass tries every rule, and they're tried singly only to name a broken one.
+    predators = after.predators()
     are_all_kept = visits.all_changes(before.visits, (_, was, now) => {
-      VisitRule.all.all(rule => rule.allows(was, now, after, tx))
+      VisitRule.all.all(rule => rule.allows(was, now, after, predators, tx))
     })
 
     visits_stay = are_all_kept or keeps(:visits_stay, before, after, tx)

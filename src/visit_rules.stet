@@ -16,10 +16,21 @@ type VisitRule =
   | closed_stay
 
 inline fn keeps(rule: VisitRule, before: State, after: State, tx: Tx) -> Bool {
-  after.visits.all_changes(before.visits, (_, was, now) => rule.allows(was, now, after, tx))
+  predators = after.predators()
+  after.visits.all_changes(before.visits, (_, was, now) => {
+    rule.allows(was, now, after, predators, tx)
+  })
 }
 
-inline fn VisitRule.allows(self, was: Visit?, now: Visit?, after: State, tx: Tx) -> Bool {
+// `predators` is `after.predators()`, which takes too long to look up again for each visit.
+inline fn VisitRule.allows(
+  self,
+  was: Visit?,
+  now: Visit?,
+  after: State,
+  predators: [Label],
+  tx: Tx,
+) -> Bool {
   earlier = review_of(was)
   review = review_of(now)
   match self {
@@ -57,7 +68,7 @@ inline fn VisitRule.allows(self, was: Visit?, now: Visit?, after: State, tx: Tx)
       visit = now else return true
       review.report is not none
         or earlier == review
-        or not after.either_needs_ranger(visit.area, earlier, review)
+        or not after.either_needs_ranger(visit.area, predators, earlier, review)
     }
     :only_rangers_close => review.field_check == earlier.field_check or tx.role == Role.ranger.rank
 
@@ -81,11 +92,18 @@ fn State.is_old_or_in_tree(self, was: Label?, now: Label?) -> Bool {
 
 // The claim holds this to the rows, so a slip in a lookup can't blind the rule along with the
 // routes.
-fn State.either_needs_ranger(self, area_id: Str, was: Review, now: Review) -> Bool {
-  claim result == (@is_sanctuary(area_id) and (@names_a_predator(was) or @names_a_predator(now)))
+fn State.either_needs_ranger(
+  self,
+  area_id: Str,
+  predators: [Label],
+  was: Review,
+  now: Review,
+) -> Bool {
+  claim if predators == @predators() {
+    result == (@is_sanctuary(area_id) and (@names_a_predator(was) or @names_a_predator(now)))
+  }
 
   if @areas.get(area_id)?.is_sanctuary != true { return false }
-  predators = @predators()
   may_name_any(was, predators) or may_name_any(now, predators)
 }
 
