@@ -145,6 +145,8 @@ fn grow(edit state: State, visit_id: Str, by: Visit) {
 }
 
 fn merge(edit state: State, visit_id: Str, into: Str) {
+  proved require is_quick_to_move(state, visit_id)
+
   grow(edit state, into, by: unreviewed_visit(state, visit_id))
   move_frames(edit state, visit_id, into)
   state.visits.remove(visit_id)
@@ -209,6 +211,11 @@ spec fn is_upload(was: State, now: State, camera: Str) -> Bool {
 // If there's a visit with this id, it's this camera's and nobody has reviewed it.
 spec fn is_free(state: State, id: Str, camera: Str) -> Bool {
   if state.visits.row(id) is some(visit) { visit.camera == camera and not visit.review.has_begun }
+}
+
+// One change has time to edit about 10,000 rows.
+spec fn is_quick_to_move(state: State, id: Str) -> Bool {
+  if state.visits.row(id) is some(visit) { visit.frame_count <= 10_000 }
 }
 
 spec fn keeps_reviews(was: State, now: State) -> Bool {
