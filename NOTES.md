@@ -41,6 +41,8 @@ SPEC.md leaves these open. Each has the answer that the service gives today.
 - An upload is saved whole or not at all. Sending a camera's link again changes nothing, and is
   refused if its time differs. Any time in the years 0 to 9999 is accepted, even a future one.
 - A frame that fills the gap between two unreviewed visits merges them. Both ids go on working.
+- A visit that has 10,000 frames takes no more, and isn't merged. An upload whose merges would move
+  tens of thousands of frames in all may get 422, and then has to be sent in smaller parts.
 - Visits are listed in the order that they arrived, and not by the camera's clock.
 - A visit takes 100 voters. After that, a new voter gets 409, unless theirs is its first report.
 - A vote can't overturn a ruling, but can still raise a report. Any expert may replace a ruling.

@@ -100,6 +100,9 @@ fn add_frame(edit state: State, edit tx: Tx, camera: Str, area: Str, new: NewFra
     invariant if (old state).is_valid() { is_upload(old state, state, camera) }
     invariant state.visits.row(visit_id) is not none and is_free(state, visit_id, camera)
     invariant every (other_id, _) in nearby { is_free(state, other_id, camera) }
+    invariant every (other_id, _) in nearby {
+      other_id == visit_id or is_quick_to_move(state, other_id)
+    }
 
     if nearby_id != visit_id { merge(edit state, nearby_id, into: visit_id) }
   }
@@ -114,6 +117,8 @@ fn nearby_visits(state: State, camera: Str, taken_at: Moment) -> List<(Text, Vis
   claim every (id, _) in result {
     state.visits.row(id) is some(visit) and visit.camera == camera and not visit.review.has_begun
   }
+
+  claim every (id, _) in result { is_quick_to_move(state, id) }
 
   var nearby = List<(Text, Visit)>()
   for row in state.visits

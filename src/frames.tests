@@ -34,6 +34,11 @@ test visits_of {
   [0, 120, 121, 60] => [(0, 121, 4)]
 }
 
+test "a visit that has 10,000 frames takes no more, and the next one carries on" {
+  seconds = List.filled_by(10_001, i => i) + [10_120, 10_060, 5]
+  expect visits_of(seconds) == [(0, 9_999, 10_000), (5, 5, 1), (10_000, 10_120, 3)]
+}
+
 type Tick = Int where 0 <= it <= 30
 
 test "in whatever order frames arrive, visits are the runs with no gap over a minute" (

@@ -69,6 +69,10 @@ pub data Visit {
   review: Review = Review {},
 }
 
+// A visit with this many frames takes no more. Merging visits moves their frames, and one change
+// only has time for so many.
+const full_frame_count = 10_000
+
 pub data VisitIndexes {
   queue: store.Index<(Text, Text)>,      // by `queue_key`
   growing: store.Index<(Text, Moment)>,  // those that can take more frames, by camera and end
@@ -87,7 +91,10 @@ pub VisitIndexes is store.Indexes<Text, Visit> {
     @queue.add(queue_key(status, none))
     @queue.add(queue_key(none, visit.area))
     @queue.add(queue_key(none, none))
-    if not visit.review.has_begun { @growing.add((visit.camera, visit.last_at)) }
+    if not visit.review.has_begun and visit.frame_count < full_frame_count {
+      @growing.add((visit.camera, visit.last_at))
+    }
+
     if status == :new_to_area and visit.review.consensus is :agreed(label) {
       @news.add((visit.area, label.id()))
     }
