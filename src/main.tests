@@ -3,7 +3,7 @@ import json
 import tasks
 import server/access_test { Customer }
 import server/request_search
-import server/scenarios { kill, start }
+import server/scenarios { kill, start, stored_rows }
 import ./scenes {
   add_sites, add_visit, appoint, cast, log_in, make_known, rule_on, send_frames, sign_up, standing,
   with_network, with_server,
@@ -89,6 +89,21 @@ test "whatever fails, an acknowledged report is kept and a resent frame is saved
     if sent.end is :status(200) { expect resent.body == sent.body }
     listed = team.admin.get("/visits?area=hills")
     expect listed.int_at("items.size") == 1 and listed.int_at("items.0.frame_count") == 3
+  })
+}
+
+test "a volunteer can't fill the store by repeating requests" with scenarios {
+  with_network(team => {
+    visit = add_visit(team.admin, "ridge", 0)
+    rows_before = stored_rows().size
+    for round in 0..5 {
+      ann = team.volunteers[0]
+      expect cast(ann.with_header("idempotency-key", "vote-{round}"), visit, "kiwi").status() == 200
+      withdrawn = ann.with_header("idempotency-key", "withdraw-{round}").delete("{visit}/vote")
+      expect withdrawn.status() == 200
+    }
+
+    expect stored_rows().size == rows_before
   })
 }
 
