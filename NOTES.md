@@ -54,6 +54,8 @@ SPEC.md leaves these open. Each has the answer that the service gives today.
 - Listing an animal settles the visits that were waiting for it, up to 20,000 votes in all, which is
   6,666 visits of three votes. Listing it again settles more. Taking one off the list leaves a
   settled visit so until a vote on it is next cast or withdrawn, even if that only repeats a vote.
+- An `idempotency-key` header is ignored, so a repeated request runs again. That does nothing twice,
+  but a repeated field check gets 409 `case_closed`.
 - Areas, cameras and taxa are never removed. A taxon keeps its parent, and a camera keeps its area.
   The tree is at most 12 levels deep.
 - `is_predator` on a group covers everything within it.

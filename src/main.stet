@@ -51,9 +51,13 @@ pub fn main() {
     logged_params: ["id"],
   }
 
+  // Anyone may join, and could fill the memory with idempotency keys. No route needs them, since
+  // repeating a request does nothing twice.
+  store_options = saved_state.Options { idempotency_key_ttl: 0s }
+
   // Check the settings first, since opening the data may upgrade it, and that can't be undone.
   http_config.validate(host)
-  with saved_state.Store = database.open() {
+  with saved_state.Store = database.open(store_options) {
     members.add_admin_from_env("ADMIN_NAME", "ADMIN_PASSWORD", database, Role.admin.rank)
     if database.state().taxa.size() == 0 {
       database.change(rules.no_caller(), (state, _) => first_taxa.plant(edit state))
