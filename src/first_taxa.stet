@@ -43,6 +43,8 @@ const below_animal: List<(Text, Text, Text)> = [
 const predators: List<Text> = ["mustelid", "rodent", "possum", "hedgehog", "cat", "dog", "pig"]
 
 pub fn plant(edit state: State) {
+  require state.taxa.size() == 0
+
   state.taxa.insert(taxa.nothing, Taxon { name: "No animal", ancestors: [], is_predator: false })
   state.taxa.insert("animal", Taxon { name: "Animal", ancestors: [], is_predator: false })
   for (id, parent, name) in below_animal {

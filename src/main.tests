@@ -141,9 +141,18 @@ fn set_up_customer(name: Str) -> Customer {
       ),
       (volunteer, "GET /members"),
       (volunteer, "GET /visits/:id/record"),
-      (uploader, "PUT PATCH /* except /me/password"),
+      (uploader, "POST PUT PATCH /* except /cameras/:id/frames /me/password /logout /join /login"),
+      (uploader, "DELETE /areas/*"),
+      (uploader, "GET /members"),
+      (uploader, "GET /visits/:id/record"),
       (expert, "POST /visits/:id/field-check"),
-      (ranger, "PUT /visits/:id/ruling"),
+      (expert, "PUT /areas/:id"),
+      (expert, "POST PUT /cameras/*"),
+      (expert, "/members/*"),
+      (ranger, "PUT DELETE /* except /visits/:id/vote /me/password"),
+      (ranger, "/members/*"),
+      (admin, "POST PUT /visits/* except /visits/:id/vote"),
+      (admin, "PUT DELETE /areas/:id/species/*"),
       (spare, "/* except /join /login /healthz"),
     ],
   }

@@ -82,6 +82,21 @@ test "areas, cameras and taxa stay where they are" {
   expect broken_by(:admin, state => state.taxa.remove("kea")) == "a taxon is never moved or removed"
 }
 
+test "only an admin ends a sanctuary, and only they or an expert unmark a predator" {
+  role = each(Role.all)
+  unmapped = if role == :admin { "" } else { "only an admin can add or edit an area or a camera" }
+  expect broken_by(role, state => {
+    _ = state.areas.update("valley", area => { area.is_sanctuary = false })
+  }) == unmapped
+
+  jetty = Camera { name: "Jetty", area: "island" }
+  expect broken_by(role, state => state.cameras.put("jetty", jetty)) == unmapped
+
+  expect broken_by(role, state => {
+    _ = state.taxa.update("mustelid", taxon => { taxon.is_predator = false })
+  }) == if role is :expert | :admin { "" } else { "only an expert or an admin can edit a taxon" }
+}
+
 test "a visit can't be moved out of its sanctuary" {
   rule = "a visit stays with its camera, in that camera's area"
   expect broken_by(:admin, state => {

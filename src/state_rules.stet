@@ -12,6 +12,13 @@ pub State is saved_state.Stored {
     kept_areas_stay = tx.keeps_rule("an area is never removed", areas_stay)
     proved require kept_areas_stay
 
+    only_admins_map = areas.all_changes(before.areas, (_, _, _) => tx.role == Role.admin.rank)
+      and cameras.all_changes(before.cameras, (_, _, _) => tx.role == Role.admin.rank)
+
+    kept_only_admins_map =
+      tx.keeps_rule("only an admin can add or edit an area or a camera", only_admins_map)
+    proved require kept_only_admins_map
+
     cameras_stay = cameras.all_changes(before.cameras, (_, was, now) => {
       now is some(camera) and areas.has(camera.area) and (was is none or was?.area == camera.area)
     })
@@ -26,6 +33,14 @@ pub State is saved_state.Stored {
 
     kept_taxa_stay = tx.keeps_rule("a taxon is never moved or removed", taxa_stay)
     proved require kept_taxa_stay
+
+    // This leaves out new taxa, since the first ones are nobody's, and adding one hides no
+    // predator.
+    only_keepers_edit_taxa =
+      taxa.all_old_rows(before.taxa, _ => tx.role == Role.expert.rank or tx.role == Role.admin.rank)
+    kept_only_keepers_edit_taxa =
+      tx.keeps_rule("only an expert or an admin can edit a taxon", only_keepers_edit_taxa)
+    proved require kept_only_keepers_edit_taxa
 
     taxa_have_parents = taxa.all_new_values(
       before.taxa,
