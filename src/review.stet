@@ -66,6 +66,11 @@ pub fn Review.status(self) -> Status {
 
 // The label that goes with the status.
 pub fn Review.label(self) -> Label? {
+  // No votes change what an expert or a ranger said, or what was reported.
+  claim if @status() == :closed { result == @field_check?.label }
+  claim if @status() == :with_ranger { result == @report?.label }
+  claim if @status() == :decided { result == @ruling?.label }
+
   if @field_check is some(field_check) { return field_check.label }
   if @report is some(report) { return report.label }
   if @ruling is some(ruling) { return ruling.label }
@@ -143,7 +148,7 @@ pub fn Review.decide(edit self, ruling: Ruling, place: Place) {
 
 pub fn Review.close(edit self, field_check: FieldCheck) {
   claim succeeds == ((old self).status() == :with_ranger)
-  claim if succeeds { @status() == :closed }
+  claim if succeeds { @status() == :closed and @field_check == field_check }
 
   if @field_check is not none { fail Refusal.case_closed }
   if @report is none { fail Refusal.no_report }

@@ -86,6 +86,10 @@ pub fn queue_key(status: Status?, area: Str?) -> (Text, Text) {
 
 pub VisitIndexes is store.Indexes<Text, Visit> {
   fn add_keys(edit self, _id: Text, visit: Visit) {
+    // These queues are the only way that a ranger or an expert hears of a visit.
+    claim @queue.has(queue_key(visit.review.status(), none))
+    claim @queue.has(queue_key(visit.review.status(), visit.area))
+
     status = visit.review.status()
     @queue.add(queue_key(status, visit.area))
     @queue.add(queue_key(status, none))
