@@ -115,10 +115,12 @@ fn set_up_customer(name: Str) -> Customer {
   (expert, ranger) =
     (appoint(admin, "{name}-expert", :expert), appoint(admin, "{name}-ranger", :ranger))
   uploader = appoint(admin, "{name}-uploader", :uploader)
-  (volunteer, spare) = (sign_up(name), log_in(name))
+
+  // The password stays the same, so that the search can send this request again.
+  same = json.object().put("old_password", "{name} password").put("new_password", "{name} password")
+  expect sign_up(name).put("/me/password", same.finish()).status() == 200
+  (volunteer, spare) = (log_in(name), log_in(name))
   _ = spare.post("/logout", "")
-  passwords = json.object().put("old_password", "{name}-2 password").put("new_password", "a secret")
-  expect sign_up("{name}-2").put("/me/password", passwords.finish()).status() == 200
 
   _ = admin.put("/areas/{name}", `{"name":"Area","is_sanctuary":true}`)
   _ = admin.put("/cameras/{name}", json.object().put("name", "Camera").put("area", name).finish())
