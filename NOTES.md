@@ -12,7 +12,9 @@ SPEC.md leaves these open. Each has the answer that the service gives today.
    than "an animal". Stoat, weasel and ferret just settle as `mustelid`.
 4. **What makes frames "nearby"?** The same camera, and at most 60 seconds from one to the next.
 5. **What if a frame arrives after its visit was reviewed?** It starts a new visit. Otherwise a late
-   picture of a stoat could vanish into a visit that was already settled as empty.
+   picture of a stoat could vanish into a visit that was already settled as empty. But one that
+   arrives while the first reviewers are still looking does join, and their votes then count for a
+   picture that they never saw. To stop that, each vote would have to send the `frame_count` it saw.
 6. **May an expert dismiss a predator report?** No. Only a ranger's field check ends one.
 7. **Does a new sanctuary or predator reach back to old votes and rulings?** Only when the visit is
    next voted on, withdrawn from or ruled on, or would be settled by a listing. Old visits that
@@ -21,11 +23,24 @@ SPEC.md leaves these open. Each has the answer that the service gives today.
 8. **How does a ranger hear of a report?** By listing `with_ranger` visits. Nothing is pushed or
    mailed, and any ranger may close a case in any sanctuary.
 9. **Who may volunteer?** Anyone may join, and then sees every visit's area and picture links. One
-   person with three accounts could settle a visit, though not dismiss a report.
+   person with three accounts could settle a visit, and with 100 could shut other voters out of it,
+   though neither dismisses or blocks a report. Disabling those accounts doesn't take their votes
+   back. Joining could be by invitation instead.
+10. **Is an animal news if fewer than three name it?** No. Kākāpō, kākāpō and bird settles as `bird`
+    where any bird is listed, and no expert sees it. Any vote for an unlisted animal could go to an
+    expert instead, which would give them more to do.
+11. **Should correcting a ruling undo its listing?** It doesn't. A mistaken ruling of takahē lists
+    takahē and settles the visits that were waiting for it, and they stay settled.
+12. **How is an admin removed?** They can't be, since no admin can change another. That would take a
+    role above theirs.
+13. **How long are frames kept?** For good, and in memory, at about 500 bytes each. Once three quarters
+    of the memory is used, uploads and votes get 507, even a vote that would raise a report. Several
+    million frames would need tables on disk, or a rule for removing old ones.
 
 ## What must always hold
 1. A possible predator in a sanctuary goes to a ranger on its first vote, and stays there until a
-   ranger's field check closes it. No votes dismiss it, even if its reporter takes theirs back.
+   ranger's field check closes it. No votes dismiss it, even if its reporter takes theirs back. If
+   the vote or ruling is older than the sanctuary, it goes before anything else in its review changes.
 2. A visit settles at the most specific group that has enough support, and at nothing else.
 3. A broad label never counts against a species within it.
 4. I have one current vote on a visit, and nobody else can change it.
@@ -37,7 +52,8 @@ SPEC.md leaves these open. Each has the answer that the service gives today.
 8. No reply to a volunteer or an uploader depends on a note, or on who else reviewed a visit.
 
 ## Other rules
-- The service keeps an https link to each picture, and never fetches it.
+- The service keeps an https link to each picture, and never fetches it. Spaces and letters such as ā
+  have to be percent-encoded.
 - An upload is saved whole or not at all. Sending a camera's link again changes nothing, and is
   refused if its time differs. Any time in the years 0 to 9999 is accepted, even a future one.
 - A frame that fills the gap between two unreviewed visits merges them. Both ids go on working.
@@ -61,4 +77,4 @@ SPEC.md leaves these open. Each has the answer that the service gives today.
 - `is_predator` on a group covers everything within it.
 - A member has one role. An admin can't change another admin, or themselves.
 - Accounts are disabled and never deleted. A disabled member's votes still count.
-- Names are at most 120 characters, ids 64, links 2,000 bytes and notes 4,000 bytes.
+- Names are at most 120 characters, ids and members' names 64, links 2,000 bytes and notes 4,000 bytes.
