@@ -1,7 +1,7 @@
 import server/scenarios
 import ./small_tree { Kind }
 import ./state { Area, queue_key }
-import ./scenes { Team, add_visit, cast, make_known, standing, with_network }
+import ./scenes { Team, add_visit, cast, make_known, rule_on, sign_up, standing, with_network }
 
 // Has all three volunteers give a new visit the same label, and returns its path.
 fn agree_on(team: Team, camera: Str, second: Int, label: Str) -> Text {
@@ -37,6 +37,71 @@ test "listing an animal settles the visits that were waiting for it, and no othe
     expect standing(team.admin.get(bird)) == "settled bird"
     expect standing(team.admin.get(kea)) == "new_to_area kea"
     expect standing(team.admin.get(elsewhere)) == "new_to_area weka"
+  })
+}
+
+// Has each volunteer give a new visit in the hills their own label, and returns its path.
+fn label_as(team: Team, second: Int, labels: [Str; 3]) -> Text {
+  visit = add_visit(team.admin, "ridge", second)
+  for i, label in labels {
+    expect cast(team.volunteers[i], visit, label).status() == 200
+  }
+
+  visit
+}
+
+test "two votes for an unlisted animal hold a visit until that animal is listed" with scenarios {
+  with_network(team => {
+    make_known(team.expert, "hills", ["weka"])
+    paths = [
+      label_as(team, 0, ["kakapo", "kakapo", "bird"]),
+      label_as(team, 1, ["kakapo", "kakapo", "weka"]),
+      label_as(team, 2, ["kakapo", "kea", "bird"]),
+      label_as(team, 3, ["kakapo", "kakapo", "animal"]),
+    ]
+
+    expect paths.map(path => standing(team.expert.get(path)))
+      == ["new_to_area bird", "new_to_area bird", "new_to_area bird", "new_to_area animal"]
+    expect team.expert.get("/visits?status=new_to_area").int_at("items.size") == 4
+
+    make_known(team.expert, "hills", ["kea"])
+    expect paths.map(path => standing(team.expert.get(path)))
+      == ["new_to_area bird", "new_to_area bird", "settled bird", "new_to_area animal"]
+
+    _ = rule_on(team.expert, paths[0], "kakapo")
+    expect paths.map(path => standing(team.expert.get(path)))
+      == ["decided kakapo", "settled bird", "settled bird", "settled animal"]
+  })
+}
+
+test "one vote for an unlisted animal isn't news, and nor are two that are outvoted"
+    with scenarios {
+  with_network(team => {
+    make_known(team.expert, "hills", ["weka"])
+    lone = label_as(team, 0, ["kakapo", "bird", "bird"])
+    listed = label_as(team, 1, ["weka", "weka", "bird"])
+    for visit in [lone, listed] { expect standing(team.expert.get(visit)) == "settled bird" }
+
+    empty = agree_on(team, "ridge", 2, "nothing")
+    for i, label in ["nothing", "nothing", "nothing", "kakapo", "kakapo"] {
+      expect cast(sign_up("voter-{i}"), empty, label).status() == 200
+    }
+
+    expect standing(team.expert.get(empty)) == "settled nothing"
+
+    changed = label_as(team, 3, ["kakapo", "kakapo", "bird"])
+    expect standing(team.expert.get(changed)) == "new_to_area bird"
+    expect standing(cast(team.volunteers[0], changed, "bird")) == "settled bird"
+  })
+}
+
+test "a listed stoat doesn't hide two votes of weasel" with scenarios {
+  with_network(team => {
+    make_known(team.expert, "hills", ["stoat"])
+    pair = label_as(team, 0, ["weasel", "weasel", "stoat"])
+    spread = label_as(team, 1, ["stoat", "weasel", "ferret"])
+    expect standing(team.expert.get(pair)) == "new_to_area mustelid"
+    expect standing(team.expert.get(spread)) == "settled mustelid"
   })
 }
 
