@@ -6,6 +6,7 @@ import ./labels { Label, conflict, lies_in }
 
 const min_support = 3
 const support_per_opponent = 3
+const min_support_for_news = 2
 
 pub type Consensus = undecided | disputed | agreed(Label)
 
@@ -100,6 +101,45 @@ pub fn of(votes: [Label]) -> Consensus {
   if label.is_top() and has_conflict_within(votes, label) { :disputed } else { :agreed(label) }
 }
 
+// The most specific groups within `label` that two votes support. None lies within another.
+pub fn named_twice(votes: [Label], label: Label) -> List<Label> {
+  claim every group in result { is_named_twice(votes, group, label) }
+  claim every group: Label {
+    if is_named_twice(votes, group, label) {
+      any named in result { lies_in(named, group) }
+    }
+  }
+
+  var found = List<Label>()
+  for vote in votes {
+    if found.any(named => named.is_within(vote)) { continue }
+    group = deepest_named_twice(votes, vote) else continue
+    if group.is_within(label) and not found.any(named => named.is_within(group)) {
+      found.retain(named => not group.is_within(named))
+      found.push(group)
+    }
+  }
+
+  found
+}
+
+// The first group on the way up from this vote that two votes support.
+fn deepest_named_twice(votes: [Label], vote: Label) -> Label? {
+  claim if result is some(found) { votes_for(votes, found) >= 2 }
+  claim every group: Label {
+    if lies_in(vote, group) and votes_for(votes, group) >= 2 {
+      result is some(found) and lies_in(found, group)
+    }
+  }
+
+  for depth in reverse 1..=vote.path.size {
+    group = vote.group_at(depth)
+    if support(votes, group) >= min_support_for_news { return group }
+  }
+
+  none
+}
+
 // ## Terms for claims
 // These restate the rules, numbers and all, so that one slip can't change both them and the code.
 
@@ -111,6 +151,10 @@ spec fn votes_against(votes: [Label], group: Label) -> Int {
 
 spec fn is_backed(votes: [Label], group: Label) -> Bool {
   votes_for(votes, group) >= 3 and votes_for(votes, group) >= 3 * votes_against(votes, group)
+}
+
+pub spec fn is_named_twice(votes: [Label], group: Label, within: Label) -> Bool {
+  lies_in(group, within) and votes_for(votes, group) >= 2
 }
 
 spec fn is_split(votes: [Label], group: Label) -> Bool {

@@ -17,6 +17,7 @@ type Minute = Int where 0 <= it < 5
 type Step =
   | vote(Which, Reviewer, Kind)
   | three_vote(Which, Kind)
+  | two_and_one_vote(Which, Kind, Kind)
   | withdraw(Which, Reviewer)
   | rule(Which, Kind)
   | field_check(Which)
@@ -33,7 +34,7 @@ type Steps = List<Step> where it.size <= 30
 // A method that returns an Int gives the HTTP status that the server should.
 
 // - `reported` has several labels if several old votes became alarming at once. Any may be shown.
-// - `was_known` is whether what the votes agree on has been listed at any time since the last vote.
+// - `was_known` is whether the votes have named no newcomer at any time since the last one.
 data ModelVisit {
   site: Site,
   minutes: List<Int>,
@@ -128,8 +129,8 @@ fn Model.list(edit self, site: Site, kind: Kind) -> Int {
   if kind is :nothing | :animal { return 400 }
   @known.push_unique((site, kind))
   for at in 0..@visits.size {
-    agreed = Kind.from_name(@visits[at].standings()[0].trim_prefix("new_to_area ")) else continue
-    if @visits[at].site == site and kind.is_a(agreed) { @raise_alarm(at, none) }
+    is_waiting = @visits[at].standings()[0].starts_with("new_to_area")
+    if is_waiting and not @has_newcomer(@visits[at]) { @raise_alarm(at, none) }
   }
 
   204
@@ -156,11 +157,22 @@ fn Model.add_frame(edit self, frame: SentFrame) {
   @visits = others + [joined]
 }
 
+fn Model.is_unlisted(self, site: Site, kind: Kind) -> Bool {
+  kind is not :nothing | :animal and not @known.any(it => it.0 == site and it.1.is_a(kind))
+}
+
+fn Model.has_newcomer(self, visit: ModelVisit) -> Bool {
+  agreed = Kind.from_name(small_tree.outcome(visit.ballot())) else return false
+  Kind.all.any(kind => {
+    kind.is_a(agreed)
+      and @is_unlisted(visit.site, kind)
+      and visit.ballot().count(vote => vote.is_a(kind)) >= 2
+  })
+}
+
 fn Model.note_what_is_known(edit self) {
-  for edit visit in @visits {
-    agreed = Kind.from_name(small_tree.outcome(visit.ballot())) else continue
-    is_listed = @known.any(((site, kind)) => site == visit.site and kind.is_a(agreed))
-    if is_listed or agreed is :nothing | :animal { visit.was_known = true }
+  for at in 0..@visits.size {
+    if not @has_newcomer(@visits[at]) { @visits[at].was_known = true }
   }
 }
 
@@ -186,6 +198,9 @@ fn take_step(edit model: Model, team: Team, step: Step) {
       expect reply.status() == model.set_vote(which, by, kind)
     }
     :three_vote(which, kind) => for by in 0..3 {
+      take_step(edit model, team, :vote(which, by, kind))
+    }
+    :two_and_one_vote(which, pair, other) => for by, kind in [pair, pair, other] {
       take_step(edit model, team, :vote(which, by, kind))
     }
     :withdraw(which, by) => {
@@ -292,6 +307,22 @@ test "they agree as an animal goes on and off an area's list" with scenarios {
     :crash,
     :vote(0, 0, :stoat),
     :vote(1, 3, :mammal),
+  ])
+}
+
+test "they agree on a visit with two newcomers, whichever is listed or taken off first"
+    with scenarios {
+  (first, second) = each((Kind.stoat, Kind.weasel), (:weasel, :stoat))
+  play([
+    :two_and_one_vote(0, :stoat, :weasel),
+    :vote(0, 3, :weasel),
+    :two_and_one_vote(1, first, :animal),
+    :list(:hills, :mustelid),
+    :list(:hills, first),
+    :unlist(:hills, first),
+    :list(:hills, second),
+    :crash,
+    :list(:hills, first),
   ])
 }
 

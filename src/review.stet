@@ -1,6 +1,6 @@
 // What people have said about one visit, and where that leaves it.
 import json { Json }
-import ./consensus { Consensus, are_in_dispute, settles_at }
+import ./consensus { Consensus, are_in_dispute, is_named_twice, settles_at }
 import ./labels { Label, conflict, lies_in }
 
 // This keeps a visit quick to count and to save.
@@ -205,13 +205,22 @@ pub spec fn has_alarm(review: Review, place: Place) -> Bool {
 }
 
 // Unless an expert or a ranger has the visit, its status and label follow from its current votes,
-// and it's settled only on something that isn't news.
+// and it's settled only if every animal within that label that two votes support is listed.
 spec fn is_counted(review: Review, place: Place) -> Bool {
   shows_its_votes(review)
     and if review.status() is :settled | :new_to_area and review.label() is some(label) {
-      is_known = label.path.size == 1 or any animal in place.known { lies_in(animal, label) }
-      (review.status() == :settled) == is_known
+      (review.status() == :new_to_area) == names_a_newcomer(place, review.votes.values(), label)
     }
+}
+
+spec fn names_a_newcomer(place: Place, votes: [Label], label: Label) -> Bool {
+  any group: Label {
+    is_named_twice(votes, group, label) and is_unlisted(place, group)
+  }
+}
+
+spec fn is_unlisted(place: Place, group: Label) -> Bool {
+  group.path.size > 1 and every animal in place.known { not lies_in(animal, group) }
 }
 
 pub spec fn shows_its_votes(review: Review) -> Bool {

@@ -4,7 +4,7 @@ part state_rules, visit_rules
 import server/saved_state { Tx }
 import server/store
 import ./access { Role }
-import ./consensus { adds_up_to, are_in_dispute }
+import ./consensus { adds_up_to, are_in_dispute, is_named_twice }
 import ./labels { Label, conflict, lies_in }
 import ./names { Name }
 import ./review { Place, Review, Status, is_alarm, shows_its_votes }
@@ -153,6 +153,24 @@ fn State.known_in(self, area_id: Str) -> List<Label> {
   known
 }
 
+// Whether two of the votes support something within `label` that's unlisted in the area.
+pub fn State.has_newcomer(self, area_id: Str, votes: [Label], label: Label) -> Bool {
+  claim result == @names_a_newcomer(area_id, votes, label)
+
+  consensus.named_twice(votes, label).any(group => not @is_old_news(area_id, group))
+}
+
+fn State.is_old_news(self, area_id: Str, label: Label) -> Bool {
+  claim result == (label.path.size == 1 or @lists(area_id, label))
+
+  if label.is_top() { return true }
+  for row in @listings.all_with_key(it => it.within, (area_id, label.id())) {
+    if row.value().label.is_within(label) { return true }
+  }
+
+  false
+}
+
 pub const database = saved_state.Database<State>.new()
 
 // ## Terms for claims
@@ -171,6 +189,12 @@ spec fn State.is_possible_predator(self, label: Label) -> Bool {
 spec fn State.names_a_predator(self, review: Review) -> Bool {
   (review.ruling is some(ruling) and @is_possible_predator(ruling.label))
     or any _, label in review.votes { @is_possible_predator(label) }
+}
+
+pub spec fn State.names_a_newcomer(self, area_id: Str, votes: [Label], label: Label) -> Bool {
+  any group: Label {
+    is_named_twice(votes, group, label) and group.path.size > 1 and not @lists(area_id, group)
+  }
 }
 
 // Whether something within the label is on the area's list.

@@ -6,7 +6,10 @@ import ./review { FieldCheck, Ruling }
 import ./small_tree { Kind }
 
 const now = Moment.epoch()
-const unlisted = "an agreed visit settles exactly if its animal is listed"
+
+const unlisted =
+  "an agreed visit waits exactly if two votes name an unlisted animal within its label"
+
 const unreported = "a vote or ruling for a possible predator in a sanctuary raises a report"
 
 fn add_frame(edit state: State, id: Str, visit: Str) {
@@ -224,6 +227,15 @@ test "a waiting visit is settled only by listing something within its label, in 
     list(edit state, area, kind)
     change(edit state, "fresh", review => review.is_news = false)
   }) == if area == "valley" and kind is :bird | :kiwi { "" } else { unlisted }
+}
+
+test "a visit can't settle at a group while two votes name an unlisted animal within it" {
+  waiting = sample_with_votes([:kiwi, :kiwi, :bird])
+  kind = each(Kind.bird, :kiwi)
+  expect broken_from(waiting, :expert, state => {
+    list(edit state, "valley", kind)
+    change(edit state, "fresh", review => review.is_news = false)
+  }) == if kind == :kiwi { "" } else { unlisted }
 }
 
 test "a visit with an old vote or ruling for a predator can't change in any way unreported" {

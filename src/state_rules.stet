@@ -115,8 +115,10 @@ pub State is saved_state.Stored {
     proved require kept_votes_are_counted
 
     news_is_held = are_all_kept or keeps(:news_is_held, before, after, tx)
-    kept_news_is_held =
-      tx.keeps_rule("an agreed visit settles exactly if its animal is listed", news_is_held)
+    kept_news_is_held = tx.keeps_rule(
+      "an agreed visit waits exactly if two votes name an unlisted animal within its label",
+      news_is_held,
+    )
     proved require kept_news_is_held
 
     only_experts_decide = are_all_kept or keeps(:only_experts_decide, before, after, tx)

@@ -54,7 +54,8 @@ inline fn VisitRule.allows(
       status = review.status()
       if status is not :settled | :new_to_area { return true }
       if earlier.status() == status and earlier == review { return true }
-      review.label() is some(label) and (status == :settled) == after.is_old_news(visit.area, label)
+      review.label() is some(label)
+        and (status == :new_to_area) == after.has_newcomer(visit.area, review.votes.values(), label)
     }
     :only_experts_decide => review.ruling == earlier.ruling or tx.role == Role.expert.rank
 
@@ -110,17 +111,6 @@ fn State.either_needs_ranger(
 fn may_name_any(review: Review, predators: [Label]) -> Bool {
   (review.ruling is some(ruling) and ruling.label.may_be_predator(predators))
     or review.votes.any((_, label) => label.may_be_predator(predators))
-}
-
-fn State.is_old_news(self, area_id: Str, label: Label) -> Bool {
-  claim result == (label.path.size == 1 or @lists(area_id, label))
-
-  if label.is_top() { return true }
-  for row in @listings.all_with_key(it => it.within, (area_id, label.id())) {
-    if row.value().label.is_within(label) { return true }
-  }
-
-  false
 }
 
 // Whether each vote in one version of a visit is also in the other, apart from one reviewer's.
