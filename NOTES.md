@@ -26,9 +26,6 @@ SPEC.md leaves these open. Each has the answer that the service gives today.
    person with three accounts could settle a visit, and with 100 could shut other voters out of it,
    though neither dismisses or blocks a report. Disabling those accounts doesn't take their votes
    back. Joining could be by invitation instead.
-10. **Is an animal news if fewer than three name it?** No. Kākāpō, kākāpō and bird settles as `bird`
-    where any bird is listed, and no expert sees it. Any vote for an unlisted animal could go to an
-    expert instead, which would give them more to do.
 11. **Should correcting a ruling undo its listing?** It doesn't. A mistaken ruling of takahē lists
     takahē and settles the visits that were waiting for it, and they stay settled.
 12. **How is an admin removed?** They can't be, since no admin can change another. That would take a
@@ -46,7 +43,8 @@ SPEC.md leaves these open. Each has the answer that the service gives today.
 4. I have one current vote on a visit, and nobody else can change it.
 5. No visit is `settled` while its current votes are in dispute. Later votes can end a dispute
    without an expert: stoat, stoat, nothing is `disputed`, and a fourth vote of stoat settles it where
-   stoats are listed. Volunteers alone never settle an animal that's new to the area.
+   stoats are listed. Volunteers' votes never settle a visit at a group while two of them name an
+   unlisted animal within it.
 6. Every frame is in exactly one visit, and none is added to a visit that has been reviewed.
 7. A closed case never changes.
 8. No reply to a volunteer or an uploader depends on a note, or on who else reviewed a visit.
@@ -67,9 +65,11 @@ SPEC.md leaves these open. Each has the answer that the service gives today.
 - If several old labels on a visit have become possible predators, its report names one of them.
 - A field check is final, and doesn't add to the area's list or go on to an expert.
 - `animal` and `nothing` are never news, and can't be listed.
-- Listing an animal settles the visits that were waiting for it, up to 20,000 votes in all, which is
-  6,666 visits of three votes. Listing it again settles more. Taking one off the list leaves a
-  settled visit so until a vote on it is next cast or withdrawn, even if that only repeats a vote.
+- Listing an animal, by hand or by a ruling, settles the visits that were waiting for it and for no
+  other, up to 20,000 votes in all, which is 6,666 visits of three votes. Listing it again settles
+  more. Visits that go on waiting don't count toward that limit.
+- A settled visit is judged again only when a vote on it is next cast or withdrawn, even if that only
+  repeats a vote. So taking an animal off a list unsettles nothing by itself.
 - An `idempotency-key` header is ignored, so a repeated request runs again. That does nothing twice,
   but a repeated field check gets 409 `case_closed`.
 - Areas, cameras and taxa are never removed. A taxon keeps its parent, and a camera keeps its area.

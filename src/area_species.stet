@@ -5,7 +5,7 @@ import server/http { Request, Response, SignedIn, Staff }
 import server/saved_state { Tx }
 import server/verbs { Verbs }
 import ./access
-import ./labels { Label, lies_in }
+import ./labels { Label }
 import ./paging { Page, Wanted }
 import ./review { Place, Review, has_alarm }
 import ./state { Listing, State, Visit, database }
@@ -39,22 +39,26 @@ fn settle_waiting(
   limit: Int,
 ) {
   claim identical(state, State { ..old state, visits: state.visits })
-  claim only_settles(old state, state, area, listed, place)
+  claim only_settles(old state, state, area, place)
 
   for id in waiting_for(state, area, listed, limit) {
-    _ = state.visits.update(id, visit => visit.review.clear_news(listed, place, now))
+    _ = state.visits.update(id, visit => visit.review.clear_news(place, now))
   }
 }
 
 // Returns visits that have at most `limit` votes in all. A known stoat makes "mustelid" old news
-// too.
+// too. Those that still wait for another animal don't count, or they could block the rest for good.
 fn waiting_for(state: State, area: Str, listed: Label, limit: Int) -> List<Text> {
-  claim every id in result { state.visits.row(id)?.area == area }
+  claim every id in result {
+    state.visits.row(id) is some(visit) and visit.area == area and not state.names_a_newcomer(visit)
+  }
 
   var ids = List<Text>(), votes = 0
   for group in listed.path {
     for row in state.visits.all_with_key(it => it.news, (area, group)) {
-      votes += row.value().review.votes.size
+      visit = row.value()
+      if state.has_newcomer(visit) { continue }
+      votes += visit.review.votes.size
       if votes > limit { return ids }
       ids.push(row.key())
     }
@@ -105,16 +109,15 @@ fn delete_species(caller: Staff<Text>, request: Request, id: Str, taxon: Str) ->
 
 // ## Terms for claims
 
-// Each visit that has changed was waiting in this area for this animal, and is now settled, or
-// else reported if it has a vote for a possible predator.
-spec fn only_settles(was: State, now: State, area: Str, listed: Label, place: Place) -> Bool {
+// Each visit that has changed was waiting in this area with nothing left unlisted, and is now
+// settled, or else reported if it has a vote for a possible predator.
+spec fn only_settles(was: State, now: State, area: Str, place: Place) -> Bool {
   every id: Text {
     identical(was.visits.row(id), now.visits.row(id))
       or (was.visits.row(id) is some(visit)
         and visit.area == area
         and visit.review.status() == :new_to_area
-        and visit.review.consensus is :agreed(label)
-        and lies_in(listed, label)
+        and not was.names_a_newcomer(visit)
         and now.visits.row(id) is some(later)
         and (later.review.report is not none) == has_alarm(visit.review, place)
         and identical(later, Visit {

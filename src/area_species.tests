@@ -146,12 +146,30 @@ test "only an expert edits a list, and only with real animals and areas" with sc
 type Voters = Int where 3 <= it <= 8
 type Limit = Int where 8 <= it <= 30
 
-// Has that many volunteers agree on each kind in the hills, where nothing is listed.
-fn queue_of(agreements: [(Kind, Voters)]) -> State {
+// Of that many volunteers, two say `pair` if there is one, and the rest say `kind`.
+data Ballot { kind: Kind, voters: Voters, pair: Kind? }
+
+fn Ballot.votes(self) -> List<Kind> {
+  List.filled_by(@voters, i => if i < 2 { @pair else @kind } else { @kind })
+}
+
+// Whether it would wait in an area that lists only this.
+fn Ballot.waits_with(self, listed: Kind) -> Bool {
+  agreed = Kind.from_name(small_tree.outcome(@votes())) else return false
+  Kind.all.any(kind => {
+    kind is not :nothing | :animal
+      and kind.is_a(agreed)
+      and not listed.is_a(kind)
+      and @votes().count(vote => vote.is_a(kind)) >= 2
+  })
+}
+
+// Casts each ballot on a visit in the hills, where nothing is listed.
+fn queue_of(ballots: [Ballot]) -> State {
   now = Moment.epoch()
   var state = State {}
   state.areas.put("hills", Area { name: "Hills", is_sanctuary: false })
-  for id, (kind, voters) in agreements {
+  for id, ballot in ballots {
     var visit = Visit {
       camera: "ridge",
       area: "hills",
@@ -160,7 +178,7 @@ fn queue_of(agreements: [(Kind, Voters)]) -> State {
       frame_count: 1,
     }
 
-    for voter in 0..voters {
+    for voter, kind in ballot.votes() {
       visit.review.vote("{voter}", kind.label(), state.place("hills"), now)
     }
 
@@ -175,13 +193,9 @@ fn votes_waiting(state: State) -> Int {
   waiting.sum(visit => visit.review.votes.size)
 }
 
-test "a listing rewrites no more votes than its limit, and repeats settle the whole queue" (
-  agreements: List<(Kind, Voters)>,
-  listed: Kind,
-  limit: Limit,
-) {
-  var state = queue_of(agreements)
-  others = votes_waiting(queue_of(agreements.filter(((kind, _)) => not listed.is_a(kind))))
+fn list_until_done(ballots: [Ballot], listed: Kind, limit: Limit) {
+  var state = queue_of(ballots)
+  others = votes_waiting(queue_of(ballots.filter(ballot => ballot.waits_with(listed))))
   loop {
     before = votes_waiting(state)
     add(edit state, saved_state.fake_tx("eva", Moment.epoch()), "hills", listed.label(), limit)
@@ -192,4 +206,17 @@ test "a listing rewrites no more votes than its limit, and repeats settle the wh
     // It stops early only if another visit might not fit.
     expect before - after > limit - 8
   }
+}
+
+test "a listing rewrites no more votes than its limit, and repeats settle the whole queue" (
+  ballots: List<Ballot>,
+  listed: Kind,
+  limit: Limit,
+) {
+  list_until_done(ballots, listed, limit)
+}
+
+test "visits that go on waiting for another animal don't use up a listing's limit" {
+  both = Ballot { kind: :stoat, voters: 4, pair: :weasel }
+  list_until_done([both, both, Ballot { kind: :stoat, voters: 3, pair: none }], :stoat, 8)
 }

@@ -25,14 +25,19 @@ pub fn Place.needs_ranger(self, label: Label) -> Bool {
   @is_sanctuary and label.may_be_predator(@predators)
 }
 
-fn Place.is_news(self, label: Label) -> Bool {
-  not label.is_top() and not @known.any(animal => animal.is_within(label))
+// Whether two of the votes support something within `label` that's unlisted here.
+fn Place.has_newcomer(self, votes: [Label], label: Label) -> Bool {
+  claim result == names_a_newcomer(self, votes, label)
+
+  consensus.named_twice(votes, label).any(group => {
+    not group.is_top() and not @known.any(animal => animal.is_within(group))
+  })
 }
 
 // - `votes` has each reviewer's current vote, by their id.
 // - `has_begun` stays true once anyone has reviewed the visit, which then takes no more frames.
 // - `consensus` is what the votes add up to. It's kept so that lists don't have to count them.
-// - `is_news` is whether they agree on an animal that isn't on the area's list.
+// - `is_news` is whether they agree on a label, and two support an unlisted animal within it.
 pub data Review {
   votes: Map<Text, Label> = Map(),
   has_begun: Bool = false,
@@ -155,23 +160,13 @@ pub fn Review.close(edit self, field_check: FieldCheck) {
   @field_check = field_check
 }
 
-// Ends the wait of a visit whose animal is now on the area's list.
-pub fn Review.clear_news(edit self, listed: Label, place: Place, now: Moment) {
+// Ends the wait of a visit whose newcomers are now all on the area's list.
+pub fn Review.clear_news(edit self, place: Place, now: Moment) {
   require @status() == :new_to_area
-  claim (old self).label() is some(label)
-    and @status()
-      == if not lies_in(listed, label) {
-        :new_to_area
-      } else if has_alarm(old self, place) {
-        :with_ranger
-      } else {
-        :settled
-      }
+  claim @status() == if has_alarm(old self, place) { :with_ranger } else { :settled }
 
-  if @consensus is :agreed(label) and listed.is_within(label) {
-    @report_earlier_alarm(place, now)
-    @is_news = false
-  }
+  @report_earlier_alarm(place, now)
+  @is_news = false
 }
 
 // Since a vote or a ruling was given, its area may have become a sanctuary, or its label a possible
@@ -188,8 +183,9 @@ fn Review.report_earlier_alarm(edit self, place: Place, now: Moment) {
 }
 
 fn Review.recount(edit self, place: Place) {
-  @consensus = consensus.of(@votes.values())
-  @is_news = @consensus is :agreed(label) and place.is_news(label)
+  votes = @votes.values()
+  @consensus = consensus.of(votes)
+  @is_news = @consensus is :agreed(label) and place.has_newcomer(votes, label)
 }
 
 // ## Terms for claims
@@ -230,5 +226,19 @@ pub spec fn shows_its_votes(review: Review) -> Bool {
       and (review.status() == :disputed) == are_in_dispute(votes)
       and (review.status() is :settled | :new_to_area) == (review.label() is not none)
       and every label: Label { (review.label() == label) == settles_at(votes, label) }
+  }
+}
+
+// ## Proofs
+
+// Whatever the others say, an animal that two reviewers name is never lost in a broader label.
+pub proof fn two_votes_are_never_hidden(review: Review, place: Place, one: Size, other: Size) {
+  spec votes = review.votes.values()
+
+  require is_counted(review, place), review.status() == :settled
+  require one < other < votes.size, votes[one] == votes[other]
+
+  claim if review.label() is some(group) and lies_in(votes[one], group) {
+    not is_unlisted(place, votes[one])
   }
 }

@@ -76,7 +76,7 @@ const full_frame_count = 10_000
 pub data VisitIndexes {
   queue: store.Index<(Text, Text)>,      // by `queue_key`
   growing: store.Index<(Text, Moment)>,  // those that can take more frames, by camera and end
-  news: store.Index<(Text, Text)>,       // those that are new to their area, by area and taxon
+  news: store.Index<(Text, Text)>,       // waiting ones, by area and each taxon they may wait for
 }
 
 // The key of the visits that have this status and area. None stands for any.
@@ -100,9 +100,17 @@ pub VisitIndexes is store.Indexes<Text, Visit> {
     }
 
     if status == :new_to_area and visit.review.consensus is :agreed(label) {
-      @news.add((visit.area, label.id()))
+      named = consensus.named_twice(visit.review.votes.values(), label)
+      add_all(edit @news, named.map(group => (copy visit.area, copy group.id())))
     }
   }
+}
+
+// With a loop in `add_keys` itself, a proof wouldn't know which rows any of its indexes find.
+fn add_all<Key: store.SavedKey>(edit index: store.Index<Key>, keys: [Key]) {
+  claim every key: Key { index.has(key) == ((old index).has(key) or keys.has(key)) }
+
+  for key in keys { index.add(key) }
 }
 
 pub type State {
@@ -153,11 +161,13 @@ fn State.known_in(self, area_id: Str) -> List<Label> {
   known
 }
 
-// Whether two of the votes support something within `label` that's unlisted in the area.
-pub fn State.has_newcomer(self, area_id: Str, votes: [Label], label: Label) -> Bool {
-  claim result == @names_a_newcomer(area_id, votes, label)
+// Whether the votes agree on a label, and two support something within it that's unlisted there.
+pub fn State.has_newcomer(self, visit: Visit) -> Bool {
+  claim result == @names_a_newcomer(visit)
 
-  consensus.named_twice(votes, label).any(group => not @is_old_news(area_id, group))
+  :agreed(label) = visit.review.consensus else return false
+  named = consensus.named_twice(visit.review.votes.values(), label)
+  named.any(group => not @is_old_news(visit.area, group))
 }
 
 fn State.is_old_news(self, area_id: Str, label: Label) -> Bool {
@@ -191,9 +201,11 @@ spec fn State.names_a_predator(self, review: Review) -> Bool {
     or any _, label in review.votes { @is_possible_predator(label) }
 }
 
-pub spec fn State.names_a_newcomer(self, area_id: Str, votes: [Label], label: Label) -> Bool {
-  any group: Label {
-    is_named_twice(votes, group, label) and group.path.size > 1 and not @lists(area_id, group)
+pub spec fn State.names_a_newcomer(self, visit: Visit) -> Bool {
+  visit.review.consensus is :agreed(label) and any group: Label {
+    is_named_twice(visit.review.votes.values(), group, label)
+      and group.path.size > 1
+      and not @lists(visit.area, group)
   }
 }
 

@@ -54,8 +54,7 @@ inline fn VisitRule.allows(
       status = review.status()
       if status is not :settled | :new_to_area { return true }
       if earlier.status() == status and earlier == review { return true }
-      review.label() is some(label)
-        and (status == :new_to_area) == after.has_newcomer(visit.area, review.votes.values(), label)
+      (status == :new_to_area) == after.has_newcomer(visit)
     }
     :only_experts_decide => review.ruling == earlier.ruling or tx.role == Role.expert.rank
 
