@@ -1,5 +1,8 @@
 import server/scenarios { kill, start }
-import ./scenes { log_in, sign_up, with_server }
+import ./scenes {
+  add_visit_aged, cast, log_in, make_known, rule_on, save_area, sign_up, standing, with_network,
+  with_server,
+}
 
 const valley = `{"name":"Zealandia","is_sanctuary":true}`
 
@@ -18,5 +21,27 @@ test "an area has to say whether it's a sanctuary, and a volunteer can't add one
   with_server(() => {
     expect log_in("admin").put("/areas/valley", `{"name":"Zealandia"}`).status() == 400
     expect sign_up("ann").put("/areas/valley", valley).status() == 403
+  })
+}
+
+test "marking a sanctuary sends its recent possible predators to the rangers" with scenarios {
+  with_network(team => {
+    make_known(team.expert, "hills", ["stoat"])
+    ages = [10 * 24h, 89 * 24h, 24h, 91 * 24h, 25h]
+    paths = ages.map(age => add_visit_aged(team.admin, "ridge", age))
+    for volunteer in team.volunteers {
+      for visit in [paths[0], paths[3]] { _ = cast(volunteer, visit, "stoat") }
+    }
+
+    _ = cast(team.volunteers[0], paths[1], "mammal")
+    _ = rule_on(team.expert, paths[2], "possum")
+    _ = cast(team.volunteers[0], paths[4], "weka")
+
+    marked = save_area(team.admin, "hills", is_sanctuary: true)
+    expect paths.map(path => standing(team.ranger.get(path)))
+      == ["with_ranger stoat", "with_ranger mammal", "with_ranger possum", "settled stoat", "open"]
+    expect team.ranger.get("/visits?status=with_ranger").int_at("items.size") == 3
+    expect marked.int_at("reported") == 3 and marked.json_at("more") == "false"
+    expect save_area(team.admin, "hills", is_sanctuary: true).int_at("reported") == 0
   })
 }

@@ -66,6 +66,15 @@ pub fn add_visit(uploader: TestClient, camera: Str, second: Int) -> Text {
   "/visits/{send_frames(uploader, camera, [second]).text_at("frames.0.visit")}"
 }
 
+// Does the same for a frame that was taken that long ago.
+pub fn add_visit_aged(uploader: TestClient, camera: Str, age: Duration) -> Text {
+  add_visit(uploader, camera, (Clock.now() - age).seconds())
+}
+
+pub fn save_area(admin: TestClient, id: Str, is_sanctuary: Bool) -> Reply {
+  admin.put("/areas/{id}", json.object().put("name", id).put("is_sanctuary", is_sanctuary).finish())
+}
+
 pub fn cast(reviewer: TestClient, visit: Str, label: Str) -> Reply {
   reviewer.put("{visit}/vote", json.object().put("label", label).finish())
 }

@@ -1,6 +1,8 @@
 import server/scenarios { Reply, TestClient, kill, start }
 import ./first_taxa
-import ./scenes { appoint, log_in, sign_up, with_server }
+import ./scenes {
+  add_visit_aged, appoint, cast, log_in, save_area, sign_up, standing, with_network, with_server,
+}
 
 fn put(client: TestClient, id: Str, parent: Str, is_predator: Bool = false) -> Reply {
   body = json.object().put("name", id).put("parent", parent).put("is_predator", is_predator)
@@ -49,5 +51,21 @@ test "a taxon needs a real parent, and can't move or go too deep" with scenarios
     }
 
     expect put(admin, "level-13", "level-12").status() == 400
+  })
+}
+
+test "marking a predator sends its recent visits in every sanctuary to the rangers" with scenarios {
+  with_network(team => {
+    _ = save_area(team.admin, "island", is_sanctuary: true)
+    _ = team.admin.put("/cameras/jetty", `{"name":"Jetty","area":"island"}`)
+    paths = ["fence", "jetty", "ridge"].map(camera => add_visit_aged(team.admin, camera, 24h))
+    for visit in paths {
+      expect standing(cast(team.volunteers[0], visit, "rabbit")) == "open"
+    }
+
+    marked = put(team.expert, "rabbit", "mammal", is_predator: true)
+    expect paths.map(path => standing(team.ranger.get(path)))
+      == ["with_ranger rabbit", "with_ranger rabbit", "open"]
+    expect marked.int_at("reported") == 2 and marked.json_at("more") == "false"
   })
 }
