@@ -1,7 +1,7 @@
 // Runs generated steps on the server and on a plain model, and compares them after each one.
 import json
 import server/scenarios { Reply, kill, start }
-import ./scenes { Team, cast, rule_on, send_frames, standing, with_network }
+import ./scenes { Team, cast, rule_on, save_area, send_frames, standing, with_network }
 import ./small_tree { Kind }
 
 table Site | camera: Str {
@@ -10,9 +10,12 @@ table Site | camera: Str {
 }
 
 // A step names a visit by one of its frames, counting round them in the order that they were sent.
-type Which = Int where 0 <= it < 6
+type Which = Int where 0 <= it < 8
 type Reviewer = Int where 0 <= it < 5
 type Minute = Int where 0 <= it < 5
+
+// Minutes count from 1970, and this one is about two weeks before a scene begins.
+const lately = 30_045_000
 
 type Step =
   | vote(Which, Reviewer, Kind)
@@ -26,6 +29,7 @@ type Step =
   | flip_sanctuary(Site)
   | flip_predator(Kind)
   | send_frame(Site, Minute)
+  | send_recent_frame(Site, Minute)
   | crash
 
 type Steps = List<Step> where it.size <= 30
@@ -94,6 +98,17 @@ fn Model.raise_alarm(edit self, at: Int, seen: Kind?) {
     earlier = @visits[at].ballot() + [@visits[at].ruling].filter_map(ruling => ruling)
     earlier.filter(kind => @is_alarm(site, kind))
   }
+}
+
+// Reports the recent visits at these sites that have an alarming vote or ruling, and counts them.
+fn Model.report_recent(edit self, sites: [Site]) -> Int {
+  before = @visits.count(visit => not visit.reported.is_empty())
+  for at in 0..@visits.size {
+    is_recent = @visits[at].minutes.any(minute => minute >= lately)
+    if is_recent and sites.has(@visits[at].site) { @raise_alarm(at, none) }
+  }
+
+  @visits.count(visit => not visit.reported.is_empty()) - before
 }
 
 fn Model.set_vote(edit self, which: Which, reviewer: Reviewer, kind: Kind?) -> Int {
@@ -189,6 +204,16 @@ fn flip<T: Equal + Copy>(edit items: List<T>, take item: T) -> Bool {
 
 // ## Comparing it with the server
 
+fn send_frame(edit model: Model, team: Team, site: Site, minute: Int) {
+  id = send_frames(team.admin, site.camera, [minute * 60]).text_at("frames.0.id")
+  model.add_frame(SentFrame { site, minute, path: "/visits/{id}" })
+}
+
+fn expect_reported(reply: Reply, count: Int) {
+  expect reply.status() == 200
+  expect reply.int_at("reported") == count and reply.json_at("more") == "false"
+}
+
 fn take_step(edit model: Model, team: Team, step: Step) {
   [ann, bo, cy] = team.volunteers
   reviewers = [ann, bo, cy, team.expert, team.ranger]
@@ -226,19 +251,18 @@ fn take_step(edit model: Model, team: Team, step: Step) {
     }
     :flip_sanctuary(site) => {
       is_sanctuary = flip(edit model.sanctuaries, site)
-      area = json.object().put("name", "Area").put("is_sanctuary", is_sanctuary)
-      expect team.admin.put("/areas/{site.name}", area.finish()).status() == 200
+      reply = save_area(team.admin, site.name, is_sanctuary)
+      expect_reported(reply, if is_sanctuary { model.report_recent([site]) } else { 0 })
     }
     :flip_predator(kind) => if kind.path.split('/').list() is [.., parent, _] {
       is_predator = flip(edit model.predators, kind)
       taxon =
         json.object().put("name", "Taxon").put("parent", parent).put("is_predator", is_predator)
-      expect team.expert.put("/taxa/{kind.name}", taxon.finish()).status() == 200
+      reply = team.expert.put("/taxa/{kind.name}", taxon.finish())
+      expect_reported(reply, if is_predator { model.report_recent(Site.all) } else { 0 })
     }
-    :send_frame(site, minute) => {
-      id = send_frames(team.admin, site.camera, [minute * 60]).text_at("frames.0.id")
-      model.add_frame(SentFrame { site, minute, path: "/visits/{id}" })
-    }
+    :send_frame(site, minute) => send_frame(edit model, team, site, minute)
+    :send_recent_frame(site, minute) => send_frame(edit model, team, site, lately + minute)
     :crash => {
       kill()
       start([])
@@ -290,7 +314,7 @@ fn play(steps: [Step]) {
 
 test "the server agrees with a plain model of reviewing" (steps: Steps) with scenarios {
   set_time_limit(120s)
-  play(steps)
+  play([Step.send_recent_frame(:hills, 0), :send_recent_frame(:valley, 0)] + steps)
 }
 
 // Generated steps seldom line up as they do in the rest.
@@ -340,6 +364,23 @@ test "they agree when a new sanctuary or predator catches up with old votes" wit
     :rule(2, :bat),
     :flip_sanctuary(:valley),
     :field_check(2),
+  ])
+}
+
+test "they agree on which old and recent visits a new sanctuary or predator reports"
+    with scenarios {
+  kind = each(Kind.nothing, :animal, :mustelid, :stoat, :bird, :kiwi)
+  mark = each(Step.flip_sanctuary(:hills), :flip_predator(:kiwi), :flip_predator(:bird))
+  play([
+    :send_recent_frame(:hills, 0),
+    :send_recent_frame(:hills, 2),
+    :send_recent_frame(:valley, 0),
+    :vote(0, 0, kind),
+    :vote(2, 0, kind),
+    :two_and_one_vote(3, :nothing, kind),
+    :rule(4, kind),
+    :vote(5, 0, kind),
+    mark,
   ])
 }
 
