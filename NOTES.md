@@ -16,10 +16,6 @@ SPEC.md leaves these open. Each has the answer that the service gives today.
    arrives while the first reviewers are still looking does join, and their votes then count for a
    picture that they never saw. To stop that, each vote would have to send the `frame_count` it saw.
 6. **May an expert dismiss a predator report?** No. Only a ranger's field check ends one.
-7. **Does a new sanctuary or predator reach back to old votes and rulings?** Only when the visit is
-   next voted on, withdrawn from or ruled on, or would be settled by a listing. Old visits that
-   nobody touches aren't sent to the rangers, even if the area was left unmarked by mistake.
-   Sending them all at once would also send those from before the fence was built.
 8. **How does a ranger hear of a report?** By listing `with_ranger` visits. Nothing is pushed or
    mailed, and any ranger may close a case in any sanctuary.
 9. **Who may volunteer?** Anyone may join, and then sees every visit's area and picture links. One
@@ -48,6 +44,8 @@ SPEC.md leaves these open. Each has the answer that the service gives today.
 6. Every frame is in exactly one visit, and none is added to a visit that has been reviewed.
 7. A closed case never changes.
 8. No reply to a volunteer or an uploader depends on a note, or on who else reviewed a visit.
+9. Once marking a sanctuary or a predator replies with `more` false, every recent visit there with a
+   vote or ruling for a possible predator is with a ranger or closed.
 
 ## Other rules
 - The service keeps an https link to each picture, and never fetches it. Spaces and letters such as ā
@@ -62,7 +60,11 @@ SPEC.md leaves these open. Each has the answer that the service gives today.
 - A vote can't overturn a ruling, but can still raise a report. Any expert may replace a ruling.
 - A ruling of a possible predator in a sanctuary raises a report. Any other ruling that leaves the
   visit `decided` puts its animal on the area's list. Replacing the ruling doesn't take it off.
-- If several old labels on a visit have become possible predators, its report names one of them.
+- If several old labels on a visit have become possible predators, its report names one of them, which
+  is the ruling's if that's among them.
+- A visit whose last frame is dated in the future counts as recent.
+- One save of an area or a taxon raises at most 2,000 reports, on visits with 10,000 votes in all. A
+  visit with fewer than five votes counts as having five.
 - A field check is final, and doesn't add to the area's list or go on to an expert.
 - `animal` and `nothing` are never news, and can't be listed.
 - Listing an animal, by hand or by a ruling, settles the visits that were waiting for it and for no

@@ -3,6 +3,7 @@ import json { Json }
 import server/http { Request, Response, SignedIn, Staff }
 import server/verbs { Verbs }
 import ./access
+import ./marking { Outcome }
 import ./names { Name, Slug }
 import ./paging { Page, Wanted }
 import ./state { Area, database }
@@ -34,6 +35,12 @@ fn put_area(caller: Staff<Text>, request: Request, id: Slug, form: AreaForm) -> 
     is_new = not state.areas.has(id)
     area = Area { name: form.name, is_sanctuary: form.is_sanctuary }
     state.areas.put(id, area)
-    http.json_of(if is_new { 201 } else { 200 }, area_reply(id, area))
+    outcome = if area.is_sanctuary {
+      marking.report_recent(edit state, [copy id], tx.now)
+    } else {
+      Outcome {}
+    }
+
+    http.json_of(if is_new { 201 } else { 200 }, marking.reply(area_reply(id, area), outcome))
   })
 }

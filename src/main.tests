@@ -5,8 +5,8 @@ import server/access_test { Customer }
 import server/request_search
 import server/scenarios { kill, start, stored_rows }
 import ./scenes {
-  add_sites, add_visit, appoint, cast, log_in, make_known, rule_on, send_frames, sign_up, standing,
-  with_network, with_server,
+  add_sites, add_visit, add_visit_aged, appoint, cast, log_in, make_known, rule_on, save_area,
+  send_frames, sign_up, standing, with_network, with_server,
 }
 
 const finding = `{"label":"bat","found_predator":false}`
@@ -56,6 +56,25 @@ test "a visit settles whether its last vote or its animal's listing comes first"
 
     expect statuses == [200, 204]
     expect standing(ann.get(visit)) == "settled bird"
+  })
+}
+
+test "a predator reaches the ranger whether its vote or either of its marks comes last"
+    with scenarios {
+  with_network(team => {
+    visit = add_visit_aged(team.admin, "ridge", 24h)
+    rabbit = `{"name":"Rabbit","parent":"mammal","is_predator":true}`
+    replies = simulate(only: [], () => {
+      tasks.map_index(3, i => match i {
+        0 => save_area(team.admin, "hills", is_sanctuary: true)
+        1 => team.expert.put("/taxa/rabbit", rabbit)
+        else => cast(team.volunteers[0], visit, "rabbit")
+      })
+    })
+
+    by_vote = Int(standing(replies[2]) == "with_ranger rabbit")
+    expect replies[0].int_at("reported") + replies[1].int_at("reported") + by_vote == 1
+    expect standing(team.ranger.get(visit)) == "with_ranger rabbit"
   })
 }
 

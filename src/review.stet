@@ -82,6 +82,16 @@ pub fn Review.label(self) -> Label? {
   if @consensus is :agreed(label) { label } else { none }
 }
 
+// The ids of the taxa that the current votes and the ruling name.
+pub fn Review.named_taxa(self) -> List<Text> {
+  claim every id: Text { result.has(id) == names_taxon(self, id) }
+
+  var ids = List<Text>()
+  if @ruling is some(ruling) { ids.push(ruling.label.id()) }
+  for _, label in @votes { ids.push_unique(label.id()) }
+  ids
+}
+
 // Casts a reviewer's vote, in place of any that they had. It can't overturn a ruling, but may still
 // report a predator that the expert missed.
 pub fn Review.vote(edit self, reviewer: Str, label: Label, place: Place, now: Moment) {
@@ -169,6 +179,15 @@ pub fn Review.clear_news(edit self, place: Place, now: Moment) {
   @is_news = false
 }
 
+// Reports a vote or a ruling that a new sanctuary or predator has made alarming.
+pub fn Review.report_after_marking(edit self, place: Place, now: Moment) {
+  require @status() is not :with_ranger | :closed
+  claim (@status() == :with_ranger) == has_alarm(old self, place)
+  claim identical(self, Review { ..old self, report: @report })
+
+  @report_earlier_alarm(place, now)
+}
+
 // Since a vote or a ruling was given, its area may have become a sanctuary, or its label a possible
 // predator. This reports it before anything can settle, outweigh or replace it.
 fn Review.report_earlier_alarm(edit self, place: Place, now: Moment) {
@@ -193,6 +212,11 @@ fn Review.recount(edit self, place: Place) {
 // In a sanctuary, a label that doesn't rule out every predator.
 pub spec fn is_alarm(place: Place, label: Label) -> Bool {
   place.is_sanctuary and any predator in place.predators { not conflict(label, predator) }
+}
+
+pub spec fn names_taxon(review: Review, taxon: Str) -> Bool {
+  (review.ruling is some(ruling) and ruling.label.id() == taxon)
+    or any _, label in review.votes { label.id() == taxon }
 }
 
 pub spec fn has_alarm(review: Review, place: Place) -> Bool {

@@ -7,7 +7,7 @@ import ./access { Role }
 import ./consensus { adds_up_to, are_in_dispute, is_named_twice }
 import ./labels { Label, conflict, lies_in }
 import ./names { Name }
-import ./review { Place, Review, Status, is_alarm, shows_its_votes }
+import ./review { Place, Review, Status, is_alarm, names_taxon, shows_its_votes }
 
 pub data Area { name: Name, is_sanctuary: Bool }
 
@@ -77,6 +77,9 @@ pub data VisitIndexes {
   queue: store.Index<(Text, Text)>,      // by `queue_key`
   growing: store.Index<(Text, Moment)>,  // those that can take more frames, by camera and end
   news: store.Index<(Text, Text)>,       // waiting ones, by area and each taxon they may wait for
+
+  // Those with no report, by each taxon that they name, and then by area and end.
+  unreported: store.Index<(Text, Text, Moment)>,
 }
 
 // The key of the visits that have this status and area. None stands for any.
@@ -90,6 +93,17 @@ pub VisitIndexes is store.Indexes<Text, Visit> {
     claim @queue.has(queue_key(visit.review.status(), none))
     claim @queue.has(queue_key(visit.review.status(), visit.area))
 
+    claim every key: (Text, Text) {
+      if @news.has(key) and not (old @news).has(key) { key.0 == visit.area }
+    }
+
+    // This is the only way that a new sanctuary or predator finds its visits.
+    claim every taxon: Text {
+      if visit.review.status() is not :with_ranger | :closed and names_taxon(visit.review, taxon) {
+        @unreported.has((taxon, visit.area, visit.last_at))
+      }
+    }
+
     status = visit.review.status()
     @queue.add(queue_key(status, visit.area))
     @queue.add(queue_key(status, none))
@@ -102,6 +116,11 @@ pub VisitIndexes is store.Indexes<Text, Visit> {
     if status == :new_to_area and visit.review.consensus is :agreed(label) {
       named = consensus.named_twice(visit.review.votes.values(), label)
       add_all(edit @news, named.map(group => (copy visit.area, copy group.id())))
+    }
+
+    if status is not :with_ranger | :closed {
+      keys = visit.review.named_taxa().map(taxon => (copy taxon, copy visit.area, visit.last_at))
+      add_all(edit @unreported, keys)
     }
   }
 }
@@ -133,6 +152,12 @@ pub fn State.predators(self) -> List<Label> {
   }
 
   @taxa.all_with_key(it => it.predator, 1).to_list().map(((id, taxon)) => taxon.label(id))
+}
+
+pub fn State.sanctuaries(self) -> List<Text> {
+  claim every id: Text { result.has(id) == @is_sanctuary(id) }
+
+  @areas.all().to_list().filter(((_, area)) => area.is_sanctuary).map(((id, _)) => copy id)
 }
 
 pub fn State.place(self, area_id: Str) -> Place {

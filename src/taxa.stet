@@ -5,6 +5,7 @@ import server/http { Request, Response, SignedIn, Staff }
 import server/verbs { Verbs }
 import ./access
 import ./labels { Label }
+import ./marking { Outcome }
 import ./names { Name, Slug }
 import ./paging { Page, Wanted }
 import ./state { State, Taxon, database }
@@ -71,6 +72,13 @@ fn put_taxon(caller: Staff<Text>, request: Request, id: Slug, form: TaxonForm) -
     access.permit(tx.role, :edit_species)
     is_new = not state.taxa.has(id)
     taxon = save(edit state, id, form.parent, form.name, form.is_predator)
-    http.json_of(if is_new { 201 } else { 200 }, taxon_reply(id, taxon, state.predators()))
+    outcome = if taxon.is_predator {
+      marking.report_recent(edit state, state.sanctuaries(), tx.now)
+    } else {
+      Outcome {}
+    }
+
+    reply = marking.reply(taxon_reply(id, taxon, state.predators()), outcome)
+    http.json_of(if is_new { 201 } else { 200 }, reply)
   })
 }

@@ -41,9 +41,10 @@ pub fn put(client: web.Client, path: Url, body: Str) {
   _ = client.request(path, web.Request { method: "PUT", body: :bytes("application/json", body) })
 }
 
-// Adds the camera "fence" in the sanctuary "valley".
-pub fn add_site(admin: web.Client) {
-  put(admin, "/areas/valley", `{"name":"Valley","is_sanctuary":true}`)
+// Adds the camera "fence" in the area "valley".
+pub fn add_site(admin: web.Client, is_sanctuary: Bool = true) {
+  area = json.object().put("name", "Valley").put("is_sanctuary", is_sanctuary)
+  put(admin, "/areas/valley", area.finish())
   put(admin, "/cameras/fence", `{"name":"Fence","area":"valley"}`)
 }
 
