@@ -1,4 +1,4 @@
-import server/scenarios { anonymous }
+import server/scenarios { TestClient, anonymous }
 import ./scenes { appoint, sign_up, with_server }
 
 test "everyone joins as a volunteer, and only an admin gives roles" with scenarios {
@@ -36,5 +36,24 @@ test "a new password replaces the old one" with scenarios {
     expect sign_up("ann").put("/me/password", change).status() == 200
     expect anonymous().post("/login", `{"name":"ann","password":"ann password"}`).status() == 401
     expect anonymous().post("/login", `{"name":"ann","password":"a fresh secret"}`).status() == 200
+  })
+}
+
+fn path_of(member: TestClient) -> Text { "/members/{member.get("/me").text_at("id")}" }
+
+test "the first account can take back an admin's role" with scenarios {
+  with_server(() => {
+    head = scenes.log_in("admin")
+    (ann, bob) = (appoint(head, "ann", :admin), appoint(head, "bob", :admin))
+    for member in [bob, head] {
+      expect ann.patch(path_of(member), `{"is_disabled":true}`).status() == 403
+    }
+
+    expect head.patch(path_of(bob), `{"role":"volunteer"}`).status() == 200
+    expect scenes.save_area(bob, "valley", is_sanctuary: false).status() == 403
+
+    expect head.get("/me").text_at("role") == "head_admin"
+    expect head.patch(path_of(ann), `{"role":"head_admin"}`).status() == 403
+    expect head.patch(path_of(head), `{"is_disabled":true}`).status() == 403
   })
 }
