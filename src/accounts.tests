@@ -57,3 +57,20 @@ test "the first account can take back an admin's role" with scenarios {
     expect head.patch(path_of(head), `{"is_disabled":true}`).status() == 403
   })
 }
+
+test "whatever role a request can give, the first account can disable it and take it back"
+    with scenarios {
+  role = each(Role.all)
+  with_server(() => {
+    head = scenes.log_in("admin")
+    path = path_of(sign_up("ann"))
+    given = head.patch(path, json.object().put("role", role.name).finish())
+    if given.status() == 200 {
+      for change in [`{"is_disabled":true}`, `{"is_disabled":false}`, `{"role":"volunteer"}`] {
+        expect head.patch(path, change).status() == 200
+      }
+    }
+
+    expect scenes.log_in("ann").get("/me").text_at("role") == "volunteer"
+  })
+}
