@@ -24,8 +24,6 @@ SPEC.md leaves these open. Each has the answer that the service gives today.
    back. Joining could be by invitation instead.
 11. **Should correcting a ruling undo its listing?** It doesn't. A mistaken ruling of takahē lists
     takahē and settles the visits that were waiting for it, and they stay settled.
-12. **How is an admin removed?** They can't be, since no admin can change another. That would take a
-    role above theirs.
 13. **How long are frames kept?** For good, and in memory, at about 500 bytes each. Once three quarters
     of the memory is used, uploads and votes get 507, even a vote that would raise a report. Several
     million frames would need tables on disk, or a rule for removing old ones.
@@ -46,6 +44,7 @@ SPEC.md leaves these open. Each has the answer that the service gives today.
 8. No reply to a volunteer or an uploader depends on a note, or on who else reviewed a visit.
 9. Once marking a sanctuary or a predator replies with `more` false, every recent visit there with a
    vote or ruling for a possible predator is with a ranger or closed.
+10. Only a head admin can remove an admin.
 
 ## Other rules
 - The service keeps an https link to each picture, and never fetches it. Spaces and letters such as ā
@@ -77,6 +76,7 @@ SPEC.md leaves these open. Each has the answer that the service gives today.
 - Areas, cameras and taxa are never removed. A taxon keeps its parent, and a camera keeps its area.
   The tree is at most 12 levels deep.
 - `is_predator` on a group covers everything within it.
-- A member has one role. An admin can't change another admin, or themselves.
+- A member has one role. An admin may make other admins, but can't change one, or themselves. Asking
+  for the role `head_admin` gets 403 `outranked`, as changing a head admin does.
 - Accounts are disabled and never deleted. A disabled member's votes still count.
 - Names are at most 120 characters, ids and members' names 64, links 2,000 bytes and notes 4,000 bytes.

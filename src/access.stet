@@ -9,6 +9,7 @@ pub table Role | rank: Int {
   expert       | 2
   ranger       | 3
   admin        | 4
+  head_admin   | 5
 }
 
 pub Role is Json
@@ -26,15 +27,17 @@ pub type Action =
 
 // A higher rank doesn't include the lower ones' work.
 pub table may(role: Role, action: Action) -> Bool {
-  :admin                         | :manage_members or :manage_sites => true
-  :admin or :expert              | :edit_species                    => true
-  :admin or :ranger or :uploader | :upload_frames                   => true
-  :admin or :ranger or :expert or :volunteer | :vote                => true
-  :ranger                        | :check_field                     => true
-  :expert                        | :list_species or :decide         => true
-  :admin or :ranger or :expert   | :see_records                     => true
-  _                              | _                                => false
+  :head_admin or :admin            | :manage_members or :manage_sites => true
+  :head_admin or :admin or :expert | :edit_species                    => true
+  :head_admin or :admin or :ranger or :uploader | :upload_frames      => true
+  :head_admin or :admin or :ranger or :expert or :volunteer | :vote   => true
+  :ranger                          | :check_field                     => true
+  :expert                          | :list_species or :decide         => true
+  :head_admin or :admin or :ranger or :expert | :see_records          => true
+  _                                | _                                => false
 }
+
+claim every action: Action { may(:head_admin, action) == may(:admin, action) }
 
 pub fn role_of(rank: Int) -> Role {
   claim result.rank == rank

@@ -73,10 +73,15 @@ fn list_members(caller: Staff<Text>, wanted: Wanted) -> Page<MemberReply> {
 
 data MemberForm is Json { role: Role?, is_disabled: Bool? }
 
-// server/members refuses to let one admin change another, or themselves.
+// server/members lets a caller change only members of a lower rank. So only a head admin can change
+// an admin, and nobody can change a head admin.
 fn change_member(caller: Staff<Text>, request: Request, id: Str, form: MemberForm) -> Response {
   database.write(request, caller, (_, tx) => {
     access.permit(tx.role, :manage_members)
+    if form.role == :head_admin {
+      fail error.forbidden("No request can make a head admin.", code: "outranked")
+    }
+
     if form.is_disabled == true {
       members.disable(edit tx, id, members.as_staff(caller), database)
     }

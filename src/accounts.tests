@@ -1,4 +1,4 @@
-import server/scenarios { TestClient, anonymous }
+import server/scenarios { TestClient, anonymous, start }
 import ./scenes { appoint, sign_up, with_server }
 
 test "everyone joins as a volunteer, and only an admin gives roles" with scenarios {
@@ -72,5 +72,44 @@ test "whatever role a request can give, the first account can disable it and tak
     }
 
     expect scenes.log_in("ann").get("/me").text_at("role") == "volunteer"
+  })
+}
+
+// Returns a new member in that role. A head admin takes a restart with their name.
+fn new_member(name: Str, role: Role) -> TestClient {
+  if role != :head_admin { return appoint(scenes.log_in("admin"), name, role) }
+  start(["ADMIN_NAME={name}", "ADMIN_PASSWORD={name} password"])
+  scenes.log_in(name)
+}
+
+test "only a head admin changes an admin, and no request makes or changes a head admin"
+    with scenarios {
+  (by, of) = (each(Role.ranger, :admin, :head_admin), each(Role.ranger, :admin, :head_admin))
+  change = each(
+    `{"is_disabled":true}`,
+    `{"is_disabled":false}`,
+    `{"role":"volunteer"}`,
+    `{"role":"admin"}`,
+    `{"role":"head_admin"}`,
+    `{"role":"head_admin","is_disabled":true}`,
+  )
+
+  outranks = (by, of) is (:admin, :ranger) | (:head_admin, :ranger | :admin)
+  with_server(() => {
+    (caller, target) = (new_member("ann", by), new_member("bob", of))
+    before = scenes.log_in("admin").get("/members").body
+    expect caller.patch(path_of(caller), change).status() == 403
+
+    status = caller.patch(path_of(target), change).status()
+    expect status == if outranks and not change.contains("head_admin") { 200 } else { 403 }
+    if status == 403 { expect scenes.log_in("admin").get("/members").body == before }
+  })
+}
+
+test "starting with an admin's name doesn't make them a head admin" with scenarios {
+  with_server(() => {
+    ann = appoint(scenes.log_in("admin"), "ann", :admin)
+    start(["ADMIN_NAME=ann", "ADMIN_PASSWORD=ann password"])
+    expect ann.get("/me").text_at("role") == "admin"
   })
 }

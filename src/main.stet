@@ -24,6 +24,9 @@ import ./state { database }
 import ./taxa
 import ./visits
 
+// Nobody could remove a head admin, so only starting the server makes one.
+claim before members.set_role(_, _, rank, _, _) { rank != Role.head_admin.rank }
+
 fn add_routes(edit router: http.Router<Text>) {
   accounts.add_routes(edit router)
   areas.add_routes(edit router)
@@ -58,7 +61,7 @@ pub fn main() {
   // Check the settings first, since opening the data may upgrade it, and that can't be undone.
   http_config.validate(host)
   with saved_state.Store = database.open(store_options) {
-    members.add_admin_from_env("ADMIN_NAME", "ADMIN_PASSWORD", database, Role.admin.rank)
+    members.add_admin_from_env("ADMIN_NAME", "ADMIN_PASSWORD", database, Role.head_admin.rank)
     if database.state().taxa.size() == 0 {
       database.change(rules.no_caller(), (state, _) => first_taxa.plant(edit state))
     }

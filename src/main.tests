@@ -130,7 +130,8 @@ test "a volunteer can't fill the store by repeating requests" with scenarios {
 
 // Everyone shares one network, so a "customer" is only a volunteer and the staff beside them.
 fn set_up_customer(name: Str) -> Customer {
-  admin = log_in("admin")
+  head = log_in("admin")
+  admin = appoint(head, "{name}-admin", :admin)
   (expert, ranger) =
     (appoint(admin, "{name}-expert", :expert), appoint(admin, "{name}-ranger", :ranger))
   uploader = appoint(admin, "{name}-uploader", :uploader)
@@ -154,7 +155,7 @@ fn set_up_customer(name: Str) -> Customer {
   }
 
   Customer {
-    people: [admin, expert, ranger, uploader, volunteer],
+    people: [head, admin, expert, ranger, uploader, volunteer],
     refused: [
       (
         volunteer,
@@ -174,6 +175,8 @@ fn set_up_customer(name: Str) -> Customer {
       (ranger, "/members/*"),
       (admin, "POST PUT /visits/* except /visits/:id/vote"),
       (admin, "PUT DELETE /areas/:id/species/*"),
+      (head, "POST PUT /visits/* except /visits/:id/vote"),
+      (head, "PUT DELETE /areas/:id/species/*"),
       (spare, "/* except /join /login /healthz"),
     ],
   }

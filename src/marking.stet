@@ -1,8 +1,8 @@
 // Marking a sanctuary or a predator sends recent visits to the rangers, though nobody touches them.
 import format
 import json { Json }
-import ./review { Place }
-import ./state { State }
+import ./review { Place, Review, has_alarm }
+import ./state { State, Visit }
 
 const max_age = 90 * 24h
 
@@ -30,6 +30,9 @@ pub fn report_recent(
   now: Moment,
   limit: Int = max_votes_at_once,
 ) -> Outcome {
+  claim identical(state, State { ..old state, visits: state.visits })
+  claim only_reports(old state, state)
+
   // An area's list has no bearing on a report.
   place = Place { is_sanctuary: true, predators: state.predators(), known: [] }
   (ids, more) = unreported(state, sanctuaries, place, now - max_age, limit)
@@ -71,4 +74,19 @@ fn alarming_taxa(state: State, place: Place) -> List<Text> {
     is_named = state.visits.all_by(it => it.unreported).under(id).limit(1).count() > 0
     if is_named and place.needs_ranger(taxon.label(id)) { some(copy id) } else { none }
   })
+}
+
+// ## Terms for claims
+
+// Each visit that has changed names a possible predator, and has only been given its first report.
+spec fn only_reports(was: State, now: State) -> Bool {
+  every id: Text {
+    identical(was.visits.row(id), now.visits.row(id))
+      or (was.visits.row(id) is some(visit)
+        and visit.review.status() is not :with_ranger | :closed
+        and was.names_a_predator(visit.review)
+        and now.visits.row(id) is some(later)
+        and later.review.report is some(report)
+        and identical(later, Visit { ..visit, review: Review { ..visit.review, report } }))
+  }
 }

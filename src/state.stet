@@ -221,7 +221,7 @@ spec fn State.is_possible_predator(self, label: Label) -> Bool {
   }
 }
 
-spec fn State.names_a_predator(self, review: Review) -> Bool {
+pub spec fn State.names_a_predator(self, review: Review) -> Bool {
   (review.ruling is some(ruling) and @is_possible_predator(ruling.label))
     or any _, label in review.votes { @is_possible_predator(label) }
 }

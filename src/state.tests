@@ -87,7 +87,12 @@ test "areas, cameras and taxa stay where they are" {
 
 test "only an admin ends a sanctuary, and only they or an expert unmark a predator" {
   role = each(Role.all)
-  unmapped = if role == :admin { "" } else { "only an admin can add or edit an area or a camera" }
+  unmapped = if role is :admin | :head_admin {
+    ""
+  } else {
+    "only an admin can add or edit an area or a camera"
+  }
+
   expect broken_by(role, state => {
     _ = state.areas.update("valley", area => { area.is_sanctuary = false })
   }) == unmapped
@@ -97,7 +102,12 @@ test "only an admin ends a sanctuary, and only they or an expert unmark a predat
 
   expect broken_by(role, state => {
     _ = state.taxa.update("mustelid", taxon => { taxon.is_predator = false })
-  }) == if role is :expert | :admin { "" } else { "only an expert or an admin can edit a taxon" }
+  })
+    == if role is :expert | :admin | :head_admin {
+      ""
+    } else {
+      "only an expert or an admin can edit a taxon"
+    }
 }
 
 test "a visit can't be moved out of its sanctuary" {
@@ -284,7 +294,7 @@ test "only a ranger ends a report, and then for good" {
   expect broken_by(:ranger, state => close(edit state, "reported")) == ""
   expect broken_by(:ranger, state => close(edit state, "voted"))
     == "only a reported visit can be closed"
-  for role in [Role.volunteer, :uploader, :expert, :admin] {
+  for role in [Role.volunteer, :uploader, :expert, :admin, :head_admin] {
     expect broken_by(role, state => close(edit state, "reported"))
       == "only a ranger can close a case"
   }

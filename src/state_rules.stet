@@ -12,8 +12,9 @@ pub State is saved_state.Stored {
     kept_areas_stay = tx.keeps_rule("an area is never removed", areas_stay)
     proved require kept_areas_stay
 
-    only_admins_map = areas.all_changes(before.areas, (_, _, _) => tx.role == Role.admin.rank)
-      and cameras.all_changes(before.cameras, (_, _, _) => tx.role == Role.admin.rank)
+    is_admin = tx.role == Role.admin.rank or tx.role == Role.head_admin.rank
+    only_admins_map = areas.all_changes(before.areas, (_, _, _) => is_admin)
+      and cameras.all_changes(before.cameras, (_, _, _) => is_admin)
 
     kept_only_admins_map =
       tx.keeps_rule("only an admin can add or edit an area or a camera", only_admins_map)
@@ -37,7 +38,7 @@ pub State is saved_state.Stored {
     // This leaves out new taxa, since the first ones are nobody's, and adding one hides no
     // predator.
     only_keepers_edit_taxa =
-      taxa.all_old_rows(before.taxa, _ => tx.role == Role.expert.rank or tx.role == Role.admin.rank)
+      taxa.all_old_rows(before.taxa, _ => tx.role == Role.expert.rank or is_admin)
     kept_only_keepers_edit_taxa =
       tx.keeps_rule("only an expert or an admin can edit a taxon", only_keepers_edit_taxa)
     proved require kept_only_keepers_edit_taxa
