@@ -1,32 +1,7 @@
 # Notes
 
 ## Open questions
-SPEC.md leaves these open. Each has the answer that the service gives today.
-
-1. **Is a broad label a "possible predator"?** Yes, if it could be one: a predator, anything within
-   a predator group, or any group that contains a predator. So one vote of `mammal`, or even
-   `animal`, in a sanctuary goes to a ranger. That errs toward wasted trips.
-2. **How much support is enough?** At least three reviewers, and at least three for each one against.
-3. **Which disagreements need an expert?** Those where three reviewers back a label and it still
-   isn't agreed, and those where three or more have voted, some conflict, and they agree on no more
-   than "an animal". Stoat, weasel and ferret just settle as `mustelid`.
-4. **What makes frames "nearby"?** The same camera, and at most 60 seconds from one to the next.
-5. **What if a frame arrives after its visit was reviewed?** It starts a new visit. Otherwise a late
-   picture of a stoat could vanish into a visit that was already settled as empty. But one that
-   arrives while the first reviewers are still looking does join, and their votes then count for a
-   picture that they never saw. To stop that, each vote would have to send the `frame_count` it saw.
-6. **May an expert dismiss a predator report?** No. Only a ranger's field check ends one.
-8. **How does a ranger hear of a report?** By listing `with_ranger` visits. Nothing is pushed or
-   mailed, and any ranger may close a case in any sanctuary.
-9. **Who may volunteer?** Anyone may join, and then sees every visit's area and picture links. One
-   person with three accounts could settle a visit, and with 100 could shut other voters out of it,
-   though neither dismisses or blocks a report. Disabling those accounts doesn't take their votes
-   back. Joining could be by invitation instead.
-11. **Should correcting a ruling undo its listing?** It doesn't. A mistaken ruling of takahē lists
-    takahē and settles the visits that were waiting for it, and they stay settled.
-13. **How long are frames kept?** For good, and in memory, at about 500 bytes each. Once three quarters
-    of the memory is used, uploads and votes get 507, even a vote that would raise a report. Several
-    million frames would need tables on disk, or a rule for removing old ones.
+There are none.
 
 ## What must always hold
 1. A possible predator in a sanctuary goes to a ranger on its first vote, and stays there until a
@@ -47,6 +22,23 @@ SPEC.md leaves these open. Each has the answer that the service gives today.
 10. Only a head admin can remove an admin.
 
 ## Other rules
+- A possible predator is a predator, anything within a predator group, or any group that contains a
+  predator. So one vote of `mammal`, or even `animal`, in a sanctuary goes to a ranger.
+- A label has enough support with at least three reviewers, and at least three for each one against.
+- A disagreement needs an expert if three reviewers back a label and it still isn't agreed, or if three
+  or more have voted, some conflict, and they agree on no more than "an animal". Stoat, weasel and
+  ferret just agree on `mustelid`.
+- Frames are nearby if they're from the same camera, with at most 60 seconds from one to the next.
+- A frame that arrives after its visit was reviewed starts a new visit. One that arrives while the first
+  reviewers are still looking does join, and their votes then count for it too.
+- An expert can't dismiss a predator report. Only a ranger's field check ends one.
+- Rangers hear of reports by listing `with_ranger` visits. Nothing is pushed or mailed, and any ranger
+  may close a case in any sanctuary.
+- Anyone may join, and then sees every visit's area and picture links. One person with three accounts
+  could settle a visit, and with 100 could shut other voters out of it, though neither dismisses or
+  blocks a report.
+- Frames are kept for good, in memory, at about 500 bytes each. Once three quarters of the memory is
+  used, uploads and votes get 507, even a vote that would raise a report.
 - The service keeps an https link to each picture, and never fetches it. Spaces and letters such as ā
   have to be percent-encoded.
 - An upload is saved whole or not at all. Sending a camera's link again changes nothing, and is
@@ -58,7 +50,8 @@ SPEC.md leaves these open. Each has the answer that the service gives today.
 - A visit takes 100 voters. After that, a new voter gets 409, unless theirs is its first report.
 - A vote can't overturn a ruling, but can still raise a report. Any expert may replace a ruling.
 - A ruling of a possible predator in a sanctuary raises a report. Any other ruling that leaves the
-  visit `decided` puts its animal on the area's list. Replacing the ruling doesn't take it off.
+  visit `decided` puts its animal on the area's list. Replacing the ruling doesn't take it off,
+  and the visits that it settled stay settled.
 - If several old labels on a visit have become possible predators, its report names one of them, which
   is the ruling's if that's among them.
 - A visit whose last frame is dated in the future counts as recent.
