@@ -61,7 +61,9 @@ There are none.
 - `animal` and `nothing` are never news, and can't be listed.
 - Listing an animal, by hand or by a ruling, settles the visits that were waiting for it and for no
   other, up to 20,000 votes in all, which is 6,666 visits of three votes. Listing it again settles
-  more. Visits that go on waiting don't count toward that limit.
+  more. Visits that go on waiting don't count toward that limit. But a listing does read those that
+  wait for both its animal and another, so a few hundred thousand of them, or a few thousand with 100
+  varied votes each, could get it 422 and save nothing.
 - A settled visit is judged again only when a vote on it is next cast or withdrawn, even if that only
   repeats a vote. So taking an animal off a list unsettles nothing by itself.
 - An `idempotency-key` header is ignored, so a repeated request runs again. That does nothing twice,

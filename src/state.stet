@@ -93,6 +93,7 @@ pub VisitIndexes is store.Indexes<Text, Visit> {
     claim @queue.has(queue_key(visit.review.status(), none))
     claim @queue.has(queue_key(visit.review.status(), visit.area))
 
+    // A listing reaches no other area's visits.
     claim every key: (Text, Text) {
       if @news.has(key) and not (old @news).has(key) { key.0 == visit.area }
     }
