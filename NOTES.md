@@ -16,10 +16,15 @@ There are none.
    unlisted animal within it.
 6. Every frame is in exactly one visit, and none is added to a visit that has been reviewed.
 7. A closed case never changes.
-8. No reply to a volunteer or an uploader depends on a note, or on who else reviewed a visit.
+8. No reply to a volunteer or an uploader depends on a note, or on who else reviewed, passed or holds
+   a visit.
 9. Once marking a sanctuary or a predator replies with `more` false, every recent visit there with a
    vote or ruling for a possible predator is with a ranger or closed.
 10. Only a head admin can remove an admin.
+11. However many ask at once, no visit is handed to me while others hold it for all the votes that it
+    wants.
+12. I get fewer items than I asked for only when no other visit could be handed to me.
+13. A hold or a pass never changes a visit's status, label or tally.
 
 ## Other rules
 - A possible predator is a predator, anything within a predator group, or any group that contains a
@@ -36,9 +41,10 @@ There are none.
   may close a case in any sanctuary.
 - Anyone may join, and then sees every visit's area and picture links. One person with three accounts
   could settle a visit, and with 100 could shut other voters out of it, though neither dismisses or
-  blocks a report.
+  blocks a report. Five accounts could pass a visit until it's stuck, and three could keep 20 visits
+  from being handed to anyone else by asking again every ten minutes.
 - Frames are kept for good, in memory, at about 500 bytes each. Once three quarters of the memory is
-  used, uploads and votes get 507, even a vote that would raise a report.
+  used, uploads, votes, passes and requests for work get 507, even a vote that would raise a report.
 - The service keeps an https link to each picture, and never fetches it. Spaces and letters such as ā
   have to be percent-encoded.
 - An upload is saved whole or not at all. Sending a camera's link again changes nothing, and is
@@ -48,6 +54,17 @@ There are none.
   tens of thousands of frames in all may get 422, and then has to be sent in smaller parts.
 - Visits are listed in the order that they arrived, and not by the camera's clock.
 - A visit takes 100 voters. After that, a new voter gets 409, unless theirs is its first report.
+- A hold is over once exactly 10 minutes have gone by on the server's clock. Nothing ends it early but
+  its member's next request for work, their vote or pass, or a new frame. So it outlasts a refused
+  vote, a withdrawal, other people's votes and its member's being disabled.
+- A request for work with no body is the same as one with `{}`.
+- A `with_ranger` visit with no votes left comes in the first group while its area is a sanctuary. Once
+  its area isn't one, it comes in the second, with or without votes.
+- A pass can't be taken back, except by voting. It's accepted on a visit that wants no votes, and raises
+  no report, even on a visit whose old vote has since become a possible predator.
+- A frame that starts a new visit beside a reviewed or full one leaves that one's passes and holds.
+- `unvoted=true` goes by votes alone, so it lists visits that the caller has passed. `stuck=false` is
+  the same as leaving it out.
 - A vote can't overturn a ruling, but can still raise a report. Any expert may replace a ruling.
 - A ruling of a possible predator in a sanctuary raises a report. Any other ruling that leaves the
   visit `decided` puts its animal on the area's list. Replacing the ruling doesn't take it off,
