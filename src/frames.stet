@@ -146,6 +146,9 @@ fn grow(edit state: State, visit_id: Str, by: Visit) {
   visit.first_at = min(visit.first_at, by.first_at)
   visit.last_at = max(visit.last_at, by.last_at)
   visit.frame_count += by.frame_count
+
+  // There's more to see now.
+  visit.passes.clear()
   state.visits.put(visit_id, visit)
 }
 

@@ -5,8 +5,8 @@ import server/access_test { Customer }
 import server/request_search
 import server/scenarios { kill, start, stored_rows }
 import ./scenes {
-  add_sites, add_visit, add_visit_aged, appoint, cast, log_in, make_known, rule_on, save_area,
-  send_frames, sign_up, standing, with_network, with_server,
+  add_sites, add_visit, add_visit_aged, appoint, cast, log_in, make_known, pass_on, rule_on,
+  save_area, send_frames, sign_up, standing, with_network, with_server,
 }
 
 const finding = `{"label":"bat","found_predator":false}`
@@ -154,12 +154,14 @@ fn set_up_customer(name: Str) -> Customer {
     if label == "kiwi" { _ = rule_on(expert, visit, label) }
   }
 
+  _ = pass_on(volunteer, add_visit(uploader, name, 600))
+
   Customer {
     people: [head, admin, expert, ranger, uploader, volunteer],
     refused: [
       (
         volunteer,
-        "POST PUT PATCH DELETE /* except /visits/:id/vote /me/password /logout /join /login",
+        "POST PUT PATCH DELETE /* except /visits/:id/vote /visits/:id/pass /me/password /logout /join /login",
       ),
       (volunteer, "GET /members"),
       (volunteer, "GET /visits/:id/record"),
@@ -171,11 +173,11 @@ fn set_up_customer(name: Str) -> Customer {
       (expert, "PUT /areas/:id"),
       (expert, "POST PUT /cameras/*"),
       (expert, "/members/*"),
-      (ranger, "PUT DELETE /* except /visits/:id/vote /me/password"),
+      (ranger, "PUT DELETE /* except /visits/:id/vote /visits/:id/pass /me/password"),
       (ranger, "/members/*"),
-      (admin, "POST PUT /visits/* except /visits/:id/vote"),
+      (admin, "POST PUT /visits/* except /visits/:id/vote /visits/:id/pass"),
       (admin, "PUT DELETE /areas/:id/species/*"),
-      (head, "POST PUT /visits/* except /visits/:id/vote"),
+      (head, "POST PUT /visits/* except /visits/:id/vote /visits/:id/pass"),
       (head, "PUT DELETE /areas/:id/species/*"),
       (spare, "/* except /join /login /healthz"),
     ],

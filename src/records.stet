@@ -25,6 +25,7 @@ pub data FieldCheckReply is Json {
 
 pub data RecordReply {
   votes: List<VoteReply>,
+  passed_by: List<Text>,
   report: ReportReply?,
   ruling: RulingReply?,
   field_check: FieldCheckReply?,
@@ -38,9 +39,11 @@ fn show_record(caller: Staff<Text>, request: Request, id: Str) -> RecordReply {
 
 pub fn show(state: State, id: Str, rank: Int) -> RecordReply {
   access.permit(rank, :see_records)
-  review = visits.find(state, id).1.review
+  visit = visits.find(state, id).1
+  review = visit.review
   RecordReply {
     votes: review.votes.map((by, label) => VoteReply { by, label: label.id() }),
+    passed_by: visit.passes.keys(),
     report: review.report.map(it => ReportReply { by: it.by, at: it.at, label: it.label.id() }),
     ruling: review.ruling.map(it => {
       RulingReply { by: it.by, at: it.at, label: it.label.id(), note: it.note }

@@ -51,7 +51,13 @@ pub data Review {
 pub type Status = open | settled | disputed | new_to_area | decided | with_ranger | closed
 pub Status is Json
 
-pub type Refusal = too_many_votes | case_closed | no_report | with_ranger
+pub type Refusal =
+  | too_many_votes
+  | case_closed
+  | no_report
+  | with_ranger
+  | already_voted
+  | too_many_passes
 
 pub fn Review.status(self) -> Status {
   // No votes, and no ruling, take a report away from the rangers.

@@ -15,6 +15,7 @@ import ./visits
 pub fn add_routes(edit router: http.Router<Text>) {
   router.write("PUT /visits/:id/vote", vote)
   router.write("DELETE /visits/:id/vote", withdraw)
+  router.write("PUT /visits/:id/pass", pass)
   router.write("PUT /visits/:id/ruling", decide)
   router.write("POST /visits/:id/field-check", close)
 }
@@ -26,6 +27,8 @@ fn refuse(refusal: Refusal) -> error.Error {
     :no_report => error.conflict("No predator has been reported in this visit.", code: "no_report")
     :with_ranger =>
       error.conflict("Only a field check can end a predator report.", code: "with_ranger")
+    :already_voted => error.conflict("You have a vote on this visit.", code: "already_voted")
+    :too_many_passes => error.conflict("This visit has enough passes.", code: "too_many_passes")
   }
 }
 
@@ -43,7 +46,7 @@ fn vote(caller: SignedIn<Text>, request: Request, id: Str, form: VoteForm) -> Re
     var (visit_id, visit) = visits.find(state, id)
     label = taxa.label_in(state, "label", form.label)
     place = state.place(visit.area)
-    visit.review.vote(tx.user_id, label, place, tx.now) catch refusal { fail refuse(refusal) }
+    visit.vote(tx.user_id, label, place, tx.now) catch refusal { fail refuse(refusal) }
     save(edit state, tx, visit_id, visit)
   })
 }
@@ -54,6 +57,15 @@ fn withdraw(caller: SignedIn<Text>, request: Request, id: Str) -> Response {
     var (visit_id, visit) = visits.find(state, id)
     place = state.place(visit.area)
     visit.review.withdraw(tx.user_id, place, tx.now) catch refusal { fail refuse(refusal) }
+    save(edit state, tx, visit_id, visit)
+  })
+}
+
+fn pass(caller: SignedIn<Text>, request: Request, id: Str) -> Response {
+  database.write(request, caller, (state, tx) => {
+    access.permit(tx.role, :vote)
+    var (visit_id, visit) = visits.find(state, id)
+    visit.pass(tx.user_id) catch refusal { fail refuse(refusal) }
     save(edit state, tx, visit_id, visit)
   })
 }

@@ -1,5 +1,5 @@
 import server/scenarios
-import ./scenes { add_visit, cast, make_known, rule_on, sign_up, standing, with_network }
+import ./scenes { add_visit, cast, make_known, pass_on, rule_on, sign_up, standing, with_network }
 
 test "a visit settles more precisely as precise votes come in" with scenarios {
   with_network(team => {
@@ -181,5 +181,53 @@ test "a ruling from before its area was a sanctuary can't be voted past or repla
 
     expect standing(cast(team.volunteers[0], voted, "nothing")) == "with_ranger ferret"
     expect standing(rule_on(team.expert, replaced, "nothing")) == "with_ranger ferret"
+  })
+}
+
+// ## Passing
+
+test "a member has one pass, which their vote replaces for good" with scenarios {
+  with_network(team => {
+    [ann, bo, _] = team.volunteers
+    visit = add_visit(team.admin, "ridge", 0)
+    passed = pass_on(ann, visit)
+    expect passed.int_at("passes") == 1 and passed.json_at("my_pass") == "true"
+    expect pass_on(ann, visit).body == passed.body
+    expect ann.delete("{visit}/vote").body == passed.body
+    expect bo.get("/visits").int_at("items.0.passes") == 1
+    expect bo.get(visit).json_at("my_pass") == "false"
+    expect team.expert.get("{visit}/record").json_at("passed_by")
+      == "[{ann.get("/me").json_at("id")}]"
+
+    for reply in [cast(ann, visit, "kiwi"), ann.delete("{visit}/vote")] {
+      expect reply.int_at("passes") == 0 and reply.json_at("my_pass") == "false"
+    }
+
+    expect pass_on(ann, visit).int_at("passes") == 1
+    expect pass_on(ann, "/visits/unknown").status() == 404
+  })
+}
+
+test "a pass doesn't report an old vote, as a review would" with scenarios {
+  with_network(team => {
+    [ann, bo, _] = team.volunteers
+    visit = add_visit(team.admin, "ridge", 0)
+    _ = cast(ann, visit, "stoat")
+    expect team.admin.put("/areas/hills", `{"name":"Hills","is_sanctuary":true}`).status() == 200
+    expect standing(pass_on(bo, visit)) == "open"
+  })
+}
+
+test "a frame clears the passes of the visits that it joins, and of no other" with scenarios {
+  with_network(team => {
+    [ann, bo, _] = team.volunteers
+    paths = List.filled_by(3, i => add_visit(team.admin, "ridge", i * 120))
+    for visit in paths { _ = pass_on(ann, visit) }
+    _ = cast(bo, paths[2], "kiwi")
+    for second in [60, 180] { _ = add_visit(team.admin, "ridge", second) }
+    expect paths.map(visit => ann.get(visit).int_at("passes")) == [0, 0, 1]
+
+    // The id of a visit that was merged away still works.
+    for visit in paths[..2] { expect pass_on(ann, visit).int_at("passes") == 1 }
   })
 }

@@ -79,6 +79,8 @@ pub fn cast(reviewer: TestClient, visit: Str, label: Str) -> Reply {
   reviewer.put("{visit}/vote", json.object().put("label", label).finish())
 }
 
+pub fn pass_on(reviewer: TestClient, visit: Str) -> Reply { reviewer.put("{visit}/pass", "") }
+
 // Returns a visit's status and any label, as in "settled stoat".
 pub fn standing(visit: Reply) -> Text {
   status = visit.text_at("status")

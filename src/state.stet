@@ -1,5 +1,5 @@
 // The stored data. state_rules.stet has the rules that every change to it has to pass.
-part state_rules, visit_rules
+part state_rules, visit_rules, visit_work
 
 import server/saved_state { Tx }
 import server/store
@@ -7,7 +7,7 @@ import ./access { Role }
 import ./consensus { adds_up_to, are_in_dispute, is_named_twice }
 import ./labels { Label, conflict, lies_in }
 import ./names { Name }
-import ./review { Place, Review, Status, is_alarm, names_taxon, shows_its_votes }
+import ./review { Place, Refusal, Review, Status, is_alarm, names_taxon, shows_its_votes }
 
 pub data Area { name: Name, is_sanctuary: Bool }
 
@@ -59,7 +59,8 @@ pub FrameIndexes is store.Indexes<Text, Frame> {
   }
 }
 
-// A visit has the id of the frame that began it.
+// A visit has the id of the frame that began it. `passes` has the ids of the members who couldn't
+// tell what it shows.
 pub data Visit {
   camera: Text,
   area: Text,
@@ -67,6 +68,7 @@ pub data Visit {
   last_at: Moment,
   frame_count: Int,
   review: Review = Review {},
+  passes: Set<Text> = Set(),
 }
 
 // A visit with this many frames takes no more. Merging visits moves their frames, and one change

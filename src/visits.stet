@@ -35,6 +35,8 @@ pub data VisitReply {
   label: Text?,
   tally: List<Tally>,
   my_vote: Text?,
+  passes: Int,
+  my_pass: Bool,
 }
 
 pub VisitReply is Json { writes_null = true }
@@ -58,6 +60,8 @@ pub fn reply(id: Str, visit: Visit, viewer: Str) -> VisitReply {
     label: visit.review.label()?.id(),
     tally: tally_of(visit.review.votes.map((_, label) => label.id())),
     my_vote: visit.review.votes.get(viewer)?.id(),
+    passes: visit.passes.size,
+    my_pass: visit.passes.has(viewer),
   }
 }
 

@@ -1,0 +1,19 @@
+// Who has passed a visit. That's kept out of its review, so it can't change what the visit shows.
+part of state
+
+// This keeps a visit quick to save.
+const max_passes = 100
+
+// Casts a member's vote, which takes the place of any pass of theirs.
+pub fn Visit.vote(edit self, member: Str, label: Label, place: Place, now: Moment) {
+  @review.vote(member, label, place, now)
+  @passes.swap_remove(member)
+}
+
+// Records that a member can't tell what the visit shows.
+pub fn Visit.pass(edit self, member: Str) {
+  if @review.field_check is not none { fail Refusal.case_closed }
+  if @review.votes.has(member) { fail Refusal.already_voted }
+  if @passes.size >= max_passes and not @passes.has(member) { fail Refusal.too_many_passes }
+  @passes.add(member)
+}

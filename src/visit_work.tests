@@ -1,0 +1,19 @@
+import ./small_tree { Kind }
+
+fn fresh_visit() -> Visit {
+  Visit { camera: "fence", area: "valley", first_at: now, last_at: now, frame_count: 1 }
+}
+
+test "a pass is refused on a closed case, else to a voter, else after 100 others" {
+  var visit = fresh_visit()
+  for i in 0..100 { visit.pass("member-{i}") }
+  visit.pass("member-0")
+  expect visit.passes.size == 100
+  expect visit.pass("late") fails Refusal.too_many_passes
+
+  visit.vote("late", Kind.stoat.label(), sample().place("valley"), now)
+  expect visit.pass("late") fails Refusal.already_voted
+
+  visit.review = review_of(sample().visits.get("closed"))
+  for member in ["ann", "member-0", "later"] { expect visit.pass(member) fails Refusal.case_closed }
+}
