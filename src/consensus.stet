@@ -7,6 +7,7 @@ import ./labels { Label, conflict, lies_in }
 const min_support = 3
 const support_per_opponent = 3
 const min_support_for_news = 2
+const max_votes_to_deepen = 5
 
 pub type Consensus = undecided | disputed | agreed(Label)
 
@@ -99,6 +100,14 @@ pub fn of(votes: [Label]) -> Consensus {
 
   // Those who say "kiwi" and "stoat" both say "animal", but that's no agreement.
   if label.is_top() and has_conflict_within(votes, label) { :disputed } else { :agreed(label) }
+}
+
+// How many more votes could bring these to an agreement, or to a deeper one. `consensus` is theirs.
+pub fn votes_wanted(votes: [Label], consensus: Consensus) -> Int {
+  if votes.size < min_support { return min_support - votes.size }
+  if votes.size > max_votes_to_deepen { return 0 }
+  :agreed(label) = consensus else return 0
+  Int(votes.any(vote => vote.is_within(label) and vote.path.size > label.path.size))
 }
 
 // The most specific groups within `label` that two votes support. None lies within another.

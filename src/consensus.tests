@@ -27,6 +27,23 @@ test outcome {
   [:nothing, :nothing, :nothing, :kiwi, :kiwi] => "disputed"
 }
 
+fn wanted(kinds: [Kind]) -> Int {
+  votes = kinds.map(kind => kind.label())
+  votes_wanted(votes, of(votes))
+}
+
+test wanted {
+  []                            => 3
+  [:stoat, :kiwi]               => 1
+  [:stoat, :stoat, :stoat]      => 0
+  [:mammal, :mammal, :mammal]   => 0
+  [:stoat, :stoat, :mammal]     => 1
+  [:stoat, :stoat, :nothing]    => 0
+  [:bird, :bird, :bird, :stoat] => 0
+  [:stoat, :stoat, :mammal, :mammal, :mammal] => 1
+  [:stoat, :stoat, :mammal, :mammal, :mammal, :mammal] => 0
+}
+
 test "a vote for a group above the agreed label changes nothing" (kinds: List<Kind>, broad: Kind) {
   votes = kinds.map(kind => kind.label())
   if of(votes) is :agreed(label) and label.is_within(broad.label()) {
@@ -43,7 +60,10 @@ test "every way of casting up to six votes agrees with the model" {
       later.map(kind => ballot + [kind])
     })
 
-    for ballot in ballots { expect outcome(ballot) == small_tree.outcome(ballot) }
+    for ballot in ballots {
+      expect outcome(ballot) == small_tree.outcome(ballot)
+      expect wanted(ballot) == small_tree.wanted(ballot)
+    }
   }
 }
 

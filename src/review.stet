@@ -88,6 +88,12 @@ pub fn Review.label(self) -> Label? {
   if @consensus is :agreed(label) { label } else { none }
 }
 
+// How many more votes would help. A report doesn't change that, but a ruling or a field check does.
+pub fn Review.votes_wanted(self) -> Int {
+  if @ruling is not none or @field_check is not none { return 0 }
+  consensus.votes_wanted(@votes.values(), @consensus)
+}
+
 // The ids of the taxa that the current votes and the ruling name.
 pub fn Review.named_taxa(self) -> List<Text> {
   claim every id: Text { result.has(id) == names_taxon(self, id) }

@@ -37,3 +37,10 @@ pub fn outcome(votes: [Kind]) -> Str {
   if agreed == :animal and animals.any(a => animals.any(b => clash(a, b))) { return "disputed" }
   agreed?.name else "disputed"
 }
+
+// How many votes a visit with these wants, if it has no ruling, field check or passes.
+pub fn wanted(votes: [Kind]) -> Int {
+  if votes.size <= 2 { return 3 - votes.size }
+  agreed = Kind.from_name(outcome(votes)) else return 0
+  if votes.size <= 5 and votes.any(vote => vote != agreed and vote.is_a(agreed)) { 1 } else { 0 }
+}

@@ -77,6 +77,7 @@ const full_frame_count = 10_000
 
 pub data VisitIndexes {
   queue: store.Index<(Text, Text)>,      // by `queue_key`
+  stuck: store.Index<(Text, Text)>,      // the same, for those that are stuck
   growing: store.Index<(Text, Moment)>,  // those that can take more frames, by camera and end
   news: store.Index<(Text, Text)>,       // waiting ones, by area and each taxon they may wait for
 
@@ -108,10 +109,8 @@ pub VisitIndexes is store.Indexes<Text, Visit> {
     }
 
     status = visit.review.status()
-    @queue.add(queue_key(status, visit.area))
-    @queue.add(queue_key(status, none))
-    @queue.add(queue_key(none, visit.area))
-    @queue.add(queue_key(none, none))
+    add_to_queues(edit @queue, status, visit.area)
+    if visit.is_stuck() { add_to_queues(edit @stuck, status, visit.area) }
     if not visit.review.has_begun and visit.frame_count < full_frame_count {
       @growing.add((visit.camera, visit.last_at))
     }
@@ -126,6 +125,13 @@ pub VisitIndexes is store.Indexes<Text, Visit> {
       add_all(edit @unreported, keys)
     }
   }
+}
+
+fn add_to_queues(edit index: store.Index<(Text, Text)>, status: Status, area: Str) {
+  index.add(queue_key(status, area))
+  index.add(queue_key(status, none))
+  index.add(queue_key(none, area))
+  index.add(queue_key(none, none))
 }
 
 // With a loop in `add_keys` itself, a proof wouldn't know which rows any of its indexes find.

@@ -1,8 +1,16 @@
-// Who has passed a visit. That's kept out of its review, so it can't change what the visit shows.
+// Whether a visit wants votes, and who has passed it. Passes are kept out of its review, so they
+// can't change what the visit shows.
 part of state
 
 // This keeps a visit quick to save.
 const max_passes = 100
+
+const passes_to_give_up = 5
+
+// Whether it would want votes but for its passes.
+pub fn Visit.is_stuck(self) -> Bool {
+  @passes.size >= passes_to_give_up and @review.votes_wanted() > 0
+}
 
 // Casts a member's vote, which takes the place of any pass of theirs.
 pub fn Visit.vote(edit self, member: Str, label: Label, place: Place, now: Moment) {

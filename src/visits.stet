@@ -65,11 +65,13 @@ pub fn reply(id: Str, visit: Visit, viewer: Str) -> VisitReply {
   }
 }
 
-// `unvoted` leaves out the visits that the caller has voted on.
+// `unvoted` leaves out the visits that the caller has voted on, and `stuck` those that aren't
+// stuck.
 data Search is http.Query {
   status: Status?,
   area: Slug?,
   unvoted: Bool = false,
+  stuck: Bool = false,
   from: Text = "",
   limit: PageSize = 50,
 }
@@ -82,7 +84,13 @@ fn list_visits(caller: SignedIn<Text>, request: Request, search: Search) -> Page
       _ = error.check_field("area", state.areas.get(area), "isn't an area")
     }
 
-    rows = state.visits.all_with_key(it => it.queue, queue_key(search.status, search.area))
+    key = queue_key(search.status, search.area)
+    rows = if search.stuck {
+      state.visits.all_with_key(it => it.stuck, key)
+    } else {
+      state.visits.all_with_key(it => it.queue, key)
+    }
+
     page = rows.page(search.from, search.limit, (id, visit) => {
       list_item(id, visit, caller.id, search.unvoted)
     })

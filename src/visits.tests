@@ -1,6 +1,7 @@
 import server/scenarios { anonymous }
 import ./scenes {
-  add_sites, add_visit, cast, log_in, send_frames, sign_up, with_network, with_server,
+  add_sites, add_visit, cast, log_in, pass_on, rule_on, send_frames, sign_up, with_network,
+  with_server,
 }
 
 test "after two visits merge, either id shows all the frames in order" with scenarios {
@@ -65,5 +66,33 @@ test "each kind of reviewer can list the visits that wait for them" with scenari
     expect paths(ann.get("/visits?limit=3&from={next}")) == [fresh]
     expect ann.get("/visits?area=vally").status() == 400
     expect ann.get("/visits?status=lost").status() == 400
+  })
+}
+
+test "a visit is stuck while only its passes keep it from wanting votes" with scenarios {
+  with_network(team => {
+    [ann, bo, cy] = team.volunteers
+    (fresh, few) = (add_visit(team.admin, "fence", 0), add_visit(team.admin, "fence", 600))
+    (broad, exact) = (add_visit(team.admin, "ridge", 0), add_visit(team.admin, "ridge", 600))
+    for volunteer in [ann, bo] { _ = cast(volunteer, broad, "mammal") }
+    _ = cast(cy, broad, "stoat")
+    for volunteer in [ann, bo, cy] { _ = cast(volunteer, exact, "stoat") }
+    for i in 0..5 {
+      member = sign_up("member-{i}")
+      for visit in [fresh, broad, exact] { _ = pass_on(member, visit) }
+      if i < 4 { _ = pass_on(member, few) }
+    }
+
+    expect paths(ann.get("/visits?stuck=true")) == [fresh, broad]
+    expect paths(ann.get("/visits?stuck=false")) == [fresh, few, broad, exact]
+    expect paths(ann.get("/visits?stuck=true&status=open")) == [fresh]
+    expect paths(ann.get("/visits?stuck=true&area=hills")) == [broad]
+    expect paths(ann.get("/visits?stuck=true&status=open&area=hills")) == []
+    expect paths(ann.get("/visits?stuck=true&unvoted=true")) == [fresh]
+    next = ann.get("/visits?stuck=true&limit=1").text_at("next")
+    expect paths(ann.get("/visits?stuck=true&from={next}")) == [broad]
+
+    _ = rule_on(team.expert, fresh, "nothing")
+    expect paths(ann.get("/visits?stuck=true")) == [broad]
   })
 }
