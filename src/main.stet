@@ -23,6 +23,7 @@ import ./reviewing
 import ./state { database }
 import ./taxa
 import ./visits
+import ./work
 
 // Nobody could remove a head admin, so only starting the server makes one.
 claim before members.set_role(_, _, rank, _, _) { rank != Role.head_admin.rank }
@@ -36,6 +37,7 @@ fn add_routes(edit router: http.Router<Text>) {
   frames.add_routes(edit router)
   visits.add_routes(edit router)
   reviewing.add_routes(edit router)
+  work.add_routes(edit router)
   records.add_routes(edit router)
   router.health("/healthz", () => true)
 }

@@ -5,8 +5,8 @@ import server/access_test { Customer }
 import server/request_search
 import server/scenarios { kill, start, stored_rows }
 import ./scenes {
-  add_sites, add_visit, add_visit_aged, appoint, cast, log_in, make_known, pass_on, rule_on,
-  save_area, send_frames, sign_up, standing, with_network, with_server,
+  add_sites, add_visit, add_visit_aged, appoint, ask_for_work, cast, log_in, make_known, pass_on,
+  rule_on, save_area, send_frames, sign_up, standing, with_network, with_server,
 }
 
 const finding = `{"label":"bat","found_predator":false}`
@@ -155,13 +155,14 @@ fn set_up_customer(name: Str) -> Customer {
   }
 
   _ = pass_on(volunteer, add_visit(uploader, name, 600))
+  _ = ask_for_work(expert, json.object().put("limit", 1).put("area", name).finish())
 
   Customer {
     people: [head, admin, expert, ranger, uploader, volunteer],
     refused: [
       (
         volunteer,
-        "POST PUT PATCH DELETE /* except /visits/:id/vote /visits/:id/pass /me/password /logout /join /login",
+        "POST PUT PATCH DELETE /* except /visits/:id/vote /visits/:id/pass /work /me/password /logout /join /login",
       ),
       (volunteer, "GET /members"),
       (volunteer, "GET /visits/:id/record"),

@@ -81,6 +81,13 @@ pub fn cast(reviewer: TestClient, visit: Str, label: Str) -> Reply {
 
 pub fn pass_on(reviewer: TestClient, visit: Str) -> Reply { reviewer.put("{visit}/pass", "") }
 
+pub fn ask_for_work(member: TestClient, body: Str = `{}`) -> Reply { member.post("/work", body) }
+
+// Returns the path of each visit in a list.
+pub fn paths(page: Reply) -> List<Text> {
+  List.filled_by(page.int_at("items.size"), i => "/visits/{page.text_at("items.{i}.id")}")
+}
+
 // Returns a visit's status and any label, as in "settled stoat".
 pub fn standing(visit: Reply) -> Text {
   status = visit.text_at("status")

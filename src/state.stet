@@ -78,6 +78,7 @@ const full_frame_count = 10_000
 pub data VisitIndexes {
   queue: store.Index<(Text, Text)>,      // by `queue_key`
   stuck: store.Index<(Text, Text)>,      // the same, for those that are stuck
+  piles: store.Index<(Text, Text)>,      // those that want votes, by `pile_key`
   growing: store.Index<(Text, Moment)>,  // those that can take more frames, by camera and end
   news: store.Index<(Text, Text)>,       // waiting ones, by area and each taxon they may wait for
 
@@ -89,6 +90,13 @@ pub data VisitIndexes {
 pub fn queue_key(status: Status?, area: Str?) -> (Text, Text) {
   (status?.name else "", area else "")
 }
+
+// All the visits that want votes, those of them that have none, or those that have a report.
+pub type Pile = wanting | unvoted | with_ranger
+
+// The key of a pile's visits in this area. None stands for any. No key says whether an area is a
+// sanctuary, so that marking one needn't file its visits again.
+pub fn pile_key(pile: Pile, area: Str?) -> (Text, Text) { (pile.name, area else "") }
 
 pub VisitIndexes is store.Indexes<Text, Visit> {
   fn add_keys(edit self, _id: Text, visit: Visit) {
@@ -111,6 +119,16 @@ pub VisitIndexes is store.Indexes<Text, Visit> {
     status = visit.review.status()
     add_to_queues(edit @queue, status, visit.area)
     if visit.is_stuck() { add_to_queues(edit @stuck, status, visit.area) }
+    if visit.votes_wanted() > 0 {
+      @piles.add(pile_key(:wanting, visit.area))
+      @piles.add(pile_key(:wanting, none))
+      if visit.review.votes.is_empty() { @piles.add(pile_key(:unvoted, visit.area)) }
+      if status == :with_ranger {
+        @piles.add(pile_key(:with_ranger, visit.area))
+        @piles.add(pile_key(:with_ranger, none))
+      }
+    }
+
     if not visit.review.has_begun and visit.frame_count < full_frame_count {
       @growing.add((visit.camera, visit.last_at))
     }

@@ -7,9 +7,18 @@ const max_passes = 100
 
 const passes_to_give_up = 5
 
+pub fn Visit.votes_wanted(self) -> Int {
+  if @passes.size >= passes_to_give_up { 0 } else { @review.votes_wanted() }
+}
+
 // Whether it would want votes but for its passes.
 pub fn Visit.is_stuck(self) -> Bool {
   @passes.size >= passes_to_give_up and @review.votes_wanted() > 0
+}
+
+// Whether it may be handed to this member.
+pub fn Visit.can_go_to(self, member: Str) -> Bool {
+  not @review.votes.has(member) and not @passes.has(member) and @votes_wanted() > 0
 }
 
 // Casts a member's vote, which takes the place of any pass of theirs.

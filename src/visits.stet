@@ -6,7 +6,7 @@ import server/verbs { Verbs }
 import ./names { Slug }
 import ./paging { Page, PageSize, Wanted }
 import ./review { Status }
-import ./state { State, Visit, database, queue_key }
+import ./state { Frame, State, Visit, database, queue_key }
 
 pub fn add_routes(edit router: http.Router<Text>) {
   router.read("GET /visits", list_visits)
@@ -112,13 +112,17 @@ pub fn show(state: State, id: Str, viewer: Str) -> VisitReply {
   reply(current_id, visit, viewer)
 }
 
-data FrameReply is Json { id: Text, taken_at: Moment, image_url: Text }
+pub data FrameReply is Json { id: Text, taken_at: Moment, image_url: Text }
+
+pub fn frame_reply(id: Str, frame: Frame) -> FrameReply {
+  FrameReply { id, taken_at: frame.taken_at, image_url: frame.image_url }
+}
 
 fn list_frames(_: SignedIn<Text>, request: Request, id: Str, wanted: Wanted) -> Page<FrameReply> {
   database.read(request, state => {
     rows = state.frames.all_by(it => it.in_visit).under(find(state, id).0)
     page = rows.page(wanted.from, wanted.limit, (frame_id, frame) => {
-      some(FrameReply { id: frame_id, taken_at: frame.taken_at, image_url: frame.image_url })
+      some(frame_reply(frame_id, frame))
     })
 
     paging.reply(page)

@@ -1,6 +1,6 @@
 import server/scenarios { anonymous }
 import ./scenes {
-  add_sites, add_visit, cast, log_in, pass_on, rule_on, send_frames, sign_up, with_network,
+  add_sites, add_visit, cast, log_in, pass_on, paths, rule_on, send_frames, sign_up, with_network,
   with_server,
 }
 
@@ -43,10 +43,6 @@ test "a camera whose clock is far out can't spoil the list of visits" with scena
 
     expect admin.get("/visits").int_at("items.size") == 2
   })
-}
-
-fn paths(page: scenarios.Reply) -> List<Text> {
-  List.filled_by(page.int_at("items.size"), i => "/visits/{page.text_at("items.{i}.id")}")
 }
 
 test "each kind of reviewer can list the visits that wait for them" with scenarios {
