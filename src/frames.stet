@@ -149,6 +149,7 @@ fn grow(edit state: State, visit_id: Str, by: Visit) {
 
   // There's more to see now.
   visit.passes.clear()
+  visit.holds.clear()
   state.visits.put(visit_id, visit)
 }
 

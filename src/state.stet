@@ -59,8 +59,9 @@ pub FrameIndexes is store.Indexes<Text, Frame> {
   }
 }
 
-// A visit has the id of the frame that began it. `passes` has the ids of the members who couldn't
-// tell what it shows.
+// A visit has the id of the frame that began it.
+// - `passes` has the ids of the members who couldn't tell what it shows.
+// - `holds` has the time that each hold ends, by its member's id. Some may have run out.
 pub data Visit {
   camera: Text,
   area: Text,
@@ -69,6 +70,7 @@ pub data Visit {
   frame_count: Int,
   review: Review = Review {},
   passes: Set<Text> = Set(),
+  holds: Map<Text, Moment> = Map(),
 }
 
 // A visit with this many frames takes no more. Merging visits moves their frames, and one change
@@ -79,6 +81,7 @@ pub data VisitIndexes {
   queue: store.Index<(Text, Text)>,      // by `queue_key`
   stuck: store.Index<(Text, Text)>,      // the same, for those that are stuck
   piles: store.Index<(Text, Text)>,      // those that want votes, by `pile_key`
+  held: store.Index<Text>,               // by each member who has a hold to end
   growing: store.Index<(Text, Moment)>,  // those that can take more frames, by camera and end
   news: store.Index<(Text, Text)>,       // waiting ones, by area and each taxon they may wait for
 
@@ -128,6 +131,9 @@ pub VisitIndexes is store.Indexes<Text, Visit> {
         @piles.add(pile_key(:with_ranger, none))
       }
     }
+
+    // A closed case never changes, so its last holds are left to run out.
+    if status != :closed { add_all(edit @held, visit.holds.keys()) }
 
     if not visit.review.has_begun and visit.frame_count < full_frame_count {
       @growing.add((visit.camera, visit.last_at))

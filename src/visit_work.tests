@@ -17,3 +17,13 @@ test "a pass is refused on a closed case, else to a voter, else after 100 others
   visit.review = review_of(sample().visits.get("closed"))
   for member in ["ann", "member-0", "later"] { expect visit.pass(member) fails Refusal.case_closed }
 }
+
+test "a hold ends at ten minutes, and isn't kept once another is added" {
+  var visit = fresh_visit()
+  for member in ["ann", "bo", "cy"] { visit.hold(member, now) }
+  expect not visit.can_go_to("di", now + 10m - 1ms)
+  expect visit.can_go_to("di", now + 10m)
+
+  visit.hold("di", now + 10m)
+  expect visit.holds.keys() == ["di"]
+}

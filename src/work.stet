@@ -1,4 +1,5 @@
-// Hands each member the visits that most need their vote.
+// Hands each member the visits that most need their vote. Choosing and holding them is one change,
+// so those who ask at the same moment see each other's holds.
 import error
 import json { Json }
 import server/http { Request, Response, SignedIn }
@@ -42,7 +43,8 @@ fn ask(
       _ = error.check_field("area", state.areas.get(area), "isn't an area")
     }
 
-    ids = choose(state, tx.user_id, form.area, form.limit)
+    asking = Asking { member: tx.user_id, area: form.area, limit: form.limit, now: tx.now }
+    ids = hand_out(edit state, asking)
     http.json_of(200, WorkReply { items: ids.map(id => item(state, id)) })
   })
 }
@@ -61,43 +63,53 @@ pub fn item(state: State, id: Str) -> Item {
   }
 }
 
-// Returns the ids of the visits to hand to a member, with the most urgent first.
-fn choose(state: State, member: Str, area: Text?, limit: Limit) -> List<Text> {
-  sanctuaries = state.sanctuaries().filter(id => area is none or area == id)
+// What a member has asked for, and when.
+data Asking { member: Str, area: Text?, limit: Limit, now: Moment }
+
+// Ends the member's holds, and has them hold the visits whose ids it returns.
+fn hand_out(edit state: State, asking: Asking) -> List<Text> {
+  for id in state.visits.all_with_key(it => it.held, asking.member).keys() {
+    _ = state.visits.update(id, visit => { _ = visit.holds.swap_remove(asking.member) })
+  }
+
+  ids = choose(state, asking)
+  for id in ids {
+    _ = state.visits.update(id, visit => visit.hold(asking.member, asking.now))
+  }
+
+  ids
+}
+
+// The most urgent come first.
+fn choose(state: State, asking: Asking) -> List<Text> {
+  sanctuaries = state.sanctuaries().filter(id => asking.area is none or asking.area == id)
 
   // A later group's piles also have visits of the earlier groups. By then, all of those that can be
   // handed out have been chosen.
   var chosen = List<Text>()
-  fill(edit chosen, state, sanctuaries.map(id => pile_key(:unvoted, id)), member, limit)
-  fill(edit chosen, state, [pile_key(:with_ranger, area)], member, limit)
-  fill(edit chosen, state, sanctuaries.map(id => pile_key(:wanting, id)), member, limit)
-  fill(edit chosen, state, [pile_key(:wanting, area)], member, limit)
+  fill(edit chosen, state, sanctuaries.map(id => pile_key(:unvoted, id)), asking)
+  fill(edit chosen, state, [pile_key(:with_ranger, asking.area)], asking)
+  fill(edit chosen, state, sanctuaries.map(id => pile_key(:wanting, id)), asking)
+  fill(edit chosen, state, [pile_key(:wanting, asking.area)], asking)
   chosen
 }
 
-// Adds visits from these piles in the order that they arrived, until there are `limit`.
-fn fill(edit chosen: List<Text>, state: State, piles: [(Text, Text)], member: Str, limit: Limit) {
-  room = limit - chosen.size
+// Adds visits from these piles in the order that they arrived, until there are enough.
+fn fill(edit chosen: List<Text>, state: State, piles: [(Text, Text)], asking: Asking) {
   var found = List<Text>()
-  for pile in piles {
-    found.append(first_in_pile(state, pile, chosen, member, room))
-  }
-
+  for pile in piles { found.append(first_in_pile(state, pile, chosen, asking)) }
   found.sort()
-  chosen.extend(found.first_items(room))
+  chosen.extend(found.first_items(asking.limit - chosen.size))
 }
 
-fn first_in_pile(
-  state: State,
-  pile: (Text, Text),
-  chosen: [Text],
-  member: Str,
-  count: Int,
-) -> List<Text> {
+// Returns as many of a pile's earliest visits as could be added to those chosen.
+fn first_in_pile(state: State, pile: (Text, Text), chosen: [Text], asking: Asking) -> List<Text> {
   var ids = List<Text>()
   for row in state.visits.all_with_key(it => it.piles, pile) {
-    if ids.size >= count { break }
-    if row.value().can_go_to(member) and not chosen.has(row.key()) { ids.push(row.key()) }
+    if chosen.size + ids.size >= asking.limit { break }
+    if row.value().can_go_to(asking.member, asking.now) and not chosen.has(row.key()) {
+      ids.push(row.key())
+    }
   }
 
   ids

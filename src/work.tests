@@ -1,5 +1,6 @@
 import arrays
-import server/scenarios { Reply, TestClient }
+import tasks
+import server/scenarios { Reply, TestClient, kill, start, wait }
 import ./scenes {
   Team, add_visit, appoint, ask_for_work, cast, make_known, pass_on, paths, rule_on, save_area,
   send_frames, sign_up, standing, with_network,
@@ -54,7 +55,7 @@ test "a member gets the visits that want votes, and no sign of what anyone thoug
     }
 
     expect standing(cast(ann, b, "stoat")) == "settled stoat"
-    expect work(bob) == [a, g]
+    expect work(bob) == [a]
   })
 }
 
@@ -118,5 +119,102 @@ test "a member gets ten visits unless they ask for another number" with scenario
     all = paths(ann.get("/visits"))
     for body in [`{}`, ""] { expect work(ann, body) == all[..10] }
     expect work(ann, `{"limit":20}`) == all[..20]
+  })
+}
+
+// ## Holds
+
+test "a visit goes to as many members as it wants votes, for ten minutes" with scenarios {
+  with_lists(team => {
+    [ann, bob, cam] = team.volunteers
+    [dan, eru, fay, gus] = arrays.map(["dan", "eru", "fay", "gus"], name => sign_up(name))
+    [a, b, c] = add_visits(team, "ridge", [[], [], ["stoat", "stoat", "mammal"]])
+    expect [ann, bob, cam, dan].map(member => work(member, `{"limit":1}`)) == [[a], [a], [a], [b]]
+    expect [eru, fay, gus, ann].map(member => work(member)) == [[b, c], [b], [], [a]]
+
+    kill()
+    start([])
+    expect work(gus) == []
+    expect cast(gus, a, "weka").status() == 200
+    wait(11m)
+    expect work(gus) == [b, c]
+  })
+}
+
+test "thirty who ask at the same moment share a hundred visits, three to each" with scenarios {
+  with_network(team => {
+    _ = send_frames(team.admin, "ridge", List.filled_by(100, i => i * 600))
+    members = List.filled_by(30, i => sign_up("member-{i}"))
+    handed = simulate(only: [], () => tasks.map_index(30, max_tasks: 30, i => work(members[i])))
+    expect handed.all(visits => visits.size == 10)
+    for visit in paths(team.admin.get("/visits?limit=100")) {
+      expect handed.count(visits => visits.has(visit)) == 3
+    }
+  })
+}
+
+test "a new frame frees the visits that it joins, and an item has the first twenty" with scenarios {
+  with_network(team => {
+    ann = team.volunteers[0]
+    two_am = 2 * 60 * 60
+    first = add_visit(team.admin, "ridge", two_am)
+    second = add_visit(team.admin, "ridge", two_am + 100)
+    _ = pass_on(ann, first)
+    for i in 0..4 { _ = pass_on(sign_up("passer-{i}"), first) }
+    for i in 0..3 { expect work(sign_up("holder-{i}")) == [second] }
+    expect work(ann) == []
+    expect add_visit(team.admin, "ridge", two_am) == first and work(ann) == []
+
+    merged = add_visit(team.admin, "ridge", two_am + 50)
+    reply = ask_for_work(ann)
+    expect paths(reply) == [merged] and reply.int_at("items.0.frame_count") == 3
+    expect ann.get(merged).int_at("passes") == 0
+
+    _ = send_frames(team.admin, "ridge", List.filled_by(22, i => two_am + 122 - i))
+    grown = ask_for_work(ann)
+    expect grown.int_at("items.0.frame_count") == 25 and grown.int_at("items.0.frames.size") == 20
+    expect grown.json_at("items.0.frames") == ann.get("{merged}/frames?limit=20").json_at("items")
+    expect grown.text_at("items.0.frames.0.taken_at") == "1970-01-01T02:00:00.000Z"
+    expect grown.text_at("items.0.frames.19.taken_at") == "1970-01-01T02:01:57.000Z"
+  })
+}
+
+test "a frame that only joins a visit ends its holds too" with scenarios {
+  with_network(team => {
+    visit = add_visit(team.admin, "ridge", 0)
+    for member in team.volunteers { expect work(member) == [visit] }
+    expect work(team.expert) == []
+    _ = add_visit(team.admin, "ridge", 30)
+    expect work(team.expert) == [visit]
+  })
+}
+
+test "a hold outlasts a bad request, and ends with a pass" with scenarios {
+  with_lists(team => {
+    [ann, bob, _] = team.volunteers
+    [visit] = add_visits(team, "ridge", [["stoat", "stoat", "mammal"]])
+    expect work(ann) == [visit]
+    for body in [`{"limit":0}`, `{"limit":21}`, `{"limit":"1"}`, `{"area":"nowhere"}`] {
+      expect ask_for_work(ann, body).status() == 400
+    }
+
+    expect work(bob) == []
+    uploader = appoint(team.admin, "uma", :uploader)
+    expect ask_for_work(uploader).status() == 403 and pass_on(uploader, visit).status() == 403
+
+    expect standing(pass_on(ann, visit)) == "settled mammal"
+    expect work(bob) == [visit]
+  })
+}
+
+test "a hold doesn't stop a ruling or a field check, or its member's next request" with scenarios {
+  with_network(team => {
+    ann = team.volunteers[0]
+    [reported, ruled] = add_visits(team, "fence", [["stoat"], ["weka"]])
+    expect work(ann) == [reported, ruled]
+    expect standing(rule_on(team.expert, ruled, "weka")) == "decided weka"
+    finding = `{"label":"stoat","found_predator":true}`
+    expect standing(team.ranger.post("{reported}/field-check", finding)) == "closed stoat"
+    expect work(ann) == []
   })
 }
