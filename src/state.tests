@@ -318,3 +318,67 @@ test "only an expert rules on a visit or lists an animal" {
       == if role == :expert { "" } else { "only an expert can change what's known in an area" }
   }
 }
+
+// ## Passes and holds
+
+fn change_visit(edit state: State, visit: Str, make_edit: fn(edit Visit)) {
+  expect state.visits.update(visit, it => make_edit(edit it))
+}
+
+// Returns the rule that stops Bo from making this edit to "voted", which these others hold.
+fn broken_while_held(holders: [Str], since: Moment, make_edit: fn(edit Visit)) -> Text {
+  var before = sample()
+  for holder in holders {
+    change_visit(edit before, "voted", visit => visit.hold(holder, since))
+  }
+
+  broken_from(before, :volunteer, state => change_visit(edit state, "voted", make_edit))
+}
+
+test "nobody takes a hold while others hold the visit for all the votes that it wants" {
+  rule = "a member takes a hold only on a visit that wants their vote"
+  expect broken_while_held(["cy"], now, visit => visit.hold("bo", now)) == ""
+  expect broken_while_held(["cy", "di"], now, visit => visit.hold("bo", now)) == rule
+  expect broken_while_held(["cy", "di"], now - 10m, visit => visit.hold("bo", now)) == ""
+  expect broken_while_held([], now, visit => visit.hold("cy", now)) == rule
+  expect broken_while_held([], now, visit => visit.hold("bo", now + 1ms)) == rule
+  expect broken_while_held([], now, visit => {
+    visit.pass("bo")
+    visit.hold("bo", now)
+  }) == rule
+}
+
+test "a pass or a hold can't come with a change to the review" {
+  is_pass = each(true, false)
+  expect broken_by(:volunteer, state => {
+    change_visit(edit state, "fresh", visit => {
+      if is_pass { visit.pass("bo") } else { visit.hold("bo", now) }
+      visit.review.has_begun = true
+    })
+  }) == "a pass or a hold leaves the review as it was"
+}
+
+test "only a new frame clears another member's pass or hold, and it has to" {
+  rule = "a new frame clears all passes and holds, and nothing else changes another's"
+  var before = sample()
+  change_visit(edit before, "fresh", visit => {
+    visit.pass("cy")
+    visit.hold("di", now)
+  })
+
+  (has_frame, clears_passes, clears_holds) =
+    (each(true, false), each(true, false), each(true, false))
+  expect broken_from(before, :admin, state => {
+    if has_frame { add_frame(edit state, "new", "fresh") }
+    if clears_passes {
+      change_visit(edit state, "fresh", visit => visit.passes.clear())
+    }
+
+    if clears_holds {
+      change_visit(edit state, "fresh", visit => visit.holds.clear())
+    }
+  }) == if clears_passes == has_frame and clears_holds == has_frame { "" } else { rule }
+
+  expect broken_by(:admin, state => change_visit(edit state, "fresh", visit => visit.pass("cy")))
+    == rule
+}

@@ -156,6 +156,18 @@ pub State is saved_state.Stored {
     kept_closed_stay = tx.keeps_rule("a closed case never changes", closed_stay)
     proved require kept_closed_stay
 
+    holds_are_wanted = are_all_kept or keeps(:holds_are_wanted, before, after, tx)
+    tx.guard_rule("a member takes a hold only on a visit that wants their vote", holds_are_wanted)
+
+    work_is_no_review = are_all_kept or keeps(:work_is_no_review, before, after, tx)
+    tx.guard_rule("a pass or a hold leaves the review as it was", work_is_no_review)
+
+    only_own_work = are_all_kept or keeps(:only_own_work, before, after, tx)
+    tx.guard_rule(
+      "a new frame clears all passes and holds, and nothing else changes another's",
+      only_own_work,
+    )
+
     // These rules are proved too, but their proofs need to know about rows that a change doesn't
     // read.
     if not tx.skips_proof {

@@ -14,6 +14,9 @@ type VisitRule =
   | only_rangers_close
   | only_reports_close
   | closed_stay
+  | holds_are_wanted
+  | work_is_no_review
+  | only_own_work
 
 inline fn keeps(rule: VisitRule, before: State, after: State, tx: Tx) -> Bool {
   predators = after.predators()
@@ -75,6 +78,29 @@ inline fn VisitRule.allows(
     // Otherwise a field check could take a dispute or a new animal away from the experts.
     :only_reports_close => review.field_check is none or review.report is not none
     :closed_stay => earlier.field_check is none
+    :holds_are_wanted => {
+      visit = now else return true
+      visit.holds.all((member, ends_at) => {
+        (was is some(it) and it.holds.get(member) == ends_at)
+          or (member == tx.user_id
+            and ends_at == tx.now + hold_time
+            and visit.can_go_to(member, tx.now))
+      })
+    }
+    :work_is_no_review => {
+      visit = now else return true
+      before = was else return visit.passes.is_empty() and visit.holds.is_empty()
+      not gains_work(before, visit, tx.user_id) or earlier == review
+    }
+    :only_own_work => {
+      before = was else return true
+      visit = now else return true
+      if before.frame_count != visit.frame_count {
+        return visit.passes.is_empty() and visit.holds.is_empty()
+      }
+
+      keeps_work(before, visit, tx.user_id, tx.now)
+    }
   }
 }
 
@@ -118,4 +144,19 @@ fn keeps_votes(one: Visit?, other: Visit?, reviewer: Str) -> Bool {
   visit.review.votes.all((id, label) => {
     id == reviewer or (other is some(it) and it.review.votes.get(id) == label)
   })
+}
+
+// Whether the member has a pass or a hold that they didn't have before.
+fn gains_work(was: Visit, now: Visit, member: Str) -> Bool {
+  (now.passes.has(member) and not was.passes.has(member))
+    or (now.holds.has(member) and now.holds.get(member) != was.holds.get(member))
+}
+
+// Whether everyone but this member has the same pass, and still has any hold that hasn't run out.
+fn keeps_work(was: Visit, now: Visit, member: Str, at: Moment) -> Bool {
+  was.passes.all(id => id == member or now.passes.has(id))
+    and now.passes.all(id => id == member or was.passes.has(id))
+    and was.holds.all(
+      (id, ends_at) => id == member or ends_at <= at or now.holds.get(id) == ends_at
+    )
 }
