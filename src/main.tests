@@ -78,6 +78,17 @@ test "a predator reaches the ranger whether its vote or either of its marks come
   })
 }
 
+test "whatever fails, a visit that wants one vote is handed to at most one member" with scenarios {
+  with_network(team => {
+    visit = add_visit(team.admin, "ridge", 0)
+    for staff in [team.expert, team.ranger] { _ = cast(staff, visit, "kiwi") }
+    replies = simulate(() => tasks.map_index(3, i => ask_for_work(team.volunteers[i])))
+    handed = replies.count(reply => reply.end is :status(200) and reply.int_at("items.size") == 1)
+    expect handed <= 1
+    if handed == 1 { expect ask_for_work(team.admin).int_at("items.size") == 0 }
+  })
+}
+
 test "when two field checks race, only one closes the case" with scenarios {
   with_network(team => {
     visit = add_visit(team.admin, "fence", 0)

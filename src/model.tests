@@ -1,7 +1,9 @@
 // Runs generated steps on the server and on a plain model, and compares them after each one.
 import json
-import server/scenarios { Reply, kill, start }
-import ./scenes { Team, cast, rule_on, save_area, send_frames, standing, with_network }
+import server/scenarios { Reply, kill, start, wait }
+import ./scenes {
+  Team, ask_for_work, cast, pass_on, paths, rule_on, save_area, send_frames, standing, with_network,
+}
 import ./small_tree { Kind }
 
 table Site | camera: Str {
@@ -11,7 +13,8 @@ table Site | camera: Str {
 
 // A step names a visit by one of its frames, counting round them in the order that they were sent.
 type Which = Int where 0 <= it < 8
-type Reviewer = Int where 0 <= it < 5
+type Reviewer = Int where 0 <= it < 6
+type Limit = Int where 1 <= it <= 5
 type Minute = Int where 0 <= it < 5
 
 // Minutes count from 1970, and this one is about two weeks before a scene begins.
@@ -22,6 +25,10 @@ type Step =
   | three_vote(Which, Kind)
   | two_and_one_vote(Which, Kind, Kind)
   | withdraw(Which, Reviewer)
+  | pass(Which, Reviewer)
+  | five_pass(Which)
+  | ask(Reviewer, Site?, Limit)
+  | wait_six_minutes
   | rule(Which, Kind)
   | field_check(Which)
   | list(Site, Kind)
@@ -39,11 +46,14 @@ type Steps = List<Step> where it.size <= 30
 
 // - `reported` has several labels if several old votes became alarming at once. Any may be shown.
 // - `was_known` is whether the votes have named no newcomer at any time since the last one.
+// - `held_for` is how many minutes are left of each reviewer's hold.
 data ModelVisit {
   site: Site,
   minutes: List<Int>,
   is_reviewed: Bool = false,
-  votes: [Kind?; 5] = [none; 5],
+  votes: [Kind?; 6] = [none; 6],
+  passed: [Bool; 6] = [false; 6],
+  held_for: [Int; 6] = [0; 6],
   was_known: Bool = false,
   ruling: Kind? = none,
   reported: List<Kind> = [],
@@ -79,6 +89,10 @@ fn Model.frame(self, which: Which) -> SentFrame { @frames[which % @frames.size] 
 fn Model.position_of(self, frame: SentFrame) -> Int {
   @visits.find_where(visit => visit.site == frame.site and visit.minutes.has(frame.minute))
     else panic("every frame is in a visit")
+}
+
+fn Model.position_of_path(self, path: Str) -> Int {
+  @position_of(@frames.first_where(frame => frame.path == path) else panic("a frame began it"))
 }
 
 // The server's tree has rats and cats too, so a mammal may always be a predator.
@@ -118,9 +132,67 @@ fn Model.set_vote(edit self, which: Which, reviewer: Reviewer, kind: Kind?) -> I
   edit visit = @visits[at]
   if kind is none and visit.votes[reviewer] is none { return 200 }
   visit.votes[reviewer] = kind
+  if kind is not none {
+    visit.passed[reviewer] = false
+    visit.held_for[reviewer] = 0
+  }
+
   visit.is_reviewed = true
   visit.was_known = false
   200
+}
+
+fn Model.pass(edit self, which: Which, reviewer: Reviewer) -> Int {
+  edit visit = @visits[@position_of(@frame(which))]
+  if visit.is_closed or visit.votes[reviewer] is not none { return 409 }
+  visit.passed[reviewer] = true
+  visit.held_for[reviewer] = 0
+  200
+}
+
+fn ModelVisit.passes(self) -> Int { @passed.count(has_passed => has_passed) }
+
+fn ModelVisit.wanted_but_for_passes(self) -> Int {
+  if @ruling is none and not @is_closed { small_tree.wanted(@ballot()) } else { 0 }
+}
+
+fn Model.group_of(self, visit: ModelVisit) -> Int {
+  is_in_sanctuary = @sanctuaries.has(visit.site)
+  if is_in_sanctuary and visit.ballot().is_empty() { return 1 }
+  if not visit.reported.is_empty() { return 2 }
+  if is_in_sanctuary { 3 } else { 4 }
+}
+
+// Returns the paths of the visits that are handed out. `listed` has those of GET /visits.
+fn Model.ask(
+  edit self,
+  listed: [Text],
+  reviewer: Reviewer,
+  site: Site?,
+  limit: Limit,
+) -> List<Text> {
+  for edit visit in @visits { visit.held_for[reviewer] = 0 }
+  var handed = List<Text>()
+  for group in 1..=4 {
+    for path in listed {
+      at = @position_of_path(path)
+      visit = @visits[at]
+      is_handed = handed.size < limit
+        and @group_of(visit) == group
+        and (site is none or site == visit.site)
+        and visit.votes[reviewer] is none
+        and not visit.passed[reviewer]
+        and visit.passes() < 5
+        and visit.wanted_but_for_passes() > visit.held_for.count(minutes => minutes > 0)
+
+      if is_handed {
+        @visits[at].held_for[reviewer] = 10
+        handed.push(path)
+      }
+    }
+  }
+
+  handed
 }
 
 fn Model.rule(edit self, which: Which, kind: Kind) -> Int {
@@ -216,7 +288,7 @@ fn expect_reported(reply: Reply, count: Int) {
 
 fn take_step(edit model: Model, team: Team, step: Step) {
   [ann, bo, cy] = team.volunteers
-  reviewers = [ann, bo, cy, team.expert, team.ranger]
+  reviewers = [ann, bo, cy, team.expert, team.ranger, team.admin]
   match step {
     :vote(which, by, kind) => {
       reply = cast(reviewers[by], model.frame(which).path, kind.name)
@@ -231,6 +303,21 @@ fn take_step(edit model: Model, team: Team, step: Step) {
     :withdraw(which, by) => {
       reply = reviewers[by].delete("{model.frame(which).path}/vote")
       expect reply.status() == model.set_vote(which, by, none)
+    }
+    :pass(which, by) => {
+      expect pass_on(reviewers[by], model.frame(which).path).status() == model.pass(which, by)
+    }
+    :five_pass(which) => for by in 0..5 { take_step(edit model, team, :pass(which, by)) }
+    :ask(by, site, limit) => {
+      expected = model.ask(paths(team.admin.get("/visits")), by, site, limit)
+      body = json.object().put("limit", limit).put("area", site?.name)
+      expect paths(ask_for_work(reviewers[by], body.finish())) == expected
+    }
+    :wait_six_minutes => {
+      wait(6m)
+      for edit visit in model.visits {
+        for edit minutes in visit.held_for { minutes -= 6 }
+      }
     }
     :rule(which, kind) => {
       reply = rule_on(team.expert, model.frame(which).path, kind.name)
@@ -277,11 +364,19 @@ fn column(page: Reply, field: Str) -> List<Text> {
 }
 
 fn compare(model: Model, team: Team) {
-  expect team.admin.get("/visits").int_at("items.size") == model.visits.size
+  all = paths(team.admin.get("/visits"))
+  expect all.size == model.visits.size
+  expect paths(team.admin.get("/visits?stuck=true")) == all.filter(path => {
+    visit = model.visits[model.position_of_path(path)]
+    visit.passes() >= 5 and visit.wanted_but_for_passes() > 0
+  })
+
   for frame in model.frames {
     (shown, expected) = (team.admin.get(frame.path), model.visits[model.position_of(frame)])
     expect expected.standings().has(standing(shown))
     expect shown.int_at("frame_count") == expected.minutes.size
+    expect shown.int_at("passes") == expected.passes()
+    expect shown.json_at("my_pass") == "{expected.passed[5]}"
     expect column(team.admin.get("{frame.path}/frames"), "image_url")
       == expected.minutes.sorted().map(minute => "https://img.example/{minute * 60}")
 
@@ -315,6 +410,14 @@ fn play(steps: [Step]) {
 test "the server agrees with a plain model of reviewing" (steps: Steps) with scenarios {
   set_time_limit(120s)
   play([Step.send_recent_frame(:hills, 0), :send_recent_frame(:valley, 0)] + steps)
+}
+
+type Rounds = List<(Step, Reviewer, Limit)> where it.size <= 15
+
+test "they agree on what's handed out after each step" (rounds: Rounds) with scenarios {
+  set_time_limit(120s)
+  more_visits = [Step.send_frame(:valley, 2), :send_frame(:hills, 4), :send_frame(:valley, 4)]
+  play(more_visits + rounds.flat_map(((step, by, limit)) => [step, Step.ask(by, none, limit)]))
 }
 
 // Generated steps seldom line up as they do in the rest.
@@ -403,4 +506,48 @@ test "they agree on a frame that arrives between two visits, whatever was said o
     with scenarios {
   said = each(Step.vote(0, 0, :kiwi), :rule(1, :kiwi), :withdraw(0, 0))
   play([said, :withdraw(0, 0), :send_frame(:hills, 1), :vote(3, 1, :bat), :send_frame(:hills, 3)])
+}
+
+test "they agree on the order of reports with and without votes, whichever areas are sanctuaries"
+    with scenarios {
+  site = each<Site?>(none, :hills, :valley)
+  ask = Step.ask(5, site, each(2, 5))
+  play([
+    :send_frame(:valley, 2),
+    :send_frame(:hills, 4),
+    :send_frame(:valley, 4),
+    :vote(1, 0, :kiwi),
+    :vote(2, 0, :kiwi),
+    :vote(3, 0, :stoat),
+    :vote(5, 0, :stoat),
+    :withdraw(5, 0),
+    ask,
+    :flip_sanctuary(:hills),
+    ask,
+    :flip_sanctuary(:valley),
+    ask,
+  ])
+}
+
+test "they agree on what ends a hold" with scenarios {
+  next = each(
+    Step.vote(0, 3, :kiwi),
+    :withdraw(0, 3),
+    :withdraw(0, 0),
+    :pass(0, 3),
+    :pass(0, 5),
+    :ask(3, :valley, 1),
+    :send_frame(:hills, 1),
+    :wait_six_minutes,
+    :crash,
+  )
+
+  play([
+    :two_and_one_vote(0, :stoat, :mammal),
+    :ask(3, :hills, 1),
+    :wait_six_minutes,
+    next,
+    :ask(4, :hills, 1),
+    :ask(5, :hills, 1),
+  ])
 }
