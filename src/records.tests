@@ -2,7 +2,8 @@ import json
 import server/scenarios { Reply, TestClient }
 import server/two_worlds
 import ./scenes {
-  Team, add_visit, appoint, cast, rule_on, set_up_network, with_network, with_server,
+  Team, add_visit, appoint, ask_for_work, cast, pass_on, rule_on, set_up_network, with_network,
+  with_server,
 }
 
 test "staff see who said what, and volunteers don't" with scenarios {
@@ -53,7 +54,14 @@ fn expect_hidden(
     )
 
     for outsider in outsiders {
+      _ = ask_for_work(outsider)
+      _ = outsider.delete("/areas/valley/species/kiwi")
+      _ = outsider.put(
+        "/me/password",
+        `{"old_password":"not my password","new_password":"a new password"}`,
+      )
       for visit in [quiet, reported] {
+        _ = pass_on(outsider, visit)
         _ = cast(outsider, visit, "kiwi")
         _ = outsider.delete("{visit}/vote")
         _ = rule_on(outsider, visit, "kiwi")
@@ -61,7 +69,8 @@ fn expect_hidden(
     }
 
     worlds.also_get([
-      "/visits?limit=1", "/visits?unvoted=true", "/visits?status=with_ranger&area=valley",
+      "/visits?limit=1", "/visits?unvoted=true", "/visits?stuck=true",
+      "/visits?status=with_ranger&area=valley",
     ])
   })
 }
@@ -95,5 +104,19 @@ test "no reply to a volunteer or an uploader depends on who else voted or report
   expect_hidden(
     (team, paths) => cast_votes(team.volunteers[0], team.volunteers[1], paths),
     (team, paths) => cast_votes(team.ranger, team.volunteers[0], paths),
+  )
+}
+
+fn pass_and_hold(passer: TestClient, holder: TestClient, paths: TwoVisits) -> Reply {
+  _ = ask_for_work(holder)
+  pass_on(passer, paths.quiet)
+}
+
+test "no reply to a volunteer or an uploader depends on who else passed or holds a visit"
+    with scenarios {
+  set_time_limit(5m)
+  expect_hidden(
+    (team, paths) => pass_and_hold(team.volunteers[0], team.volunteers[1], paths),
+    (team, paths) => pass_and_hold(team.ranger, team.volunteers[0], paths),
   )
 }
