@@ -141,6 +141,8 @@ fn grow(edit state: State, visit_id: Str, by: Visit) {
     and now.camera == was.camera
     and now.area == was.area
     and identical(now.review, was.review)
+    and now.passes.is_empty()
+    and now.holds.is_empty()
 
   var visit = unreviewed_visit(state, visit_id)
   visit.first_at = min(visit.first_at, by.first_at)
@@ -230,10 +232,14 @@ spec fn is_quick_to_move(state: State, id: Str) -> Bool {
 spec fn keeps_reviews(was: State, now: State) -> Bool {
   every id: Text {
     (earlier, later) = (was.visits.row(id), now.visits.row(id))
-    identical(earlier, later) or (is_blank(earlier) and is_blank(later))
+    identical(earlier, later) or (is_blank(earlier) and is_blank(later) and is_unclaimed(later))
   }
 }
 
 spec fn is_blank(visit: Visit?) -> Bool {
   if visit is some(it) { it.review == (Review {}) }
+}
+
+spec fn is_unclaimed(visit: Visit?) -> Bool {
+  if visit is some(it) { it.passes.is_empty() and it.holds.is_empty() }
 }

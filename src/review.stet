@@ -90,6 +90,8 @@ pub fn Review.label(self) -> Label? {
 
 // How many more votes would help. A report doesn't change that, but a ruling or a field check does.
 pub fn Review.votes_wanted(self) -> Int {
+  claim result == lacking_votes(self)
+
   if @ruling is not none or @field_check is not none { return 0 }
   consensus.votes_wanted(@votes.values(), @consensus)
 }
@@ -231,6 +233,23 @@ pub spec fn names_taxon(review: Review, taxon: Str) -> Bool {
     or any _, label in review.votes { label.id() == taxon }
 }
 
+// How many votes a visit wants if few have passed it.
+pub spec fn lacking_votes(review: Review) -> Int {
+  votes = review.votes.values()
+  may_go_deeper = review.consensus is :agreed(label)
+    and any vote in votes { lies_in(vote, label) and not lies_in(label, vote) }
+
+  if review.ruling is not none or review.field_check is not none {
+    0
+  } else if votes.size < 3 {
+    3 - votes.size
+  } else if votes.size <= 5 and may_go_deeper {
+    1
+  } else {
+    0
+  }
+}
+
 pub spec fn has_alarm(review: Review, place: Place) -> Bool {
   (review.ruling is some(ruling) and is_alarm(place, ruling.label))
     or any _, label in review.votes { is_alarm(place, label) }
@@ -238,7 +257,7 @@ pub spec fn has_alarm(review: Review, place: Place) -> Bool {
 
 // Unless an expert or a ranger has the visit, its status and label follow from its current votes,
 // and it's settled only if every animal within that label that two votes support is listed.
-spec fn is_counted(review: Review, place: Place) -> Bool {
+pub spec fn is_counted(review: Review, place: Place) -> Bool {
   shows_its_votes(review)
     and if review.status() is :settled | :new_to_area and review.label() is some(label) {
       (review.status() == :new_to_area) == names_a_newcomer(place, review.votes.values(), label)

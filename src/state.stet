@@ -7,7 +7,9 @@ import ./access { Role }
 import ./consensus { adds_up_to, are_in_dispute, is_named_twice }
 import ./labels { Label, conflict, lies_in }
 import ./names { Name }
-import ./review { Place, Refusal, Review, Status, is_alarm, names_taxon, shows_its_votes }
+import ./review {
+  Place, Refusal, Review, Status, is_alarm, is_counted, lacking_votes, names_taxon, shows_its_votes,
+}
 
 pub data Area { name: Name, is_sanctuary: Bool }
 
@@ -117,6 +119,28 @@ pub VisitIndexes is store.Indexes<Text, Visit> {
       if visit.review.status() is not :with_ranger | :closed and names_taxon(visit.review, taxon) {
         @unreported.has((taxon, visit.area, visit.last_at))
       }
+    }
+
+    // A request for work can reach every visit that wants votes, and none of another area.
+    claim if wants(visit) > 0 {
+      @piles.has(pile_key(:wanting, none)) and @piles.has(pile_key(:wanting, visit.area))
+    }
+
+    claim every key: (Text, Text) {
+      if @piles.has(key) and not (old @piles).has(key) { key.1 == "" or key.1 == visit.area }
+    }
+
+    claim every member: Text {
+      @held.has(member)
+        == ((old @held).has(member)
+          or (visit.holds.has(member) and visit.review.field_check is none))
+    }
+
+    // However many pass a visit that's short of votes, someone can still find it.
+    claim if visit.review.votes.size < 3
+        and visit.review.ruling is none
+        and visit.review.field_check is none {
+      @piles.has(pile_key(:wanting, none)) or @stuck.has(queue_key(none, none))
     }
 
     status = visit.review.status()

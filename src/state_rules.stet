@@ -157,10 +157,14 @@ pub State is saved_state.Stored {
     proved require kept_closed_stay
 
     holds_are_wanted = are_all_kept or keeps(:holds_are_wanted, before, after, tx)
-    tx.guard_rule("a member takes a hold only on a visit that wants their vote", holds_are_wanted)
+    kept_holds_are_wanted =
+      tx.keeps_rule("a member takes a hold only on a visit that wants their vote", holds_are_wanted)
+    proved require kept_holds_are_wanted
 
     work_is_no_review = are_all_kept or keeps(:work_is_no_review, before, after, tx)
-    tx.guard_rule("a pass or a hold leaves the review as it was", work_is_no_review)
+    kept_work_is_no_review =
+      tx.keeps_rule("a pass or a hold leaves the review as it was", work_is_no_review)
+    proved require kept_work_is_no_review
 
     only_own_work = are_all_kept or keeps(:only_own_work, before, after, tx)
     tx.guard_rule(
