@@ -1,5 +1,6 @@
 // Proves that what a volunteer or an uploader is told about a visit doesn't depend on its notes, or
-// on who else reviewed it. Nothing calls this code. records.tests tries the same on every route.
+// on who else reviewed, passed or holds it. Nothing calls this code. records.tests tries the same
+// on every route.
 import error
 import ./access { Role }
 import ./labels { Label }
@@ -28,6 +29,14 @@ spec fn reviews_look_alike(a: Review, b: Review, viewer: Str) -> Bool {
     and a.field_check?.label == b.field_check?.label
 }
 
+// They may also differ in who else passed, and in their holds.
+spec fn visits_look_alike(a: Visit, b: Visit, viewer: Str) -> Bool {
+  identical(b, Visit { ..a, review: b.review, passes: b.passes, holds: b.holds })
+    and reviews_look_alike(a.review, b.review, viewer)
+    and a.passes.size == b.passes.size
+    and a.passes.has(viewer) == b.passes.has(viewer)
+}
+
 type Outcome<T> = replied(T) | refused(error.Error)
 
 fn outcome<T>(respond: fn() -> T fails error.Error) -> Outcome<T> {
@@ -41,7 +50,7 @@ pub fn reading_tells_no_secret(
   role: Role,
   asked_id: Str,
   id: Str,
-  other: Review,
+  other: Visit,
 ) -> ProofOnly<Bool> fails nothing {
   claim result
 
@@ -50,9 +59,9 @@ pub fn reading_tells_no_secret(
   shown = outcome(() => visits.show(state, asked_id, viewer))
   record = outcome(() => records.show(state, asked_id, role.rank))
 
-  spec are_alike = reviews_look_alike(visit.review, other, viewer)
-  proof tallies_are_the_same(visit.review, other, viewer)
-  state.visits.put(id, Visit { ..visit, review: other })
+  spec are_alike = visits_look_alike(visit, other, viewer)
+  proof tallies_are_the_same(visit.review, other.review, viewer)
+  state.visits.put(id, other)
   other_shown = outcome(() => visits.show(state, asked_id, viewer))
   other_record = outcome(() => records.show(state, asked_id, role.rank))
   proof_only(
@@ -62,19 +71,21 @@ pub fn reading_tells_no_secret(
   )
 }
 
-// GET /visits finds visits by their status and area, and sends each as a `list_item`.
+// GET /visits finds visits by their status, their area and whether they're stuck, and sends each as
+// a `list_item`.
 pub proof fn a_list_item_tells_no_secret(
   id: Str,
   visit: Visit,
-  other: Review,
+  other: Visit,
   viewer: Str,
   only_unvoted: Bool,
 ) {
-  require reviews_look_alike(visit.review, other, viewer)
+  require visits_look_alike(visit, other, viewer)
 
-  claim visit.review.status() == other.status()
+  claim visit.review.status() == other.review.status()
+  claim visit.is_stuck() == other.is_stuck()
   claim visits.list_item(id, visit, viewer, only_unvoted)
-    == visits.list_item(id, Visit { ..visit, review: other }, viewer, only_unvoted)
+    == visits.list_item(id, other, viewer, only_unvoted)
 }
 
 data Voted { review: Review, refusal: Refusal? = none }
@@ -118,6 +129,52 @@ pub proof fn voting_tells_no_secret(
     prove ours.review.is_news == theirs.review.is_news
     prove ours.review.report?.label == theirs.review.report?.label
   }
+}
+
+data Passed { visit: Visit, refusal: Refusal? = none }
+
+fn after_pass(before: Visit, viewer: Str) -> Passed {
+  var visit = copy before
+  visit.pass(viewer) catch refusal { return Passed { visit, refusal } }
+  Passed { visit }
+}
+
+// The same goes for a pass.
+pub proof fn passing_tells_no_secret(a: Visit, b: Visit, viewer: Str) {
+  require visits_look_alike(a, b, viewer)
+
+  claim if after_pass(a, viewer) returns ours and after_pass(b, viewer) returns theirs {
+    ours.refusal == theirs.refusal and visits_look_alike(ours.visit, theirs.visit, viewer)
+  }
+}
+
+// What a vote does to the passes doesn't tell them apart either.
+pub proof fn a_vote_tells_no_pass(
+  a: Visit,
+  b: Visit,
+  viewer: Str,
+  label: Label,
+  place: Place,
+  now: Moment,
+) {
+  require visits_look_alike(a, b, viewer)
+
+  claim if passes_after_vote(a, viewer, label, place, now) returns some(ours)
+      and passes_after_vote(b, viewer, label, place, now) returns some(theirs) {
+    ours.size == theirs.size and ours.has(viewer) == theirs.has(viewer)
+  }
+}
+
+fn passes_after_vote(
+  before: Visit,
+  viewer: Str,
+  label: Label,
+  place: Place,
+  now: Moment,
+) -> Set<Text>? {
+  var visit = copy before
+  visit.vote(viewer, label, place, now) catch _ { return none }
+  visit.passes
 }
 
 proof fn tallies_are_the_same(a: Review, b: Review, viewer: Str) {
