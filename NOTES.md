@@ -58,6 +58,9 @@ There are none.
   its member's next request for work, their vote or pass, or a new frame. So it outlasts a refused
   vote, a withdrawal, other people's votes and its member's being disabled.
 - A request for work with no body is the same as one with `{}`.
+- A request for work reads past the visits that still want votes but can't go to its caller, while
+  other writes wait. So a member who is ahead of everyone else by about half a million votes or passes
+  could get 422, until others catch up.
 - A `with_ranger` visit with no votes left comes in the first group while its area is a sanctuary. Once
   its area isn't one, it comes in the second, with or without votes.
 - A pass can't be taken back, except by voting. It's accepted on a visit that wants no votes, and raises
