@@ -1,4 +1,3 @@
-import arrays
 import tasks
 import server/scenarios { Reply, TestClient, kill, start, wait }
 import ./scenes {
@@ -17,13 +16,13 @@ fn with_lists(scene: fn(Team)) {
 // Adds a visit for each list of labels. Those are the votes of members whom no test names.
 fn add_visits<n>(team: Team, camera: Str, ballots: [List<Text>; n]) -> [Text; n] {
   voters = List.filled_by(ballots.map(it => it.size).max() else 0, i => sign_up("{camera}-{i}"))
-  var second = 0
-  arrays.map(ballots, ballot => {
-    second += 600
-    visit = add_visit(team.admin, camera, second)
-    for i, label in ballot { expect cast(voters[i], visit, label).status() == 200 }
-    visit
-  })
+  var visits: [Text; n] = [""; n]
+  for at, ballot in ballots {
+    visits[at] = add_visit(team.admin, camera, at * 600)
+    for i, label in ballot { expect cast(voters[i], visits[at], label).status() == 200 }
+  }
+
+  visits
 }
 
 fn work(member: TestClient, body: Str = `{}`) -> List<Text> { paths(ask_for_work(member, body)) }
@@ -127,7 +126,7 @@ test "a member gets ten visits unless they ask for another number" with scenario
 test "a visit goes to as many members as it wants votes, for ten minutes" with scenarios {
   with_lists(team => {
     [ann, bob, cam] = team.volunteers
-    [dan, eru, fay, gus] = arrays.map(["dan", "eru", "fay", "gus"], name => sign_up(name))
+    (dan, eru, fay, gus) = (sign_up("dan"), sign_up("eru"), sign_up("fay"), sign_up("gus"))
     [a, b, c] = add_visits(team, "ridge", [[], [], ["stoat", "stoat", "mammal"]])
     expect [ann, bob, cam, dan].map(member => work(member, `{"limit":1}`)) == [[a], [a], [a], [b]]
     expect [eru, fay, gus, ann].map(member => work(member)) == [[b, c], [b], [], [a]]
