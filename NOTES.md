@@ -1,21 +1,27 @@
 # Notes
 
 ## Open questions
-There are none.
+- **How should pictures of people be taken out of a predator case?** The ticket on deleting visits
+  doesn't mention reports or field checks, and deleting one would break rule 1 or 7. So a visit that's
+  `with_ranger` or `closed` can't be deleted, and its pictures stay open to every member. In a
+  sanctuary, one vote of `mammal` or `animal` on a walker is enough for that, though `person` isn't.
+  Removing a case's frames while keeping its record would be one answer.
 
 ## What must always hold
 1. A possible predator in a sanctuary goes to a ranger on its first vote, and stays there until a
    ranger's field check closes it. No votes dismiss it, even if its reporter takes theirs back. If
    the vote or ruling is older than the sanctuary, it goes before anything else in its review changes.
+   No such visit is ever deleted.
 2. A visit settles at the most specific group that has enough support, and at nothing else.
 3. A broad label never counts against a species within it.
-4. I have one current vote on a visit, and nobody else can change it.
+4. I have one current vote on a visit, and nobody else can change it. It goes only if I take it back,
+   or an admin deletes the whole visit.
 5. No visit is `settled` while its current votes are in dispute. Later votes can end a dispute
    without an expert: stoat, stoat, nothing is `disputed`, and a fourth vote of stoat settles it where
    stoats are listed. Volunteers' votes never settle a visit at a group while two of them name an
    unlisted animal within it.
 6. Every frame is in exactly one visit, and none is added to a visit that has been reviewed.
-7. A closed case never changes.
+7. A closed case never changes, and is never deleted.
 8. No reply to a volunteer or an uploader depends on a note, or on who else reviewed, passed or holds
    a visit.
 9. Once marking a sanctuary or a predator replies with `more` false, every recent visit there with a
@@ -25,6 +31,8 @@ There are none.
     wants.
 12. I get fewer items than I asked for only when no other visit could be handed to me.
 13. A hold or a pass never changes a visit's status, label or tally.
+14. Once a visit has been deleted, no reply shows it or any of its frames.
+15. Deleting one visit changes no other.
 
 ## Other rules
 - A possible predator is a predator, anything within a predator group, or any group that contains a
@@ -43,20 +51,29 @@ There are none.
   could settle a visit, and with 100 could shut other voters out of it, though neither dismisses or
   blocks a report. Five accounts could pass a visit until it's stuck, and three could keep 20 visits
   from being handed to anyone else by asking again every ten minutes.
-- Frames are kept for good, in memory, at about 500 bytes each. Once three quarters of the memory is
-  used, uploads, votes, passes and requests for work get 507, even a vote that would raise a report.
+- Frames are kept until their visit is deleted, in memory, at about 500 bytes each. Once three
+  quarters of the memory is used, uploads, votes, passes and requests for work get 507, even a vote
+  that would raise a report.
 - The service keeps an https link to each picture, and never fetches it. Spaces and letters such as ā
   have to be percent-encoded.
 - An upload is saved whole or not at all. Sending a camera's link again changes nothing, and is
-  refused if its time differs. Any time in the years 0 to 9999 is accepted, even a future one.
+  refused if its time differs, unless its visit has been deleted. Any time in the years 0 to 9999 is
+  accepted, even a future one.
 - A frame that fills the gap between two unreviewed visits merges them. Both ids go on working.
 - A visit that has 10,000 frames takes no more, and isn't merged. An upload whose merges would move
   tens of thousands of frames in all may get 422, and then has to be sent in smaller parts.
+- Deleting a visit gets 409 `with_ranger` if it has a report, and `case_closed` once that's closed. It
+  gets 409 `needs_ranger` if the visit is in a sanctuary and has a vote or ruling for a possible
+  predator that hasn't been reported yet. That refusal raises no report.
+- A deletion can't be undone, and nothing records who made it. Uploading the same card again brings its
+  pictures back, as new frames.
+- A deleted visit's links can stay in the store's files for a day, and stay in earlier backups. The
+  pictures themselves are left wherever they're hosted.
 - Visits are listed in the order that they arrived, and not by the camera's clock.
 - A visit takes 100 voters. After that, a new voter gets 409, unless theirs is its first report.
 - A hold is over once exactly 10 minutes have gone by on the server's clock. Nothing ends it early but
-  its member's next request for work, their vote or pass, or a new frame. So it outlasts a refused
-  vote, a withdrawal, other people's votes and its member's being disabled.
+  its member's next request for work, their vote or pass, a new frame or the visit's deletion. So it
+  outlasts a refused vote, a withdrawal, other people's votes and its member's being disabled.
 - A request for work with no body is the same as one with `{}`.
 - A request for work reads past the visits that still want votes but can't go to its caller, while
   other writes wait. So a member who is ahead of everyone else by about half a million votes or passes
@@ -87,7 +104,7 @@ There are none.
 - A settled visit is judged again only when a vote on it is next cast or withdrawn, even if that only
   repeats a vote. So taking an animal off a list unsettles nothing by itself.
 - An `idempotency-key` header is ignored, so a repeated request runs again. That does nothing twice,
-  but a repeated field check gets 409 `case_closed`.
+  but a repeated field check gets 409 `case_closed`, and a repeated deletion 404.
 - Areas, cameras and taxa are never removed. A taxon keeps its parent, and a camera keeps its area.
   The tree is at most 12 levels deep.
 - `is_predator` on a group covers everything within it.
