@@ -144,9 +144,9 @@ test "a predator can't be hidden by giving it the wrong path" {
 test "frames stay in their visits, and a reviewed visit takes no more" {
   expect broken_by(:uploader, state => add_frame(edit state, "new", "fresh")) == ""
   expect broken_by(:uploader, state => add_frame(edit state, "new", "voted"))
-    == "no frame joins or leaves a reviewed visit"
+    == "no frame moves into or out of a reviewed visit"
   expect broken_by(:admin, state => state.frames.remove("fresh"))
-    == "a frame stays in one of its camera's visits"
+    == "a frame stays in one of its camera's visits, or goes with its own"
   expect broken_by(:admin, state => state.visits.remove("fresh"))
     == "a visit counts the frames that are in it"
 }
@@ -381,4 +381,49 @@ test "only a new frame clears another member's pass or hold, and it has to" {
 
   expect broken_by(:admin, state => change_visit(edit state, "fresh", visit => visit.pass("cy")))
     == rule
+}
+
+// ## Deleting
+
+// Each of the sample's visits has one frame, with the same id.
+fn delete(edit state: State, visit: Str) {
+  state.frames.remove(visit)
+  state.visits.remove(visit)
+}
+
+test "only an admin deletes a visit, and its votes and ruling go with it" {
+  var before = sample()
+  ruling = Ruling { by: "eva", at: now, label: Kind.kiwi.label(), note: "" }
+  change(edit before, "voted", review => review.ruling = ruling)
+  (role, visit) = (each(Role.all), each("fresh", "voted"))
+  expect broken_from(before, role, state => delete(edit state, visit))
+    == if role is :admin | :head_admin { "" } else { "only an admin can delete a frame" }
+}
+
+test "a visit is deleted whole or not at all" {
+  var before = sample()
+  add_frame(edit before, "second", "voted")
+  expect broken_from(before, :admin, state => delete(edit state, "voted"))
+    == "a visit counts the frames that are in it"
+
+  expect broken_from(before, :admin, state => {
+    state.frames.remove("second")
+    change_visit(edit state, "voted", visit => { visit.frame_count -= 1 })
+  }) == "a frame stays in one of its camera's visits, or goes with its own"
+
+  expect broken_from(before, :admin, state => {
+    state.frames.remove("second")
+    add_frame(edit state, "second", "fresh")
+    delete(edit state, "voted")
+  }) == "no frame moves into or out of a reviewed visit"
+}
+
+test "not even an admin deletes a report, a closed case or a vote that's due a report" {
+  (role, visit) = (each(Role.admin, :head_admin), each("reported", "closed"))
+  expect broken_by(role, state => delete(edit state, visit))
+    == "a predator report is never changed or removed"
+
+  var before = sample()
+  expect before.taxa.update("kiwi", taxon => { taxon.is_predator = true })
+  expect broken_from(before, role, state => delete(edit state, "voted")) == unreported
 }

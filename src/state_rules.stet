@@ -12,7 +12,7 @@ pub State is saved_state.Stored {
     kept_areas_stay = tx.keeps_rule("an area is never removed", areas_stay)
     proved require kept_areas_stay
 
-    is_admin = tx.role == Role.admin.rank or tx.role == Role.head_admin.rank
+    is_admin = is_by_admin(tx)
     only_admins_map = areas.all_changes(before.areas, (_, _, _) => is_admin)
       and cameras.all_changes(before.cameras, (_, _, _) => is_admin)
 
@@ -70,11 +70,17 @@ pub State is saved_state.Stored {
     kept_listings_match = tx.keeps_rule("a listing has its taxon's label", listings_match)
     proved require kept_listings_match
 
-    frames_stay = frames.all_changes(before.frames, (_, _, now) => {
-      now is some(frame) and visits.get(frame.visit)?.camera == frame.camera
+    frames_stay = frames.all_changes(before.frames, (_, was, now) => {
+      frame = now else return was is some(deleted) and not visits.has(deleted.visit)
+      visits.get(frame.visit)?.camera == frame.camera
     })
 
-    tx.guard_rule("a frame stays in one of its camera's visits", frames_stay)
+    tx.guard_rule("a frame stays in one of its camera's visits, or goes with its own", frames_stay)
+
+    only_admins_delete =
+      is_admin or frames.all_changes(before.frames, (_, _, now) => now is not none)
+    kept_only_admins_delete = tx.keeps_rule("only an admin can delete a frame", only_admins_delete)
+    proved require kept_only_admins_delete
 
     counts_match = frames.totals_match(
       before.frames,
@@ -88,10 +94,11 @@ pub State is saved_state.Stored {
     tx.guard_rule("a visit counts the frames that are in it", counts_match)
 
     reviewed_frames_stay = frames.all_changes(before.frames, (_, was, now) => {
-      not is_reviewed(before, was?.visit) and not is_reviewed(before, now?.visit)
+      frame = now else return true
+      not is_reviewed(before, was?.visit) and not is_reviewed(before, frame.visit)
     })
 
-    tx.guard_rule("no frame joins or leaves a reviewed visit", reviewed_frames_stay)
+    tx.guard_rule("no frame moves into or out of a reviewed visit", reviewed_frames_stay)
 
     // Each pass over the changed visits compares all of their votes, and one change may settle
     // thousands. So one pass tries every rule, and they're tried singly only to name a broken one.
@@ -182,6 +189,10 @@ pub State is saved_state.Stored {
       proved require if before.is_valid() { reviews_are_marked }
     }
   }
+}
+
+fn is_by_admin(tx: Tx) -> Bool {
+  tx.role == Role.admin.rank or tx.role == Role.head_admin.rank
 }
 
 fn is_reviewed(state: State, visit_id: Text?) -> Bool {

@@ -36,6 +36,9 @@ inline fn VisitRule.allows(
 ) -> Bool {
   earlier = review_of(was)
   review = review_of(now)
+
+  // A deleted visit takes its votes and its ruling with it. The rules on reports make no exception.
+  is_deleted = now is none and is_by_admin(tx)
   match self {
     :visits_stay => {
       visit = now else return true
@@ -44,8 +47,10 @@ inline fn VisitRule.allows(
     }
 
     // This mark is what keeps frames out of a reviewed visit.
-    :reviews_are_marked => review.has_begun or (review == unreviewed and not earlier.has_begun)
-    :only_own_vote => keeps_votes(was, now, tx.user_id) and keeps_votes(now, was, tx.user_id)
+    :reviews_are_marked =>
+      is_deleted or review.has_begun or (review == unreviewed and not earlier.has_begun)
+    :only_own_vote =>
+      is_deleted or (keeps_votes(was, now, tx.user_id) and keeps_votes(now, was, tx.user_id))
 
     // Votes that haven't changed aren't counted again.
     :votes_are_counted => (earlier.votes == review.votes and earlier.consensus == review.consensus)
@@ -59,7 +64,8 @@ inline fn VisitRule.allows(
       if earlier.status() == status and earlier == review { return true }
       (status == :new_to_area) == after.has_newcomer(visit)
     }
-    :only_experts_decide => review.ruling == earlier.ruling or tx.role == Role.expert.rank
+    :only_experts_decide =>
+      is_deleted or review.ruling == earlier.ruling or tx.role == Role.expert.rank
 
     // A stoat with any other path wouldn't be recognized as a predator.
     :labels_are_real => after.is_old_or_in_tree(
@@ -68,10 +74,10 @@ inline fn VisitRule.allows(
     ) and after.is_old_or_in_tree(earlier.ruling?.label, review.ruling?.label)
     :reports_stay => earlier.report is none or earlier.report == review.report
     :predators_are_reported => {
-      visit = now else return true
+      area = (now?.area else was?.area) else return true
       review.report is not none
         or earlier == review
-        or not after.either_needs_ranger(visit.area, predators, earlier, review)
+        or not after.either_needs_ranger(area, predators, earlier, review)
     }
     :only_rangers_close => review.field_check == earlier.field_check or tx.role == Role.ranger.rank
 
