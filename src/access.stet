@@ -17,6 +17,7 @@ pub Role is Json
 pub type Action =
   | manage_members
   | manage_sites
+  | delete_visits
   | edit_species
   | upload_frames
   | vote
@@ -28,6 +29,7 @@ pub type Action =
 // A higher rank doesn't include the lower ones' work.
 pub table may(role: Role, action: Action) -> Bool {
   :head_admin or :admin            | :manage_members or :manage_sites => true
+  :head_admin or :admin            | :delete_visits                   => true
   :head_admin or :admin or :expert | :edit_species                    => true
   :head_admin or :admin or :ranger or :uploader | :upload_frames      => true
   :head_admin or :admin or :ranger or :expert or :volunteer | :vote   => true

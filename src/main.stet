@@ -15,6 +15,7 @@ import ./accounts
 import ./area_species
 import ./areas
 import ./cameras
+import ./deleting
 import ./first_taxa
 import ./frames
 import ./privacy
@@ -37,6 +38,7 @@ fn add_routes(edit router: http.Router<Text>) {
   frames.add_routes(edit router)
   visits.add_routes(edit router)
   reviewing.add_routes(edit router)
+  deleting.add_routes(edit router)
   work.add_routes(edit router)
   records.add_routes(edit router)
   router.health("/healthz", () => true)

@@ -166,6 +166,7 @@ fn set_up_customer(name: Str) -> Customer {
   }
 
   _ = pass_on(volunteer, add_visit(uploader, name, 600))
+  _ = admin.delete(add_visit(uploader, name, 1_200))
   _ = ask_for_work(expert, json.object().put("limit", 1).put("area", name).finish())
 
   Customer {
@@ -179,9 +180,11 @@ fn set_up_customer(name: Str) -> Customer {
       (volunteer, "GET /visits/:id/record"),
       (uploader, "POST PUT PATCH /* except /cameras/:id/frames /me/password /logout /join /login"),
       (uploader, "DELETE /areas/*"),
+      (uploader, "DELETE /visits/:id"),
       (uploader, "GET /members"),
       (uploader, "GET /visits/:id/record"),
       (expert, "POST /visits/:id/field-check"),
+      (expert, "DELETE /visits/:id"),
       (expert, "PUT /areas/:id"),
       (expert, "POST PUT /cameras/*"),
       (expert, "/members/*"),

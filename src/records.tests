@@ -65,6 +65,7 @@ fn expect_hidden(
         _ = cast(outsider, visit, "kiwi")
         _ = outsider.delete("{visit}/vote")
         _ = rule_on(outsider, visit, "kiwi")
+        _ = outsider.delete(visit)
       }
     }
 

@@ -56,6 +56,7 @@ pub type Refusal =
   | case_closed
   | no_report
   | with_ranger
+  | needs_ranger
   | already_voted
   | too_many_passes
 
@@ -182,6 +183,17 @@ pub fn Review.close(edit self, field_check: FieldCheck) {
   if @field_check is not none { fail Refusal.case_closed }
   if @report is none { fail Refusal.no_report }
   @field_check = field_check
+}
+
+// Fails if deleting the visit would lose a predator case, or one that's due. A vote or a ruling
+// that's older than its sanctuary may not have been reported yet.
+pub fn Review.permit_deletion(self, place: Place) {
+  if @field_check is not none { fail Refusal.case_closed }
+  if @report is not none { fail Refusal.with_ranger }
+  if (@ruling is some(ruling) and place.needs_ranger(ruling.label))
+      or @votes.any((_, label) => place.needs_ranger(label)) {
+    fail Refusal.needs_ranger
+  }
 }
 
 // Ends the wait of a visit whose newcomers are now all on the area's list.

@@ -20,13 +20,15 @@ pub fn add_routes(edit router: http.Router<Text>) {
   router.write("POST /visits/:id/field-check", close)
 }
 
-fn refuse(refusal: Refusal) -> error.Error {
+pub fn refuse(refusal: Refusal) -> error.Error {
   match refusal {
     :too_many_votes => error.conflict("This visit has enough votes.", code: "too_many_votes")
     :case_closed => error.conflict("A ranger has closed this case.", code: "case_closed")
     :no_report => error.conflict("No predator has been reported in this visit.", code: "no_report")
     :with_ranger =>
       error.conflict("Only a field check can end a predator report.", code: "with_ranger")
+    :needs_ranger =>
+      error.conflict("A ranger has yet to hear of a possible predator here.", code: "needs_ranger")
     :already_voted => error.conflict("You have a vote on this visit.", code: "already_voted")
     :too_many_passes => error.conflict("This visit has enough passes.", code: "too_many_passes")
   }
