@@ -31,6 +31,7 @@ type Step =
   | wait_six_minutes
   | rule(Which, Kind)
   | field_check(Which)
+  | delete(Which)
   | list(Site, Kind)
   | unlist(Site, Kind)
   | flip_sanctuary(Site)
@@ -62,8 +63,10 @@ data ModelVisit {
 
 data SentFrame { site: Site, minute: Int, path: Text }
 
+// `deleted` has the paths that used to lead to a visit.
 data Model {
   frames: List<SentFrame> = [],
+  deleted: List<Text> = [],
   visits: List<ModelVisit> = [],
   known: List<(Site, Kind)> = [],
   sanctuaries: List<Site> = [:valley],
@@ -212,6 +215,18 @@ fn Model.close(edit self, which: Which) -> Int {
   200
 }
 
+fn Model.delete(edit self, which: Which) -> Int {
+  at = @position_of(@frame(which))
+  visit = @visits[at]
+  said = visit.ballot() + [visit.ruling].filter_map(ruling => ruling)
+  if not visit.reported.is_empty() or said.any(kind => @is_alarm(visit.site, kind)) { return 409 }
+  gone = @frames.filter(frame => @position_of(frame) == at)
+  @deleted += gone.map(frame => frame.path)
+  @frames.retain(frame => not gone.has(frame))
+  _ = @visits.remove(at)
+  200
+}
+
 fn Model.list(edit self, site: Site, kind: Kind) -> Int {
   if kind is :nothing | :animal { return 400 }
   @known.push_unique((site, kind))
@@ -328,6 +343,16 @@ fn take_step(edit model: Model, team: Team, step: Step) {
       reply = team.ranger.post("{model.frame(which).path}/field-check", finding)
       expect reply.status() == model.close(which)
     }
+    :delete(which) => {
+      (reply, frames_before) = (team.admin.delete(model.frame(which).path), model.frames.size)
+      expect reply.status() == model.delete(which)
+      if reply.status() == 200 {
+        expect reply.int_at("frames_deleted") == frames_before - model.frames.size
+      }
+
+      // Later steps need a visit to name.
+      if model.frames.is_empty() { send_frame(edit model, team, :hills, 0) }
+    }
     :list(site, kind) => {
       reply = team.expert.put("/areas/{site.name}/species/{kind.name}", "")
       expect reply.status() == model.list(site, kind)
@@ -371,6 +396,7 @@ fn compare(model: Model, team: Team) {
     visit.passes() >= 5 and visit.wanted_but_for_passes() > 0
   })
 
+  for path in model.deleted { expect team.admin.get(path).status() == 404 }
   for frame in model.frames {
     (shown, expected) = (team.admin.get(frame.path), model.visits[model.position_of(frame)])
     expect expected.standings().has(standing(shown))
@@ -550,4 +576,18 @@ test "they agree on what ends a hold" with scenarios {
     :ask(4, :hills, 1),
     :ask(5, :hills, 1),
   ])
+}
+
+test "they agree on which visits may be deleted, and on sending their frames again" with scenarios {
+  said = each(
+    Step.ask(0, :hills, 2),
+    :five_pass(0),
+    :three_vote(0, :kiwi),
+    :vote(0, 0, :mammal),
+    :rule(0, :stoat),
+    :send_frame(:hills, 1),
+  )
+
+  mark = each(Step.flip_sanctuary(:hills), :flip_predator(:kiwi))
+  play([said, mark, :delete(0), :send_frame(:hills, 1), :send_frame(:hills, 0), :ask(0, none, 5)])
 }
