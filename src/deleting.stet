@@ -22,13 +22,74 @@ fn delete_visit(caller: Staff<Text>, request: Request, id: Str) -> Response {
 
 // Removes the visit that this id leads to, and returns the number of frames that went with it.
 fn delete(edit state: State, id: Str) -> Int {
+  claim succeeds == may_be_deleted(old state, id)
+  claim if fails { identical(state, old state) }
+  claim if succeeds {
+    (old state).frames.row(id) is some(frame) and lacks_only(old state, state, frame.visit)
+  }
+
   (visit_id, visit) = visits.find(state, id)
   visit.review.permit_deletion(state.place(visit.area)) catch refusal {
     fail reviewing.refuse(refusal)
   }
 
-  frame_ids = state.frames.all_by(it => it.in_visit).under(visit_id).keys()
-  for frame_id in frame_ids { state.frames.remove(frame_id) }
   state.visits.remove(visit_id)
-  frame_ids.size
+  remove_frames(edit state, visit_id)
+}
+
+// Returns how many the visit had.
+fn remove_frames(edit state: State, visit_id: Str) -> Int {
+  claim identical(state, State { ..old state, frames: state.frames })
+  claim lacks_only_frames(old state, state, visit_id)
+
+  ids = state.frames.all_by(it => it.in_visit).under(visit_id).keys()
+  prove every id in ids {
+    state.frames.row(id) is some(frame) and frame.visit == visit_id
+  }
+
+  prove every id: Text {
+    if state.frames.row(id) is some(frame) and frame.visit == visit_id { ids.has(id) }
+  }
+
+  for done, id in ids {
+    invariant every other: Text {
+      if ids[..done].has(other) {
+        state.frames.row(other) is none
+      } else {
+        identical(state.frames.row(other), (old state).frames.row(other))
+      }
+    }
+
+    state.frames.remove(id)
+  }
+
+  ids.size
+}
+
+// ## Terms for claims
+
+// The id leads to a visit that's no ranger's business.
+spec fn may_be_deleted(state: State, id: Str) -> Bool {
+  state.frames.row(id) is some(frame)
+    and state.visits.row(frame.visit) is some(visit)
+    and visit.review.report is none
+    and visit.review.field_check is none
+    and not (state.is_sanctuary(visit.area) and state.names_a_predator(visit.review))
+}
+
+// The visit and all of its frames are gone, and every other row is as it was.
+spec fn lacks_only(was: State, now: State, visit_id: Str) -> Bool {
+  identical(now, State { ..was, frames: now.frames, visits: now.visits })
+    and now.visits.row(visit_id) is none
+    and now.visits.differs_only_at(was.visits, visit_id)
+    and lacks_only_frames(was, now, visit_id)
+}
+
+spec fn lacks_only_frames(was: State, now: State, visit_id: Str) -> Bool {
+  every id: Text {
+    match was.frames.row(id) {
+      some(frame) if frame.visit == visit_id => now.frames.row(id) is none
+      else => identical(now.frames.row(id), was.frames.row(id))
+    }
+  }
 }

@@ -63,7 +63,9 @@ fn add_frames(
 ) -> List<Text> {
   proved require state.cameras.row(camera)?.area == area
   claim if succeeds and (old state).is_valid() { is_upload(old state, state, camera) }
-  claim if succeeds { keeps_reviews(old state, state) }
+  claim if succeeds {
+    keeps_reviews(old state, state) and keeps_frames(old state, state)
+  }
 
   var ids = List<Text>()
   for new in frames { ids.push(add_frame(edit state, edit tx, camera, area, new)) }
@@ -76,6 +78,7 @@ fn add_frame(edit state: State, edit tx: Tx, camera: Str, area: Str, new: NewFra
   proved require state.cameras.row(camera)?.area == area
   claim if succeeds and (old state).is_valid() { is_upload(old state, state, camera) }
   claim keeps_reviews(old state, state)
+  claim keeps_frames(old state, state)
 
   NewFrame { taken_at, image_url } = new
   if state.frames.find(it => it.image, (camera, image_url)) is some((id, existing)) {
@@ -97,6 +100,7 @@ fn add_frame(edit state: State, edit tx: Tx, camera: Str, area: Str, new: NewFra
 
   for (nearby_id, _) in nearby {
     invariant keeps_reviews(old state, state)
+    invariant keeps_frames(old state, state)
     invariant if (old state).is_valid() { is_upload(old state, state, camera) }
     invariant state.visits.row(visit_id) is not none and is_free(state, visit_id, camera)
     invariant every (other_id, _) in nearby { is_free(state, other_id, camera) }
@@ -233,6 +237,12 @@ spec fn keeps_reviews(was: State, now: State) -> Bool {
   every id: Text {
     (earlier, later) = (was.visits.row(id), now.visits.row(id))
     identical(earlier, later) or (is_blank(earlier) and is_blank(later) and is_unclaimed(later))
+  }
+}
+
+spec fn keeps_frames(was: State, now: State) -> Bool {
+  every id: Text {
+    if was.frames.row(id) is not none { now.frames.row(id) is not none }
   }
 }
 

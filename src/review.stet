@@ -188,6 +188,8 @@ pub fn Review.close(edit self, field_check: FieldCheck) {
 // Fails if deleting the visit would lose a predator case, or one that's due. A vote or a ruling
 // that's older than its sanctuary may not have been reported yet.
 pub fn Review.permit_deletion(self, place: Place) {
+  claim succeeds == (@status() is not :with_ranger | :closed and not has_alarm(self, place))
+
   if @field_check is not none { fail Refusal.case_closed }
   if @report is not none { fail Refusal.with_ranger }
   if (@ruling is some(ruling) and place.needs_ranger(ruling.label))

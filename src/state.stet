@@ -268,7 +268,7 @@ pub const database = saved_state.Database<State>.new()
 // ## Terms for claims
 // These read the rows themselves, and use none of the indexes or lookups that the routes do.
 
-spec fn State.is_sanctuary(self, area_id: Str) -> Bool {
+pub spec fn State.is_sanctuary(self, area_id: Str) -> Bool {
   @areas.row(area_id) is some(area) and area.is_sanctuary
 }
 
