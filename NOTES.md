@@ -62,11 +62,9 @@
 - A frame that fills the gap between two unreviewed visits merges them. Both ids go on working.
 - A visit that has 10,000 frames takes no more, and isn't merged. An upload whose merges would move
   tens of thousands of frames in all may get 422, and then has to be sent in smaller parts.
-- Deleting a visit gets 409 `with_ranger` if it has a report, and `case_closed` once that's closed. It
-  gets 409 `needs_ranger` if the visit is in a sanctuary and has a vote or ruling for a possible
-  predator that hasn't been reported yet. That refusal raises no report.
-- A deletion can't be undone, and nothing records who made it. Uploading the same card again brings its
-  pictures back, as new frames.
+- A deletion can't be undone, and only the server's log says who asked for it. Uploading the same card
+  again brings its pictures back, as new frames.
+- One request also deletes a visit of 19,999 frames, which is the largest that a merge can make.
 - A deleted visit's links can stay in the store's files for a day, and stay in earlier backups. The
   pictures themselves are left wherever they're hosted.
 - Visits are listed in the order that they arrived, and not by the camera's clock.
