@@ -52,3 +52,54 @@ rule behind each of the first eight.
 Two sentences are slightly off. README.md says that any vote sends a `needs_ranger` visit to a ranger,
 but with 100 voters, a new voter's `nothing` gets 409 `too_many_votes`. NOTES.md's limit of 64 on a
 member's name reads as characters, but a name of 64 `ā`s is refused.
+
+## 2027-01-08, at 6bcfe50
+
+**One small bug was found.** This review looked where the one above didn't, on the built server:
+- Changing a member's role, or disabling them, while a request of theirs is still arriving. Old tokens
+  after a new password, a logout, being disabled and a kill.
+- Opening data from the builds at fe64e3f and 54dbb74, each with about 900 visits of every status, and
+  then marking, listing, handing out and deleting those. One had 40,000 frames.
+- Paging a visit's frames while it's merged away, which starts again and skips none, and paging 500
+  frames with the same time. Gaps within a millisecond of 60 seconds, leap seconds, and misspelt fields.
+- The largest listing, marking, merge and deletion among 300 busy callers. None took over 0.8 s.
+- A journal that's cut short, altered, missing or behind a link, two servers on one folder, a file that
+  can't grow, and README.md's example as it's written.
+
+### Bugs
+1. **A member whose role has been changed can still close a predator case, or rule on a visit, with a
+   request that they began earlier.**
+   - **Input:** A ranger sends the headers of `POST /visits/V/field-check`, with a `content-length`, and
+     holds back the body. The head admin sends `PATCH /members/:id` with `{"role":"admin"}` for them,
+     and gets 200. Ann then votes `stoat` on V, which is in a sanctuary. The former ranger now sends the
+     body, `{"label":"nothing","found_predator":false}`.
+   - **Right answer:** 403, with V still `with_ranger`. README.md says "Only a ranger can close a case",
+     and so does rule 1 in NOTES.md. This member wasn't a ranger at any time since the report. The same
+     request sent afresh gets 403, and so does the held one if they're made an `expert` instead.
+   - **What it did:** 200. V is `closed` for good, and its record has the admin's field check.
+   - An expert who is made a `ranger` or an `admin` can rule in the same way, which also lists the
+     animal, and a volunteer who is made an `uploader` can vote. The window isn't brief: with a space
+     sent every 10 seconds, a field check and a ruling were both saved 5 minutes after the change.
+
+### For the owner to decide
+Each of these was seen. The eleven questions above are still open. NOTES.md gives the rule behind the
+first two.
+
+12. **Should a ranger's field check keep a new animal from the experts?** In a sanctuary that doesn't
+    list kākāpō, one volunteer votes `animal` and four vote `kakapo`. A ranger closes the case as
+    `kakapo`. It's never `new_to_area`, and kākāpō isn't listed.
+13. **Should a closed case take a new report?** A vote of `animal` is closed as `weka`. A volunteer who
+    then sees a stoat in its frames gets 409 `case_closed`, and no ranger hears of it.
+14. **Should names that look alike be refused?** With `ann` taken, a stranger can join as `аnn`, with a
+    Cyrillic `а`. An admin who is making Ann a ranger has only the name to tell them apart.
+15. **Should `image_reused` say which frame it means?** One such link among 1,000 refuses the whole
+    upload, and the reply names neither the link nor its place.
+16. **Should listing and marking work however large the tree is?** These sizes seem beyond a real
+    network, so they aren't counted as bugs, but NOTES.md gives neither limit. Each gets 422 `over_cpu`:
+    - listing or ruling `takahe` in a sanctuary where 7,000 visits wait for it, when 1,500 taxa are each
+      marked as a predator. With 1,000, the listing works.
+    - marking a predator, with 1,000 sanctuaries and unreported votes elsewhere for 1,500 different
+      possible predators. With 500 sanctuaries, it works.
+17. **Should the server start on a journal that was cut short after a kill?** With half of the file cut
+    off, as by a bad copy, it starts with 8 of its 30 reports, and logs only that it removed 45 bytes.
+    That's the server library's way of starting. After a clean stop, it refuses the same damage.
