@@ -1,5 +1,5 @@
 import server/scenarios { TestClient, anonymous, start }
-import ./scenes { appoint, sign_up, with_server }
+import ./scenes { appoint, path_of, sign_up, with_server }
 
 test "everyone joins as a volunteer, and only an admin gives roles" with scenarios {
   with_server(() => {
@@ -38,8 +38,6 @@ test "a new password replaces the old one" with scenarios {
     expect anonymous().post("/login", `{"name":"ann","password":"a fresh secret"}`).status() == 200
   })
 }
-
-fn path_of(member: TestClient) -> Text { "/members/{member.get("/me").text_at("id")}" }
 
 test "the first account can take back an admin's role" with scenarios {
   with_server(() => {

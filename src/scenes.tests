@@ -20,8 +20,7 @@ pub fn log_in(name: Str) -> TestClient {
 // Signs someone up, and has the admin give them a role.
 pub fn appoint(admin: TestClient, name: Str, role: Role) -> TestClient {
   member = sign_up(name)
-  id = member.get("/me").text_at("id")
-  expect admin.patch("/members/{id}", json.object().put("role", role.name).finish()).status() == 200
+  change_role(admin, member, role)
   member
 }
 
@@ -102,4 +101,25 @@ pub fn make_known(expert: TestClient, area: Str, taxa: [Str]) {
 
 pub fn rule_on(expert: TestClient, visit: Str, label: Str) -> Reply {
   expert.put("{visit}/ruling", json.object().put("label", label).finish())
+}
+
+// A request whose headers have been sent, and whose body is held back.
+pub data Begun { connection: Text, body: Text }
+
+// `request` is a method and a path. A member can have one such request at a time.
+pub fn begin(member: TestClient, request: Str, body: Str = `{}`) -> Begun {
+  var head = "{request} HTTP/1.1\r\nhost: 127.0.0.1\r\ncontent-type: application/json\r\n"
+  for (name, value) in member.headers { head.add("{name}: {value}\r\n") }
+  scenarios.connect_to(member.name, scenarios.port)
+  _ = scenarios.write(member.name, "{head}content-length: {body.size}\r\n\r\n", 10ms)
+  Begun { connection: member.name, body }
+}
+
+pub fn Begun.finish(self) -> Reply { scenarios.write(@connection, @body, 10s)[0] }
+
+pub fn path_of(member: TestClient) -> Text { "/members/{member.get("/me").text_at("id")}" }
+
+pub fn change_role(admin: TestClient, member: TestClient, role: Role) {
+  change = json.object().put("role", role.name).finish()
+  expect admin.patch(path_of(member), change).status() == 200
 }
