@@ -1,6 +1,7 @@
 // Who may do what. Every member may read the species, areas, cameras and visits.
 import error
 import json { Json }
+import server/saved_state { Tx }
 
 // server/members stores a role as its rank, so these numbers mustn't change.
 pub table Role | rank: Int {
@@ -46,6 +47,10 @@ pub fn role_of(rank: Int) -> Role {
 
   Role.all.first_where(role => role.rank == rank) else panic("only a Role's rank is ever stored")
 }
+
+// The rank that the member who is making this change has now. `tx.role` is only the one that they
+// signed in with, so it's used just for a change that's no member's.
+pub fn rank_in(tx: Tx) -> Int { tx.members.get(tx.user_id)?.role else tx.role }
 
 // In a change, pass `tx.role`.
 pub fn permit(rank: Int, action: Action) {

@@ -104,15 +104,15 @@ pub fn rule_on(expert: TestClient, visit: Str, label: Str) -> Reply {
 }
 
 // A request whose headers have been sent, and whose body is held back.
-pub data Begun { connection: Text, body: Text }
+pub data Begun { connection: Text, body: Text, is_answered: Bool }
 
 // `request` is a method and a path. A member can have one such request at a time.
 pub fn begin(member: TestClient, request: Str, body: Str = `{}`) -> Begun {
   var head = "{request} HTTP/1.1\r\nhost: 127.0.0.1\r\ncontent-type: application/json\r\n"
   for (name, value) in member.headers { head.add("{name}: {value}\r\n") }
   scenarios.connect_to(member.name, scenarios.port)
-  _ = scenarios.write(member.name, "{head}content-length: {body.size}\r\n\r\n", 10ms)
-  Begun { connection: member.name, body }
+  replies = scenarios.write(member.name, "{head}content-length: {body.size}\r\n\r\n", 10ms)
+  Begun { connection: member.name, body, is_answered: replies[0].end is :status(_) }
 }
 
 pub fn Begun.finish(self) -> Reply { scenarios.write(@connection, @body, 10s)[0] }

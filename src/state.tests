@@ -1,5 +1,6 @@
 // These break each rule in `State.rules` on purpose. The routes never do, so nothing else would
 // notice if a rule were weakened or removed.
+import server/members
 import ./consensus { Consensus }
 import ./first_taxa
 import ./review { FieldCheck, Ruling }
@@ -73,6 +74,15 @@ fn broken_from(before: State, role: Role, make_edit: fn(edit State)) -> Text {
   make_edit(edit after)
   saved_state.run_rules(before, after, edit tx)
   if tx.broken_rule is some(rule) { "{rule.text()}" } else { "" }
+}
+
+test "the rules go by the role that a member has now, and not the one that they signed in with" {
+  var after = sample(), tx = saved_state.fake_tx("", now, Role.ranger.rank)
+  volunteer = members.add_account(edit tx, "rua", members.no_password(), database)
+  saved_state.act_as(edit tx, volunteer.id)
+  close(edit after, "reported")
+  saved_state.run_rules(sample(), after, edit tx)
+  expect tx.broken_rule is some(rule) and "{rule.text()}" == "only a ranger can close a case"
 }
 
 test "areas, cameras and taxa stay where they are" {

@@ -12,7 +12,8 @@ pub State is saved_state.Stored {
     kept_areas_stay = tx.keeps_rule("an area is never removed", areas_stay)
     proved require kept_areas_stay
 
-    is_admin = is_by_admin(tx)
+    rank = access.rank_in(tx)
+    is_admin = is_admin_rank(rank)
     only_admins_map = areas.all_changes(before.areas, (_, _, _) => is_admin)
       and cameras.all_changes(before.cameras, (_, _, _) => is_admin)
 
@@ -38,7 +39,7 @@ pub State is saved_state.Stored {
     // This leaves out new taxa, since the first ones are nobody's, and adding one hides no
     // predator.
     only_keepers_edit_taxa =
-      taxa.all_old_rows(before.taxa, _ => tx.role == Role.expert.rank or is_admin)
+      taxa.all_old_rows(before.taxa, _ => rank == Role.expert.rank or is_admin)
     kept_only_keepers_edit_taxa =
       tx.keeps_rule("only an expert or an admin can edit a taxon", only_keepers_edit_taxa)
     proved require kept_only_keepers_edit_taxa
@@ -55,8 +56,7 @@ pub State is saved_state.Stored {
     kept_taxa_have_parents = tx.keeps_rule("a taxon has its parent's path", taxa_have_parents)
     proved require kept_taxa_have_parents
 
-    only_experts_list =
-      listings.all_changes(before.listings, (_, _, _) => tx.role == Role.expert.rank)
+    only_experts_list = listings.all_changes(before.listings, (_, _, _) => rank == Role.expert.rank)
     kept_only_experts_list =
       tx.keeps_rule("only an expert can change what's known in an area", only_experts_list)
     proved require kept_only_experts_list
@@ -104,7 +104,7 @@ pub State is saved_state.Stored {
     // thousands. So one pass tries every rule, and they're tried singly only to name a broken one.
     predators = after.predators()
     are_all_kept = visits.all_changes(before.visits, (_, was, now) => {
-      VisitRule.all.all(rule => rule.allows(was, now, after, predators, tx))
+      VisitRule.all.all(rule => rule.allows(was, now, after, predators, rank, tx))
     })
 
     visits_stay = are_all_kept or keeps(:visits_stay, before, after, tx)
@@ -191,9 +191,7 @@ pub State is saved_state.Stored {
   }
 }
 
-fn is_by_admin(tx: Tx) -> Bool {
-  tx.role == Role.admin.rank or tx.role == Role.head_admin.rank
-}
+fn is_admin_rank(rank: Int) -> Bool { rank == Role.admin.rank or rank == Role.head_admin.rank }
 
 fn is_reviewed(state: State, visit_id: Text?) -> Bool {
   visit_id is some(id) and state.visits.get(id) is some(visit) and visit.review.has_begun

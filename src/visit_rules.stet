@@ -19,26 +19,28 @@ type VisitRule =
   | only_own_work
 
 inline fn keeps(rule: VisitRule, before: State, after: State, tx: Tx) -> Bool {
-  predators = after.predators()
+  (predators, rank) = (after.predators(), access.rank_in(tx))
   after.visits.all_changes(before.visits, (_, was, now) => {
-    rule.allows(was, now, after, predators, tx)
+    rule.allows(was, now, after, predators, rank, tx)
   })
 }
 
-// `predators` is `after.predators()`, which takes too long to look up again for each visit.
+// `predators` is `after.predators()` and `rank` is `access.rank_in(tx)`, which take too long to
+// look up again for each visit.
 inline fn VisitRule.allows(
   self,
   was: Visit?,
   now: Visit?,
   after: State,
   predators: [Label],
+  rank: Int,
   tx: Tx,
 ) -> Bool {
   earlier = review_of(was)
   review = review_of(now)
 
   // A deleted visit takes its votes and its ruling with it. The rules on reports make no exception.
-  is_deleted = now is none and is_by_admin(tx)
+  is_deleted = now is none and is_admin_rank(rank)
   match self {
     :visits_stay => {
       visit = now else return true
@@ -65,7 +67,7 @@ inline fn VisitRule.allows(
       (status == :new_to_area) == after.has_newcomer(visit)
     }
     :only_experts_decide =>
-      is_deleted or review.ruling == earlier.ruling or tx.role == Role.expert.rank
+      is_deleted or review.ruling == earlier.ruling or rank == Role.expert.rank
 
     // A stoat with any other path wouldn't be recognized as a predator.
     :labels_are_real => after.is_old_or_in_tree(
@@ -79,7 +81,7 @@ inline fn VisitRule.allows(
         or earlier == review
         or not after.either_needs_ranger(area, predators, earlier, review)
     }
-    :only_rangers_close => review.field_check == earlier.field_check or tx.role == Role.ranger.rank
+    :only_rangers_close => review.field_check == earlier.field_check or rank == Role.ranger.rank
 
     // Otherwise a field check could take a dispute or a new animal away from the experts.
     :only_reports_close => review.field_check is none or review.report is not none
