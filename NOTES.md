@@ -33,6 +33,7 @@
 13. A hold or a pass never changes a visit's status, label or tally.
 14. Once a visit has been deleted, no reply shows it or any of its frames.
 15. Deleting one visit changes no other.
+16. No request reads or saves anything that its member isn't allowed to at that moment.
 
 ## Other rules
 - A possible predator is a predator, anything within a predator group, or any group that contains a
@@ -108,5 +109,8 @@
 - `is_predator` on a group covers everything within it.
 - A member has one role. An admin may make other admins, but can't change one, or themselves. Asking
   for the role `head_admin` gets 403 `outranked`, as changing a head admin does.
+- A request is signed in once its body has arrived, or before that if it's an upload of over 64 KiB or
+  of no stated size. If its member is moved to an earlier role in README.md's list between then and
+  its being carried out, it gets 403 even if the new role allows it, and can be sent again.
 - Accounts are disabled and never deleted. A disabled member's votes still count.
 - Names are at most 120 characters, ids and members' names 64, links 2,000 bytes and notes 4,000 bytes.

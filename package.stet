@@ -9,3 +9,6 @@ limits src/main.stet
   nobody may use saved_state.Tx.skip_proof
   // That would let a route change a member without outranking them.
   nobody may use members.allowed_by_app
+  // Any other read could show a member what they've since lost the right to see.
+  only src/main, src/reading may use saved_state.Database.read, saved_state.Database.state
+  only src/main, src/reading, src/accounts may use saved_state.Database.members

@@ -8,6 +8,7 @@ import server/members
 import server/verbs { Verbs }
 import ./access { Role }
 import ./paging { Page, Wanted }
+import ./reading
 import ./state { database }
 
 pub fn add_routes(edit router: http.Router<Text>) {
@@ -62,13 +63,15 @@ fn change_password(caller: SignedIn<Text>, request: Request, form: PasswordForm)
 }
 
 fn show_me(caller: SignedIn<Text>) -> MemberReply {
-  member_reply(error.found(database.members().get(caller.id)))
+  reading.from_members(caller, (_, member) => member_reply(member))
 }
 
 fn list_members(caller: Staff<Text>, wanted: Wanted) -> Page<MemberReply> {
-  access.permit(caller.role, :manage_members)
-  page = database.members().list(wanted.from, wanted.limit)
-  Page { items: page.items.map(member_reply), next: page.next }
+  reading.from_members(http.caller_of_staff(caller), (everyone, member) => {
+    access.permit_rank(member.role, :manage_members)
+    page = everyone.list(wanted.from, wanted.limit)
+    Page { items: page.items.map(member_reply), next: page.next }
+  })
 }
 
 data MemberForm is Json { role: Role?, is_disabled: Bool? }
@@ -77,7 +80,7 @@ data MemberForm is Json { role: Role?, is_disabled: Bool? }
 // an admin, and nobody can change a head admin.
 fn change_member(caller: Staff<Text>, request: Request, id: Str, form: MemberForm) -> Response {
   database.write(request, caller, (_, tx) => {
-    access.permit(tx.role, :manage_members)
+    access.permit(tx, :manage_members)
     if form.role == :head_admin {
       fail error.forbidden("No request can make a head admin.", code: "outranked")
     }

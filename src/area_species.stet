@@ -7,6 +7,7 @@ import server/verbs { Verbs }
 import ./access
 import ./labels { Label }
 import ./paging { Page, Wanted }
+import ./reading
 import ./review { Place, Review, has_alarm }
 import ./state { Listing, State, Visit, database }
 
@@ -70,12 +71,12 @@ fn waiting_for(state: State, area: Str, listed: Label, limit: Int) -> List<Text>
 data ListingReply is Json { taxon: Text, listed_at: Moment }
 
 fn list_species(
-  _: SignedIn<Text>,
+  caller: SignedIn<Text>,
   request: Request,
   id: Str,
   wanted: Wanted,
 ) -> Page<ListingReply> {
-  database.read(request, state => {
+  reading.from_state(request, caller, (state, _) => {
     _ = error.found(state.areas.get(id))
     rows = state.listings.all().under(id)
     page = rows.page(wanted.from, wanted.limit, ((_, taxon), listing) => {
@@ -88,7 +89,7 @@ fn list_species(
 
 fn put_species(caller: Staff<Text>, request: Request, id: Str, taxon: Str) -> Response {
   database.write(request, caller, (state, tx) => {
-    access.permit(tx.role, :list_species)
+    access.permit(tx, :list_species)
     _ = error.found(state.areas.get(id))
     label = error.found(state.label(taxon))
     error.check(not label.is_top(), "That isn't a kind of animal.", code: "too_broad")
@@ -100,7 +101,7 @@ fn put_species(caller: Staff<Text>, request: Request, id: Str, taxon: Str) -> Re
 // This is for a mistake or an eradication. Visits that have settled stay so until their next vote.
 fn delete_species(caller: Staff<Text>, request: Request, id: Str, taxon: Str) -> Response {
   database.write(request, caller, (state, tx) => {
-    access.permit(tx.role, :list_species)
+    access.permit(tx, :list_species)
     _ = error.found(state.listings.get((id, taxon)))
     state.listings.remove((id, taxon))
     http.empty(204)

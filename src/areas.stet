@@ -6,6 +6,7 @@ import ./access
 import ./marking { Outcome }
 import ./names { Name, Slug }
 import ./paging { Page, Wanted }
+import ./reading
 import ./state { Area, database }
 
 pub fn add_routes(edit router: http.Router<Text>) {
@@ -19,8 +20,8 @@ fn area_reply(id: Str, area: Area) -> AreaReply {
   AreaReply { id, name: area.name, is_sanctuary: area.is_sanctuary }
 }
 
-fn list_areas(_: SignedIn<Text>, request: Request, wanted: Wanted) -> Page<AreaReply> {
-  database.read(request, state => {
+fn list_areas(caller: SignedIn<Text>, request: Request, wanted: Wanted) -> Page<AreaReply> {
+  reading.from_state(request, caller, (state, _) => {
     rows = state.areas.all()
     paging.reply(rows.page(wanted.from, wanted.limit, (id, area) => some(area_reply(id, area))))
   })
@@ -31,7 +32,7 @@ data AreaForm is Json { name: Name, is_sanctuary: Bool }
 
 fn put_area(caller: Staff<Text>, request: Request, id: Slug, form: AreaForm) -> Response {
   database.write(request, caller, (state, tx) => {
-    access.permit(tx.role, :manage_sites)
+    access.permit(tx, :manage_sites)
     is_new = not state.areas.has(id)
     area = Area { name: form.name, is_sanctuary: form.is_sanctuary }
     state.areas.put(id, area)

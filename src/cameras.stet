@@ -6,6 +6,7 @@ import server/verbs { Verbs }
 import ./access
 import ./names { Name, Slug }
 import ./paging { Page, Wanted }
+import ./reading
 import ./state { Camera, database }
 
 pub fn add_routes(edit router: http.Router<Text>) {
@@ -19,8 +20,8 @@ fn camera_reply(id: Str, camera: Camera) -> CameraReply {
   CameraReply { id, name: camera.name, area: camera.area }
 }
 
-fn list_cameras(_: SignedIn<Text>, request: Request, wanted: Wanted) -> Page<CameraReply> {
-  database.read(request, state => {
+fn list_cameras(caller: SignedIn<Text>, request: Request, wanted: Wanted) -> Page<CameraReply> {
+  reading.from_state(request, caller, (state, _) => {
     rows = state.cameras.all()
     paging.reply(
       rows.page(wanted.from, wanted.limit, (id, camera) => some(camera_reply(id, camera)))
@@ -32,7 +33,7 @@ data CameraForm is Json { name: Name, area: Slug }
 
 fn put_camera(caller: Staff<Text>, request: Request, id: Slug, form: CameraForm) -> Response {
   database.write(request, caller, (state, tx) => {
-    access.permit(tx.role, :manage_sites)
+    access.permit(tx, :manage_sites)
     _ = error.check_field("area", state.areas.get(form.area), "isn't an area")
     existing = state.cameras.get(id)
 

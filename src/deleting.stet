@@ -15,7 +15,7 @@ data DeleteReply is Json { frames_deleted: Int }
 
 fn delete_visit(caller: Staff<Text>, request: Request, id: Str) -> Response {
   database.write(request, caller, (state, tx) => {
-    access.permit(tx.role, :delete_visits)
+    access.permit(tx, :delete_visits)
     http.json_of(200, DeleteReply { frames_deleted: delete(edit state, id) })
   })
 }

@@ -40,7 +40,7 @@ data UploadReply is Json { frames: List<Placed> }
 
 fn upload(caller: Staff<Text>, request: Request, id: Str, body: Upload) -> Response {
   database.write(request, caller, (state, tx) => {
-    access.permit(tx.role, :upload_frames)
+    access.permit(tx, :upload_frames)
     area = error.found(state.cameras.get(id)).area
     frame_ids = add_frames(edit state, edit tx, id, area, body.frames)
 

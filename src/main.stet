@@ -45,7 +45,10 @@ fn add_routes(edit router: http.Router<Text>) {
 }
 
 fn sign_in(request: http.SignInRequest) -> auth.SignIn<Text> {
-  members.identify_caller(request, database.members())
+  found = members.identify_caller(request, database.members())
+
+  // A member's role may change while their body arrives. :down has the server ask again after it.
+  if found is :known(_) and request.with_body() is none { :down } else { found }
 }
 
 pub fn main() {

@@ -4,6 +4,7 @@ import json { Json }
 import server/http { Request, Staff }
 import server/verbs { Verbs }
 import ./access
+import ./reading
 import ./state { State, database }
 import ./visits
 
@@ -34,11 +35,11 @@ pub data RecordReply {
 RecordReply is Json { writes_null = true }
 
 fn show_record(caller: Staff<Text>, request: Request, id: Str) -> RecordReply {
-  database.read(request, state => show(state, id, caller.role))
+  reading.from_state(request, http.caller_of_staff(caller), (state, rank) => show(state, id, rank))
 }
 
 pub fn show(state: State, id: Str, rank: Int) -> RecordReply {
-  access.permit(rank, :see_records)
+  access.permit_rank(rank, :see_records)
   visit = visits.find(state, id).1
   review = visit.review
   RecordReply {

@@ -44,7 +44,7 @@ data VoteForm is Json { label: Slug }
 
 fn vote(caller: SignedIn<Text>, request: Request, id: Str, form: VoteForm) -> Response {
   database.write(request, caller, (state, tx) => {
-    access.permit(tx.role, :vote)
+    access.permit(tx, :vote)
     var (visit_id, visit) = visits.find(state, id)
     label = taxa.label_in(state, "label", form.label)
     place = state.place(visit.area)
@@ -65,7 +65,7 @@ fn withdraw(caller: SignedIn<Text>, request: Request, id: Str) -> Response {
 
 fn pass(caller: SignedIn<Text>, request: Request, id: Str) -> Response {
   database.write(request, caller, (state, tx) => {
-    access.permit(tx.role, :vote)
+    access.permit(tx, :vote)
     var (visit_id, visit) = visits.find(state, id)
     visit.pass(tx.user_id) catch refusal { fail refuse(refusal) }
     save(edit state, tx, visit_id, visit)
@@ -76,7 +76,7 @@ data RulingForm is Json { label: Slug, note: Note = "" }
 
 fn decide(caller: Staff<Text>, request: Request, id: Str, form: RulingForm) -> Response {
   database.write(request, caller, (state, tx) => {
-    access.permit(tx.role, :decide)
+    access.permit(tx, :decide)
     var (visit_id, visit) = visits.find(state, id)
     label = taxa.label_in(state, "label", form.label)
     ruling = Ruling { by: tx.user_id, at: tx.now, label, note: form.note }
@@ -96,7 +96,7 @@ data FieldCheckForm is Json { label: Slug, found_predator: Bool, note: Note = ""
 
 fn close(caller: Staff<Text>, request: Request, id: Str, form: FieldCheckForm) -> Response {
   database.write(request, caller, (state, tx) => {
-    access.permit(tx.role, :check_field)
+    access.permit(tx, :check_field)
     var (visit_id, visit) = visits.find(state, id)
     field_check = FieldCheck {
       by: tx.user_id,

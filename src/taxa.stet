@@ -8,6 +8,7 @@ import ./labels { Label }
 import ./marking { Outcome }
 import ./names { Name, Slug }
 import ./paging { Page, Wanted }
+import ./reading
 import ./state { State, Taxon, database }
 
 // The label for a visit with no animal in it.
@@ -54,8 +55,8 @@ fn taxon_reply(id: Str, taxon: Taxon, predators: [Label]) -> TaxonReply {
   }
 }
 
-fn list_taxa(_: SignedIn<Text>, request: Request, wanted: Wanted) -> Page<TaxonReply> {
-  database.read(request, state => {
+fn list_taxa(caller: SignedIn<Text>, request: Request, wanted: Wanted) -> Page<TaxonReply> {
+  reading.from_state(request, caller, (state, _) => {
     predators = state.predators()
     rows = state.taxa.all()
     paging.reply(
@@ -69,7 +70,7 @@ data TaxonForm is Json { name: Name, parent: Slug, is_predator: Bool }
 
 fn put_taxon(caller: Staff<Text>, request: Request, id: Slug, form: TaxonForm) -> Response {
   database.write(request, caller, (state, tx) => {
-    access.permit(tx.role, :edit_species)
+    access.permit(tx, :edit_species)
     is_new = not state.taxa.has(id)
     taxon = save(edit state, id, form.parent, form.name, form.is_predator)
     outcome = if taxon.is_predator {

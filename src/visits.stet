@@ -5,6 +5,7 @@ import server/http { Request, SignedIn }
 import server/verbs { Verbs }
 import ./names { Slug }
 import ./paging { Page, PageSize, Wanted }
+import ./reading
 import ./review { Status }
 import ./state { Frame, State, Visit, database, queue_key }
 
@@ -78,7 +79,7 @@ data Search is http.Query {
 
 // Visits are listed in the order that they arrived, so that a wrong clock can't bury one.
 fn list_visits(caller: SignedIn<Text>, request: Request, search: Search) -> Page<VisitReply> {
-  database.read(request, state => {
+  reading.from_state(request, caller, (state, _) => {
     // A mistyped area mustn't look like one with no reports.
     if search.area is some(area) {
       _ = error.check_field("area", state.areas.get(area), "isn't an area")
@@ -104,7 +105,7 @@ pub fn list_item(id: Str, visit: Visit, viewer: Str, only_unvoted: Bool) -> Visi
 }
 
 fn show_visit(caller: SignedIn<Text>, request: Request, id: Str) -> VisitReply {
-  database.read(request, state => show(state, id, caller.id))
+  reading.from_state(request, caller, (state, _) => show(state, id, caller.id))
 }
 
 pub fn show(state: State, id: Str, viewer: Str) -> VisitReply {
@@ -118,8 +119,13 @@ pub fn frame_reply(id: Str, frame: Frame) -> FrameReply {
   FrameReply { id, taken_at: frame.taken_at, image_url: frame.image_url }
 }
 
-fn list_frames(_: SignedIn<Text>, request: Request, id: Str, wanted: Wanted) -> Page<FrameReply> {
-  database.read(request, state => {
+fn list_frames(
+  caller: SignedIn<Text>,
+  request: Request,
+  id: Str,
+  wanted: Wanted,
+) -> Page<FrameReply> {
+  reading.from_state(request, caller, (state, _) => {
     rows = state.frames.all_by(it => it.in_visit).under(find(state, id).0)
     page = rows.page(wanted.from, wanted.limit, (frame_id, frame) => {
       some(frame_reply(frame_id, frame))

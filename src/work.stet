@@ -38,7 +38,7 @@ fn ask(
 ) -> Response {
   form = if body.bytes.is_empty() { WorkForm {} } else { sent.read() }
   database.write(request, caller, (state, tx) => {
-    access.permit(tx.role, :vote)
+    access.permit(tx, :vote)
     if form.area is some(area) {
       _ = error.check_field("area", state.areas.get(area), "isn't an area")
     }
