@@ -1,5 +1,8 @@
 import server/scenarios
-import ./scenes { add_visit, cast, make_known, pass_on, rule_on, sign_up, standing, with_network }
+import ./scenes {
+  add_visit, ask_for_work, cast, make_known, pass_on, refusal, rule_on, send_with_count, sign_up,
+  standing, with_network,
+}
 
 test "a visit settles more precisely as precise votes come in" with scenarios {
   with_network(team => {
@@ -229,5 +232,59 @@ test "a frame clears the passes of the visits that it joins, and of no other" wi
 
     // The id of a visit that was merged away still works.
     for visit in paths[..2] { expect pass_on(ann, visit).int_at("passes") == 1 }
+  })
+}
+
+// ## Frames that a reviewer hasn't seen
+
+test "a vote or a ruling on one frame doesn't count for a second that has joined it"
+    with scenarios {
+  with_network(team => {
+    [ann, bob, _] = team.volunteers
+    visit = add_visit(team.admin, "fence", 7_200)
+    for volunteer in team.volunteers {
+      expect ask_for_work(volunteer).int_at("items.0.frame_count") == 1
+    }
+
+    expect add_visit(team.admin, "fence", 7_230) == visit
+    for (reviewer, route) in [(ann, "vote"), (team.expert, "ruling")] {
+      expect refusal(send_with_count(reviewer, visit, route, "nothing", 1)) == "409 visit_changed"
+    }
+
+    expect standing(ann.get(visit)) == "open" and ann.get(visit).json_at("tally") == "[]"
+    expect ask_for_work(ann).int_at("items.0.frames.size") == 2
+    zero = send_with_count(ann, visit, "vote", "nothing", 0)
+    expect zero.status() == 400 and zero.text_at("field") == "frame_count"
+    expect refusal(send_with_count(ann, visit, "vote", "nothing", 3)) == "409 visit_changed"
+    expect send_with_count(ann, visit, "vote", "nothing", 2).status() == 200
+    expect cast(bob, visit, "nothing").status() == 200
+  })
+}
+
+test "a report is raised whatever its count, and the other refusals come first" with scenarios {
+  with_network(team => {
+    [ann, bob, _] = team.volunteers
+    (visit, ordinary) = (add_visit(team.admin, "fence", 0), add_visit(team.admin, "ridge", 0))
+    for camera in ["fence", "ridge"] { _ = add_visit(team.admin, camera, 30) }
+    expect send_with_count(ann, visit, "vote", "moa", 1).text_at("field") == "label"
+    expect standing(send_with_count(ann, visit, "vote", "stoat", 1)) == "with_ranger stoat"
+    expect refusal(send_with_count(bob, visit, "vote", "stoat", 1)) == "409 visit_changed"
+    expect refusal(send_with_count(team.expert, visit, "ruling", "kiwi", 1)) == "409 with_ranger"
+
+    _ = team.ranger.post("{visit}/field-check", `{"label":"stoat","found_predator":true}`)
+    expect refusal(send_with_count(bob, visit, "vote", "stoat", 1)) == "409 case_closed"
+    expect refusal(send_with_count(ann, ordinary, "vote", "stoat", 1)) == "409 visit_changed"
+  })
+}
+
+test "a count that's given has to be a whole number from 1" with scenarios {
+  with_network(team => {
+    visit = add_visit(team.admin, "fence", 0)
+    for route in ["vote", "ruling"] {
+      for count in ["0", "-1", "1.5", `"1"`, "null"] {
+        reply = team.expert.put("{visit}/{route}", "\{\"label\":\"stoat\",\"frame_count\":{count}}")
+        expect reply.status() == 400 and reply.text_at("field") == "frame_count"
+      }
+    }
   })
 }

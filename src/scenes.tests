@@ -123,3 +123,12 @@ pub fn change_role(admin: TestClient, member: TestClient, role: Role) {
   change = json.object().put("role", role.name).finish()
   expect admin.patch(path_of(member), change).status() == 200
 }
+
+// `route` is "vote" or "ruling".
+pub fn send_with_count(reviewer: TestClient, visit: Str, route: Str, label: Str, count: Int) -> Reply {
+  body = json.object().put("label", label).put("frame_count", count)
+  reviewer.put("{visit}/{route}", body.finish())
+}
+
+// Returns a refusal's status and code, as in "409 case_closed".
+pub fn refusal(reply: Reply) -> Text { "{reply.status()} {reply.text_at("error")}" }
