@@ -6,7 +6,7 @@ import server/request_search
 import server/scenarios { kill, start, stored_rows }
 import ./scenes {
   add_sites, add_visit, add_visit_aged, appoint, ask_for_work, cast, log_in, make_known, pass_on,
-  rule_on, save_area, send_frames, sign_up, standing, with_network, with_server,
+  rule_on, save_area, send_frames, send_with_count, sign_up, standing, with_network, with_server,
 }
 
 const finding = `{"label":"bat","found_predator":false}`
@@ -39,6 +39,21 @@ test "a report that races with a ruling and a merge still reaches the ranger" wi
     expect replies[0].status() == 200 and replies[2].status() == 200
     expect standing(team.ranger.get(late)) == "with_ranger stoat"
     expect team.ranger.get("/visits?status=with_ranger").int_at("items.size") == 1
+  })
+}
+
+test "a vote that races with a new frame counts only for the frame that it saw" with scenarios {
+  with_network(team => {
+    visit = add_visit(team.admin, "fence", 0)
+    replies = simulate(only: [], () => {
+      tasks.map_index(2, i => match i {
+        0 => send_frames(team.admin, "fence", [30])
+        else => send_with_count(team.volunteers[0], visit, "vote", "nothing", 1)
+      })
+    })
+
+    outcome = (replies[1].status(), team.admin.get(visit).int_at("frame_count"))
+    expect outcome is (200, 1) | (409, 2)
   })
 }
 

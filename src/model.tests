@@ -2,7 +2,8 @@
 import json
 import server/scenarios { Reply, kill, start, wait }
 import ./scenes {
-  Team, ask_for_work, cast, pass_on, paths, rule_on, save_area, send_frames, standing, with_network,
+  Team, ask_for_work, cast, pass_on, paths, rule_on, save_area, send_frames, send_with_count,
+  standing, with_network,
 }
 import ./small_tree { Kind }
 
@@ -15,6 +16,7 @@ table Site | camera: Str {
 type Which = Int where 0 <= it < 8
 type Reviewer = Int where 0 <= it < 6
 type Limit = Int where 1 <= it <= 5
+type Count = Int where 1 <= it <= 3
 type Minute = Int where 0 <= it < 5
 
 // Minutes count from 1970, and this one is about two weeks before a scene begins.
@@ -22,6 +24,7 @@ const lately = 30_045_000
 
 type Step =
   | vote(Which, Reviewer, Kind)
+  | counted_vote(Which, Reviewer, Kind, Count)
   | three_vote(Which, Kind)
   | two_and_one_vote(Which, Kind, Kind)
   | withdraw(Which, Reviewer)
@@ -30,6 +33,7 @@ type Step =
   | ask(Reviewer, Site?, Limit)
   | wait_six_minutes
   | rule(Which, Kind)
+  | counted_rule(Which, Kind, Count)
   | field_check(Which)
   | delete(Which)
   | list(Site, Kind)
@@ -208,6 +212,17 @@ fn Model.rule(edit self, which: Which, kind: Kind) -> Int {
   200
 }
 
+// Makes a vote or a ruling that gives a count. It's undone if that's wrong and it raised no report.
+fn Model.with_count(edit self, which: Which, count: Count, review: fn(edit Model) -> Int) -> Int {
+  at = @position_of(@frame(which))
+  var after = copy self
+  status = review(edit after)
+  has_raised = @visits[at].reported.is_empty() and not after.visits[at].reported.is_empty()
+  if count != @visits[at].minutes.size and not has_raised { return 409 }
+  self = after
+  status
+}
+
 fn Model.close(edit self, which: Which) -> Int {
   edit visit = @visits[@position_of(@frame(which))]
   if visit.is_closed or visit.reported.is_empty() { return 409 }
@@ -309,6 +324,10 @@ fn take_step(edit model: Model, team: Team, step: Step) {
       reply = cast(reviewers[by], model.frame(which).path, kind.name)
       expect reply.status() == model.set_vote(which, by, kind)
     }
+    :counted_vote(which, by, kind, count) => {
+      reply = send_with_count(reviewers[by], model.frame(which).path, "vote", kind.name, count)
+      expect reply.status() == model.with_count(which, count, it => it.set_vote(which, by, kind))
+    }
     :three_vote(which, kind) => for by in 0..3 {
       take_step(edit model, team, :vote(which, by, kind))
     }
@@ -337,6 +356,10 @@ fn take_step(edit model: Model, team: Team, step: Step) {
     :rule(which, kind) => {
       reply = rule_on(team.expert, model.frame(which).path, kind.name)
       expect reply.status() == model.rule(which, kind)
+    }
+    :counted_rule(which, kind, count) => {
+      reply = send_with_count(team.expert, model.frame(which).path, "ruling", kind.name, count)
+      expect reply.status() == model.with_count(which, count, it => it.rule(which, kind))
     }
     :field_check(which) => {
       finding = `{"label":"bat","found_predator":false}`
@@ -590,4 +613,12 @@ test "they agree on which visits may be deleted, and on sending their frames aga
 
   mark = each(Step.flip_sanctuary(:hills), :flip_predator(:kiwi))
   play([said, mark, :delete(0), :send_frame(:hills, 1), :send_frame(:hills, 0), :ask(0, none, 5)])
+}
+
+test "they agree on a count from before a merge, whatever older vote is due a report"
+    with scenarios {
+  earlier = each(Step.ask(3, :hills, 2), :vote(0, 0, :stoat), :rule(0, :weasel))
+  (kind, count) = (each(Kind.kiwi, :stoat), each(1, 3))
+  next = each(Step.counted_vote(0, 3, kind, count), :counted_rule(0, kind, count))
+  play([:send_frame(:hills, 1), earlier, :flip_sanctuary(:hills), next, :ask(4, :hills, 1)])
 }

@@ -40,7 +40,11 @@ fn save(edit state: State, tx: Tx, id: Str, visit: Visit) -> Response {
   http.json_of(200, visits.reply(id, visit, tx.user_id))
 }
 
-data VoteForm is Json { label: Slug }
+type FrameCount = Int where 1 <= it
+
+// A null is refused, or a client that lost its count would go unchecked without knowing it.
+data VoteForm { label: Slug, frame_count: FrameCount? }
+VoteForm is Json { null_is_none = false }
 
 fn vote(caller: SignedIn<Text>, request: Request, id: Str, form: VoteForm) -> Response {
   database.write(request, caller, (state, tx) => {
@@ -48,7 +52,10 @@ fn vote(caller: SignedIn<Text>, request: Request, id: Str, form: VoteForm) -> Re
     var (visit_id, visit) = visits.find(state, id)
     label = taxa.label_in(state, "label", form.label)
     place = state.place(visit.area)
-    visit.vote(tx.user_id, label, place, tx.now) catch refusal { fail refuse(refusal) }
+    visit.vote(tx.user_id, label, place, tx.now, form.frame_count) catch refusal {
+      fail refuse(refusal)
+    }
+
     save(edit state, tx, visit_id, visit)
   })
 }
@@ -72,7 +79,8 @@ fn pass(caller: SignedIn<Text>, request: Request, id: Str) -> Response {
   })
 }
 
-data RulingForm is Json { label: Slug, note: Note = "" }
+data RulingForm { label: Slug, note: Note = "", frame_count: FrameCount? }
+RulingForm is Json { null_is_none = false }
 
 fn decide(caller: Staff<Text>, request: Request, id: Str, form: RulingForm) -> Response {
   database.write(request, caller, (state, tx) => {
@@ -80,7 +88,8 @@ fn decide(caller: Staff<Text>, request: Request, id: Str, form: RulingForm) -> R
     var (visit_id, visit) = visits.find(state, id)
     label = taxa.label_in(state, "label", form.label)
     ruling = Ruling { by: tx.user_id, at: tx.now, label, note: form.note }
-    visit.review.decide(ruling, state.place(visit.area)) catch refusal { fail refuse(refusal) }
+    place = state.place(visit.area)
+    visit.decide(ruling, place, form.frame_count) catch refusal { fail refuse(refusal) }
     response = save(edit state, tx, visit_id, visit)
 
     // A possible predator in a sanctuary has gone to a ranger instead, and isn't confirmed.

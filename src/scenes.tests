@@ -125,7 +125,13 @@ pub fn change_role(admin: TestClient, member: TestClient, role: Role) {
 }
 
 // `route` is "vote" or "ruling".
-pub fn send_with_count(reviewer: TestClient, visit: Str, route: Str, label: Str, count: Int) -> Reply {
+pub fn send_with_count(
+  reviewer: TestClient,
+  visit: Str,
+  route: Str,
+  label: Str,
+  count: Int,
+) -> Reply {
   body = json.object().put("label", label).put("frame_count", count)
   reviewer.put("{visit}/{route}", body.finish())
 }

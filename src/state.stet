@@ -8,7 +8,8 @@ import ./consensus { adds_up_to, are_in_dispute, is_named_twice }
 import ./labels { Label, conflict, lies_in }
 import ./names { Name }
 import ./review {
-  Place, Refusal, Review, Status, is_alarm, is_counted, lacking_votes, names_taxon, shows_its_votes,
+  Place, Refusal, Review, Ruling, Status, is_alarm, is_counted, lacking_votes, names_taxon,
+  shows_its_votes,
 }
 
 pub data Area { name: Name, is_sanctuary: Bool }
