@@ -34,6 +34,8 @@
 14. Once a visit has been deleted, no reply shows it or any of its frames.
 15. Deleting one visit changes no other.
 16. No request reads or saves anything that its member isn't allowed to at that moment.
+17. A vote or ruling that gives a count never applies to a different number of frames, unless it raises
+    a report.
 
 ## Other rules
 - A possible predator is a predator, anything within a predator group, or any group that contains a
@@ -44,7 +46,10 @@
   ferret just agree on `mustelid`.
 - Frames are nearby if they're from the same camera, with at most 60 seconds from one to the next.
 - A frame that arrives after its visit was reviewed starts a new visit. One that arrives while the first
-  reviewers are still looking does join, and their votes then count for it too.
+  reviewers are still looking does join, and their votes count for it too unless they give a count.
+- A `frame_count` of null gets 400. A vote or ruling with a wrong count is accepted if it gives its own
+  visit its first report, even when the report is for an older vote or ruling. It then counts as any
+  other does.
 - An expert can't dismiss a predator report. Only a ranger's field check ends one.
 - Rangers hear of reports by listing `with_ranger` visits. Nothing is pushed or mailed, and any ranger
   may close a case in any sanctuary.

@@ -91,10 +91,19 @@ pub proof fn a_list_item_tells_no_secret(
 data Voted { review: Review, refusal: Refusal? = none }
 
 // With no label, this withdraws the viewer's vote.
-fn after_vote(before: Review, viewer: Str, label: Label?, place: Place, now: Moment) -> Voted {
+fn after_vote(
+  before: Review,
+  viewer: Str,
+  label: Label?,
+  place: Place,
+  now: Moment,
+  is_outdated: Bool,
+) -> Voted {
   var review = copy before
   if label is some(seen) {
-    review.vote(viewer, seen, place, now) catch refusal { return Voted { review, refusal } }
+    review.vote(viewer, seen, place, now, is_outdated) catch refusal {
+      return Voted { review, refusal }
+    }
   } else {
     review.withdraw(viewer, place, now) catch refusal { return Voted { review, refusal } }
   }
@@ -103,7 +112,8 @@ fn after_vote(before: Review, viewer: Str, label: Label?, place: Place, now: Mom
 }
 
 // A vote or a withdrawal is refused alike, and leaves the reviews looking alike. So by the proofs
-// above, neither its own reply nor any later one tells them apart.
+// above, neither its own reply nor any later one tells them apart. Whether a vote is
+// outdated depends only on the visit's `frame_count`, which anyone may see.
 pub proof fn voting_tells_no_secret(
   a: Review,
   b: Review,
@@ -111,16 +121,17 @@ pub proof fn voting_tells_no_secret(
   label: Label?,
   place: Place,
   now: Moment,
+  is_outdated: Bool,
 ) {
   require reviews_look_alike(a, b, viewer)
 
-  claim if after_vote(a, viewer, label, place, now) returns ours
-      and after_vote(b, viewer, label, place, now) returns theirs {
+  claim if after_vote(a, viewer, label, place, now, is_outdated) returns ours
+      and after_vote(b, viewer, label, place, now, is_outdated) returns theirs {
     ours.refusal == theirs.refusal and reviews_look_alike(ours.review, theirs.review, viewer)
   }
 
-  if after_vote(a, viewer, label, place, now) returns ours
-      and after_vote(b, viewer, label, place, now) returns theirs {
+  if after_vote(a, viewer, label, place, now, is_outdated) returns ours
+      and after_vote(b, viewer, label, place, now, is_outdated) returns theirs {
     prove a.votes.has(viewer) == b.votes.has(viewer)
     prove ours.refusal == theirs.refusal
     prove votes_look_alike(ours.review.votes, theirs.review.votes, viewer)

@@ -59,6 +59,7 @@ pub type Refusal =
   | needs_ranger
   | already_voted
   | too_many_passes
+  | visit_changed
 
 pub fn Review.status(self) -> Status {
   // No votes, and no ruling, take a report away from the rangers.
@@ -108,13 +109,21 @@ pub fn Review.named_taxa(self) -> List<Text> {
 }
 
 // Casts a reviewer's vote, in place of any that they had. It can't overturn a ruling, but may still
-// report a predator that the expert missed.
-pub fn Review.vote(edit self, reviewer: Str, label: Label, place: Place, now: Moment) {
+// report a predator that the expert missed. It's outdated if the reviewer saw a different number of
+// frames.
+pub fn Review.vote(
+  edit self,
+  reviewer: Str,
+  label: Label,
+  place: Place,
+  now: Moment,
+  is_outdated: Bool = false,
+) {
   claim if old @field_check is none and is_alarm(place, label) { @status() == :with_ranger }
   claim if succeeds and has_alarm(old self, place) { @status() == :with_ranger }
   claim if not is_alarm(place, label) and not has_alarm(old self, place) { @report == old @report }
   claim if old @field_check is none and ((old @votes).size < 100 or (old @votes).has(reviewer)) {
-    succeeds
+    succeeds == (not is_outdated or is_due_a_report(old self, label, place))
   }
 
   claim if succeeds { @votes.get(reviewer) == label and is_counted(self, place) }
@@ -127,6 +136,8 @@ pub fn Review.vote(edit self, reviewer: Str, label: Label, place: Place, now: Mo
   if @votes.size >= max_votes and not @votes.has(reviewer) and not is_report {
     fail Refusal.too_many_votes
   }
+
+  if is_outdated and not @would_report(label, place) { fail Refusal.visit_changed }
 
   if is_report { @report = Report { by: reviewer, at: now, label } }
   @report_earlier_alarm(place, now)
@@ -149,8 +160,11 @@ pub fn Review.withdraw(edit self, reviewer: Str, place: Place, now: Moment) {
 }
 
 // Records an expert's ruling, in place of any earlier one.
-pub fn Review.decide(edit self, ruling: Ruling, place: Place) {
-  claim succeeds == (old @field_check is none and old @report is none)
+pub fn Review.decide(edit self, ruling: Ruling, place: Place, is_outdated: Bool = false) {
+  claim succeeds
+    == (old @field_check is none
+      and old @report is none
+      and (not is_outdated or is_due_a_report(old self, ruling.label, place)))
   claim if succeeds {
     identical(@ruling, some(ruling)) and identical(@votes, old @votes)
   }
@@ -166,6 +180,7 @@ pub fn Review.decide(edit self, ruling: Ruling, place: Place) {
 
   if @field_check is not none { fail Refusal.case_closed }
   if @report is not none { fail Refusal.with_ranger }
+  if is_outdated and not @would_report(ruling.label, place) { fail Refusal.visit_changed }
 
   if place.needs_ranger(ruling.label) {
     @report = Report { by: ruling.by, at: ruling.at, label: ruling.label }
@@ -192,10 +207,18 @@ pub fn Review.permit_deletion(self, place: Place) {
 
   if @field_check is not none { fail Refusal.case_closed }
   if @report is not none { fail Refusal.with_ranger }
-  if (@ruling is some(ruling) and place.needs_ranger(ruling.label))
-      or @votes.any((_, label) => place.needs_ranger(label)) {
-    fail Refusal.needs_ranger
-  }
+  if @needs_ranger(place) { fail Refusal.needs_ranger }
+}
+
+// Whether its ruling or one of its votes is a ranger's business.
+fn Review.needs_ranger(self, place: Place) -> Bool {
+  (@ruling is some(ruling) and place.needs_ranger(ruling.label))
+    or @votes.any((_, label) => place.needs_ranger(label))
+}
+
+// Whether a vote or a ruling with this label would raise its first report.
+fn Review.would_report(self, label: Label, place: Place) -> Bool {
+  @report is none and (place.needs_ranger(label) or @needs_ranger(place))
 }
 
 // Ends the wait of a visit whose newcomers are now all on the area's list.
@@ -267,6 +290,10 @@ pub spec fn lacking_votes(review: Review) -> Int {
 pub spec fn has_alarm(review: Review, place: Place) -> Bool {
   (review.ruling is some(ruling) and is_alarm(place, ruling.label))
     or any _, label in review.votes { is_alarm(place, label) }
+}
+
+pub spec fn is_due_a_report(review: Review, label: Label, place: Place) -> Bool {
+  review.report is none and (is_alarm(place, label) or has_alarm(review, place))
 }
 
 // Unless an expert or a ranger has the visit, its status and label follow from its current votes,

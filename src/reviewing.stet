@@ -31,6 +31,7 @@ pub fn refuse(refusal: Refusal) -> error.Error {
       error.conflict("A ranger has yet to hear of a possible predator here.", code: "needs_ranger")
     :already_voted => error.conflict("You have a vote on this visit.", code: "already_voted")
     :too_many_passes => error.conflict("This visit has enough passes.", code: "too_many_passes")
+    :visit_changed => error.conflict("This visit now has other frames.", code: "visit_changed")
   }
 }
 

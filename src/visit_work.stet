@@ -58,11 +58,12 @@ pub fn Visit.vote(
 ) {
   claim if succeeds { is_seen_or_reported(old self, self, frames_seen) }
   claim if fails { identical(self, old self) }
+  claim if fails Refusal.visit_changed { is_wrong_count(old self, frames_seen) }
   claim if succeeds { not @passes.has(member) and not @holds.has(member) }
   claim if succeeds { is_counted(@review, place) }
   claim @area == old @area
 
-  @review.vote(member, label, place, now)
+  @review.vote(member, label, place, now, @differs_from(frames_seen))
   @passes.swap_remove(member)
   @release(member)
 }
@@ -70,8 +71,13 @@ pub fn Visit.vote(
 pub fn Visit.decide(edit self, ruling: Ruling, place: Place, frames_seen: Int?) {
   claim if succeeds { is_seen_or_reported(old self, self, frames_seen) }
   claim if fails { identical(self, old self) }
+  claim if fails Refusal.visit_changed { is_wrong_count(old self, frames_seen) }
 
-  @review.decide(ruling, place)
+  @review.decide(ruling, place, @differs_from(frames_seen))
+}
+
+fn Visit.differs_from(self, frames_seen: Int?) -> Bool {
+  frames_seen is some(count) and count != @frame_count
 }
 
 // Records that a member can't tell what the visit shows.
@@ -97,6 +103,10 @@ spec fn is_seen_or_reported(was: Visit, now: Visit, frames_seen: Int?) -> Bool {
   if frames_seen is some(count) {
     count == now.frame_count or (was.review.report is none and now.review.status() == :with_ranger)
   }
+}
+
+spec fn is_wrong_count(visit: Visit, frames_seen: Int?) -> Bool {
+  frames_seen is not none and frames_seen != visit.frame_count
 }
 
 spec fn wants(visit: Visit) -> Int {
