@@ -11,9 +11,9 @@ data Login is Json { name: Text, password: Text }
 data Session is Json { token: Text }
 
 // Starts the server, and waits until it says that it's ready.
-pub fn start() -> exec.Child {
+pub fn start(memory: Setting? = none) -> exec.Child {
   program = settings.program("PROGRAM") else panic("PROGRAM isn't set")
-  options = exec.Start {
+  var options = exec.Start {
     output: :pipe,
     error: :inherit,
     settings: [
@@ -21,6 +21,10 @@ pub fn start() -> exec.Child {
       exec.EnvVar { name: "ADMIN_PASSWORD", value: password },
     ],
     overrides: exec.any_environment(),
+  }
+
+  if memory is some(value) {
+    options.settings.push(exec.EnvVar { name: "STET_MEMORY", value })
   }
 
   :started(server) = exec.start(program, options) else panic("the server didn't start")
@@ -54,12 +58,68 @@ data Placed is Json { visit: Text }
 data Uploaded is Json { frames: List<Placed> }
 
 // Sends a frame for each time, given in seconds since 1970, and returns the id of each one's visit.
-pub fn send_frames(uploader: web.Client, seconds: [Int], link_size: Int = 0) -> List<Text> {
+pub fn send_frames(
+  uploader: web.Client,
+  seconds: [Int],
+  link_size: Int = 0,
+  camera: Str = "fence",
+) -> List<Text> {
+  offer_frames(uploader, seconds, link_size, camera) else panic("the server is full")
+}
+
+// Does the same, but returns none for a 507.
+pub fn offer_frames(
+  uploader: web.Client,
+  seconds: [Int],
+  link_size: Int,
+  camera: Str,
+) -> List<Text>? {
   frames = seconds.map(second => {
     image_url = "https://img.example/{second}/".pad_end(link_size, 'x')
     Frame { taken_at: Moment.from_seconds(second), image_url }
   })
 
-  uploaded = uploader.post_json<Uploaded>("/cameras/fence/frames", json.encode(Upload { frames }))
-  uploaded.frames.map(frame => frame.visit)
+  body = web.Body.bytes("application/json", json.encode(Upload { frames }))
+  call = web.Request { method: "POST", body, timeout: 60s }
+  sent = uploader.send("/cameras/{camera}/frames", call)
+  if sent.status() == 507 { return none }
+  json.decode<Uploaded>(sent.require_success(call).body).frames.map(frame => frame.visit)
+}
+
+// Sends frames a second apart, and returns their visit's id.
+pub fn send_run(
+  uploader: web.Client,
+  first: Int,
+  count: Int,
+  link_size: Int,
+  camera: Str = "fence",
+) -> Text {
+  var id = ""
+  for batch in 0..count by 1_000 {
+    seconds = List.filled_by(min(count - batch, 1_000), i => first + batch + i)
+    id = send_frames(uploader, seconds, link_size, camera)[0]
+  }
+
+  id
+}
+
+data Deleted is Json { frames_deleted: Int }
+
+// Returns how many frames went with the visit.
+pub fn delete(admin: web.Client, id: Str) -> Int {
+  reply = admin.request("/visits/{id}", web.Request { method: "DELETE" })
+  json.decode<Deleted>(reply.body).frames_deleted
+}
+
+data Listed is Json { frame_count: Int }
+data Page is Json { items: List<Listed>, next: Text? }
+
+// Returns the `frame_count` of each visit in a list, from all of its pages.
+pub fn frame_counts(member: web.Client, status: Str = "", area: Str = "") -> List<Int> {
+  var counts = List<Int>(), from = ""
+  loop {
+    page = member.get_json<Page>("/visits?status={status}&area={area}&limit=200&from={from}")
+    counts += page.items.map(visit => visit.frame_count)
+    from = page.next else return counts
+  }
 }

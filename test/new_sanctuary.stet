@@ -3,12 +3,11 @@ import exec
 import json { Json }
 import tasks
 import web
-import ./built { add_site, put, send_frames, sign_in, start }
+import ./built { add_site, frame_counts, put, send_frames, sign_in, start }
 
 const visit_count = 20_000
 
 data Marked is Json { reported: Int, more: Bool }
-data Visits is Json { items: List<json.RawJson>, next: Text? }
 
 fn mark_sanctuary(admin: web.Client) -> Marked {
   body = web.Body.bytes("application/json", `{"name":"Valley","is_sanctuary":true}`)
@@ -17,14 +16,7 @@ fn mark_sanctuary(admin: web.Client) -> Marked {
   json.decode<Marked>(reply.body)
 }
 
-fn count_reports(admin: web.Client) -> Int {
-  var count = 0, from = ""
-  loop {
-    page = admin.get_json<Visits>("/visits?status=with_ranger&limit=200&from={from}")
-    count += page.items.size
-    from = page.next else return count
-  }
-}
+fn count_reports(admin: web.Client) -> Int { frame_counts(admin, status: "with_ranger").size }
 
 fn main() {
   var server = start()
