@@ -36,6 +36,7 @@
 16. No request reads or saves anything that its member isn't allowed to at that moment.
 17. A vote or ruling that gives a count never applies to a different number of frames, unless it raises
     a report.
+18. Uploads alone never leave the server too full to take a predator report.
 
 ## Other rules
 - A possible predator is a predator, anything within a predator group, or any group that contains a
@@ -57,9 +58,9 @@
   could settle a visit, and with 100 could shut other voters out of it, though neither dismisses or
   blocks a report. Five accounts could pass a visit until it's stuck, and three could keep 20 visits
   from being handed to anyone else by asking again every ten minutes.
-- Frames are kept until their visit is deleted, in memory, at about 500 bytes each. Once three
-  quarters of the memory is used, uploads, votes, passes and requests for work get 507, even a vote
-  that would raise a report.
+- Frames are kept in memory until their visit is deleted. The limit on them is tested before each
+  upload, so the last one that's accepted may go over it. Past it, an upload's other refusals still
+  come first, and one whose frames were all sent before still gets 200.
 - The service keeps an https link to each picture, and never fetches it. Spaces and letters such as ā
   have to be percent-encoded.
 - An upload is saved whole or not at all. Sending a camera's link again changes nothing, and is

@@ -7,6 +7,7 @@ import server/saved_state { Tx }
 import server/verbs { Verbs }
 import ./access
 import ./review { Review }
+import ./room
 import ./state { Frame, State, Visit, database }
 
 // The longest time between one frame and the next in a visit.
@@ -39,10 +40,15 @@ data Placed is Json { id: Text, visit: Text }
 data UploadReply is Json { frames: List<Placed> }
 
 fn upload(caller: Staff<Text>, request: Request, id: Str, body: Upload) -> Response {
+  memory = room.measure()
   database.write(request, caller, (state, tx) => {
     access.permit(tx, :upload_frames)
     area = error.found(state.cameras.get(id)).area
+    (has_room, frames_before) = (room.is_left_for_frames(state, memory), state.frames.size())
     frame_ids = add_frames(edit state, edit tx, id, area, body.frames)
+
+    // Frames that were all sent before take no room.
+    if not has_room and state.frames.size() > frames_before { fail room.refusal() }
 
     // A later frame may have merged an earlier one's visit away, so they're looked up last.
     frames = frame_ids.map(frame_id => {

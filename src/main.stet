@@ -21,6 +21,7 @@ import ./frames
 import ./privacy
 import ./records
 import ./reviewing
+import ./room
 import ./state { database }
 import ./taxa
 import ./visits
@@ -72,6 +73,8 @@ pub fn main() {
     if database.state().taxa.size() == 0 {
       database.change(rules.no_caller(), (state, _) => first_taxa.plant(edit state))
     }
+
+    room.count_old_frames(database.state())
 
     cores.each(config.core_count(port), _ => {
       http.serve(

@@ -153,9 +153,10 @@ test "a volunteer can't fill the store by repeating requests" with scenarios {
   })
 }
 
-test "a server that's short of memory takes no new frame, and every kind of report" with scenarios {
+test "a server that's short of memory takes no new frame, and its staff can still report"
+    with scenarios {
   with_network(team => {
-    [ann, bo, _] = team.volunteers
+    ann = team.volunteers[0]
     (voted, ruled) = (add_visit(team.admin, "fence", 0), add_visit(team.admin, "fence", 600))
     (older, spare) = (add_visit(team.admin, "ridge", 0), add_visit(team.admin, "ridge", 600))
     _ = cast(ann, older, "stoat")
@@ -169,11 +170,11 @@ test "a server that's short of memory takes no new frame, and every kind of repo
     expect send_frames(ann, "fence", [1_200]).status() == 403
     expect stored_rows("frames") == rows
 
-    // What's left is kept for reports.
+    // This is 79% of the memory, where the store keeps its reserve for staff.
     expect cast(ann, voted, "kiwi").status() == 507
-    expect standing(cast(ann, voted, "stoat")) == "with_ranger stoat"
+    expect standing(cast(team.ranger, voted, "stoat")) == "with_ranger stoat"
     expect standing(rule_on(team.expert, ruled, "rat")) == "with_ranger rat"
-    expect standing(cast(bo, older, "nothing")) == "with_ranger stoat"
+    expect standing(cast(team.ranger, older, "nothing")) == "with_ranger stoat"
     expect team.admin.delete(spare).status() == 200
   })
 }

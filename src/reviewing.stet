@@ -36,7 +36,14 @@ pub fn refuse(refusal: Refusal) -> error.Error {
 }
 
 // Saves a visit, and replies with it.
-fn save(edit state: State, tx: Tx, id: Str, visit: Visit) -> Response {
+fn save(edit state: State, edit tx: Tx, id: Str, visit: Visit) -> Response {
+  // A new report may use some of the store's reserve, whatever has filled the rest.
+  if visit.review.report is not none
+      and state.visits.get(id) is some(was)
+      and was.review.report is none {
+    tx.allow_when_full()
+  }
+
   state.visits.put(id, visit)
   http.json_of(200, visits.reply(id, visit, tx.user_id))
 }
@@ -57,7 +64,7 @@ fn vote(caller: SignedIn<Text>, request: Request, id: Str, form: VoteForm) -> Re
       fail refuse(refusal)
     }
 
-    save(edit state, tx, visit_id, visit)
+    save(edit state, edit tx, visit_id, visit)
   })
 }
 
@@ -67,7 +74,7 @@ fn withdraw(caller: SignedIn<Text>, request: Request, id: Str) -> Response {
     var (visit_id, visit) = visits.find(state, id)
     place = state.place(visit.area)
     visit.review.withdraw(tx.user_id, place, tx.now) catch refusal { fail refuse(refusal) }
-    save(edit state, tx, visit_id, visit)
+    save(edit state, edit tx, visit_id, visit)
   })
 }
 
@@ -76,7 +83,7 @@ fn pass(caller: SignedIn<Text>, request: Request, id: Str) -> Response {
     access.permit(tx, :vote)
     var (visit_id, visit) = visits.find(state, id)
     visit.pass(tx.user_id) catch refusal { fail refuse(refusal) }
-    save(edit state, tx, visit_id, visit)
+    save(edit state, edit tx, visit_id, visit)
   })
 }
 
@@ -91,7 +98,7 @@ fn decide(caller: Staff<Text>, request: Request, id: Str, form: RulingForm) -> R
     ruling = Ruling { by: tx.user_id, at: tx.now, label, note: form.note }
     place = state.place(visit.area)
     visit.decide(ruling, place, form.frame_count) catch refusal { fail refuse(refusal) }
-    response = save(edit state, tx, visit_id, visit)
+    response = save(edit state, edit tx, visit_id, visit)
 
     // A possible predator in a sanctuary has gone to a ranger instead, and isn't confirmed.
     if visit.review.status() == :decided and not label.is_top() {
@@ -117,6 +124,6 @@ fn close(caller: Staff<Text>, request: Request, id: Str, form: FieldCheckForm) -
     }
 
     visit.review.close(field_check) catch refusal { fail refuse(refusal) }
-    save(edit state, tx, visit_id, visit)
+    save(edit state, edit tx, visit_id, visit)
   })
 }

@@ -53,6 +53,8 @@ pub ListingIndexes is store.Indexes<(Text, Text), Listing> {
 
 pub data Frame { camera: Text, visit: Text, taken_at: Moment, image_url: Text }
 
+pub fn Frame.text_size(self) -> Int { @camera.size + @image_url.size }
+
 pub data FrameIndexes { image: store.Index<(Text, Text)>, in_visit: store.Index<(Text, Moment)> }
 
 pub FrameIndexes is store.Indexes<Text, Frame> {
@@ -198,6 +200,8 @@ pub type State {
   pub listings: store.Table<(Text, Text), Listing, store.InMemory, ListingIndexes> = store.Table(),
   pub frames: store.Table<Text, Frame, store.InMemory, FrameIndexes> = store.Table(),
   pub visits: store.Table<Text, Visit, store.InMemory, VisitIndexes> = store.Table(),
+  // The sum of the frames' `text_size`, which `add_to_change` keeps up.
+  pub frame_text_size: Int = 0,
 }
 
 pub State is store.Tables

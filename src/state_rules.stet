@@ -4,9 +4,14 @@ part of state
 pub State is saved_state.Stored {
   keeps_members = true
 
+  fn add_to_change(before: State, edit after: State, edit _tx: Tx) {
+    added = after.frames.total_change(before.frames, frame => frame.text_size())
+    after.frame_text_size += Int(added)
+  }
+
   fn rules(before: State, after: State, edit tx: Tx) {
     // A new table won't compile until it's listed here.
-    State { areas, cameras, taxa, listings, frames, visits } = after
+    State { areas, cameras, taxa, listings, frames, visits, frame_text_size: _ } = after
 
     areas_stay = areas.all_changes(before.areas, (_, _, now) => now is not none)
     kept_areas_stay = tx.keeps_rule("an area is never removed", areas_stay)

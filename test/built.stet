@@ -80,7 +80,7 @@ pub fn offer_frames(
   })
 
   body = web.Body.bytes("application/json", json.encode(Upload { frames }))
-  call = web.Request { method: "POST", body, timeout: 60s }
+  call = web.Request { method: "POST", body, timeout: 60s, effect: :repeatable }
   sent = uploader.send("/cameras/{camera}/frames", call)
   if sent.status() == 507 { return none }
   json.decode<Uploaded>(sent.require_success(call).body).frames.map(frame => frame.visit)

@@ -18,10 +18,21 @@ const kinds: List<Kind> = [
 
 // Sends uploads of 1,000 frames until one is refused.
 fn fill(admin: web.Client, kind: Kind, sender: Int) {
+  // So many large bodies at once don't fit in memory. The library stops some with 503, or with 500
+  // if their change had begun, and they're sent again.
+  retry = web.Retry {
+    max_attempts: 100,
+    statuses: [500, 503],
+    max_delay: 1s,
+    budget: false,
+    keep_last_response: true,
+  }
+
+  uploader = web.Client { ..admin, retry }
   var first = (sender + 1) * 1_000_000_000
   loop {
     seconds = List.filled_by(1_000, i => first + i * kind.gap)
-    if offer_frames(admin, seconds, kind.link_size, "fence") is none { return }
+    if offer_frames(uploader, seconds, kind.link_size, "fence") is none { return }
     first += 1_000_000
   }
 }
