@@ -1,7 +1,7 @@
 import server/scenarios { anonymous }
 import ./scenes {
-  add_sites, add_visit, cast, log_in, pass_on, paths, rule_on, send_frames, sign_up, with_network,
-  with_server,
+  add_sites, add_visit, cast, log_in, make_known, pass_on, paths, rule_on, send_frames, sign_up,
+  with_network, with_server,
 }
 
 test "after two visits merge, either id shows all the frames in order" with scenarios {
@@ -90,5 +90,43 @@ test "a visit is stuck while only its passes keep it from wanting votes" with sc
 
     _ = rule_on(team.expert, fresh, "nothing")
     expect paths(ann.get("/visits?stuck=true")) == [broad]
+  })
+}
+
+test "experts can list the closed cases whose animal is new to its area" with scenarios {
+  with_network(team => {
+    (ann, eva) = (team.volunteers[0], team.expert)
+    make_known(eva, "valley", ["weka"])
+    visits = List.filled_by(6, i => add_visit(team.admin, "fence", i * 600))
+    for visit in visits { _ = cast(ann, visit, "animal") }
+    for i, label in ["kakapo", "weka", "stoat", "nothing", "takahe"] {
+      finding = json.object().put("label", label).put("found_predator", false).finish()
+      expect team.ranger.post("{visits[i]}/field-check", finding).status() == 200
+    }
+
+    (a, b, e) = (visits[0], visits[1], visits[4])
+    for filter in ["", "&status=closed", "&area=valley"] {
+      expect paths(ann.get("/visits?unlisted=true{filter}")) == [a, e]
+    }
+
+    for filter in ["status=with_ranger", "area=hills", "stuck=true", "unvoted=true"] {
+      expect paths(ann.get("/visits?unlisted=true&{filter}")) == []
+    }
+
+    expect paths(eva.get("/visits?unlisted=true&unvoted=true")) == [a, e]
+    expect paths(eva.get("/visits?unlisted=false")) == visits
+    expect eva.get("/visits?unlisted=true&area=vally").status() == 400
+
+    first = eva.get("/visits?unlisted=true&limit=1")
+    second = eva.get("/visits?unlisted=true&limit=1&from={first.text_at("next")}")
+    expect paths(first) == [a] and paths(second) == [e] and second.json_at("next") == "null"
+
+    before = (eva.get(a).body, eva.get("{a}/record").body)
+    make_known(eva, "valley", ["kakapo"])
+    expect paths(eva.get("/visits?unlisted=true")) == [e]
+    expect (eva.get(a).body, eva.get("{a}/record").body) == before
+
+    _ = eva.delete("/areas/valley/species/weka")
+    expect paths(eva.get("/visits?unlisted=true")) == [b, e]
   })
 }
