@@ -34,7 +34,7 @@ type Step =
   | wait_six_minutes
   | rule(Which, Kind)
   | counted_rule(Which, Kind, Count)
-  | field_check(Which)
+  | field_check(Which, Kind)
   | delete(Which)
   | list(Site, Kind)
   | unlist(Site, Kind)
@@ -62,7 +62,7 @@ data ModelVisit {
   was_known: Bool = false,
   ruling: Kind? = none,
   reported: List<Kind> = [],
-  is_closed: Bool = false,
+  closed_as: Kind? = none,
 }
 
 data SentFrame { site: Site, minute: Int, path: Text }
@@ -77,11 +77,13 @@ data Model {
   predators: List<Kind> = [:mustelid],
 }
 
+fn ModelVisit.is_closed(self) -> Bool { @closed_as is not none }
+
 fn ModelVisit.ballot(self) -> List<Kind> { @votes.filter_map(vote => vote) }
 
 // Every standing that the server may show.
 fn ModelVisit.standings(self) -> List<Text> {
-  if @is_closed { return ["closed bat"] }
+  if @closed_as is some(kind) { return ["closed {kind.name}"] }
   if not @reported.is_empty() { return @reported.map(kind => "with_ranger {kind.name}") }
   if @ruling is some(kind) { return ["decided {kind.name}"] }
   match small_tree.outcome(@ballot()) {
@@ -103,9 +105,12 @@ fn Model.position_of_path(self, path: Str) -> Int {
 }
 
 // The server's tree has rats and cats too, so a mammal may always be a predator.
+fn Model.may_be_predator(self, kind: Kind) -> Bool {
+  kind is :animal | :mammal or @predators.any(it => it.is_a(kind) or kind.is_a(it))
+}
+
 fn Model.is_alarm(self, site: Site, kind: Kind) -> Bool {
-  @sanctuaries.has(site)
-    and (kind is :animal | :mammal or @predators.any(it => it.is_a(kind) or kind.is_a(it)))
+  @sanctuaries.has(site) and @may_be_predator(kind)
 }
 
 // Reports what a reviewer has just seen if it's alarming, or else an earlier vote or ruling that
@@ -134,7 +139,7 @@ fn Model.report_recent(edit self, sites: [Site]) -> Int {
 
 fn Model.set_vote(edit self, which: Which, reviewer: Reviewer, kind: Kind?) -> Int {
   at = @position_of(@frame(which))
-  if @visits[at].is_closed { return 409 }
+  if @visits[at].is_closed() { return 409 }
   @raise_alarm(at, kind)
   edit visit = @visits[at]
   if kind is none and visit.votes[reviewer] is none { return 200 }
@@ -151,7 +156,7 @@ fn Model.set_vote(edit self, which: Which, reviewer: Reviewer, kind: Kind?) -> I
 
 fn Model.pass(edit self, which: Which, reviewer: Reviewer) -> Int {
   edit visit = @visits[@position_of(@frame(which))]
-  if visit.is_closed or visit.votes[reviewer] is not none { return 409 }
+  if visit.is_closed() or visit.votes[reviewer] is not none { return 409 }
   visit.passed[reviewer] = true
   visit.held_for[reviewer] = 0
   200
@@ -160,7 +165,7 @@ fn Model.pass(edit self, which: Which, reviewer: Reviewer) -> Int {
 fn ModelVisit.passes(self) -> Int { @passed.count(has_passed => has_passed) }
 
 fn ModelVisit.wanted_but_for_passes(self) -> Int {
-  if @ruling is none and not @is_closed { small_tree.wanted(@ballot()) } else { 0 }
+  if @ruling is none and not @is_closed() { small_tree.wanted(@ballot()) } else { 0 }
 }
 
 fn Model.group_of(self, visit: ModelVisit) -> Int {
@@ -223,10 +228,10 @@ fn Model.with_count(edit self, which: Which, count: Count, review: fn(edit Model
   status
 }
 
-fn Model.close(edit self, which: Which) -> Int {
+fn Model.close(edit self, which: Which, kind: Kind) -> Int {
   edit visit = @visits[@position_of(@frame(which))]
-  if visit.is_closed or visit.reported.is_empty() { return 409 }
-  visit.is_closed = true
+  if visit.is_closed() or visit.reported.is_empty() { return 409 }
+  visit.closed_as = kind
   200
 }
 
@@ -361,10 +366,10 @@ fn take_step(edit model: Model, team: Team, step: Step) {
       reply = send_with_count(team.expert, model.frame(which).path, "ruling", kind.name, count)
       expect reply.status() == model.with_count(which, count, it => it.rule(which, kind))
     }
-    :field_check(which) => {
-      finding = `{"label":"bat","found_predator":false}`
+    :field_check(which, kind) => {
+      finding = json.object().put("label", kind.name).put("found_predator", false).finish()
       reply = team.ranger.post("{model.frame(which).path}/field-check", finding)
-      expect reply.status() == model.close(which)
+      expect reply.status() == model.close(which, kind)
     }
     :delete(which) => {
       (reply, frames_before) = (team.admin.delete(model.frame(which).path), model.frames.size)
@@ -417,6 +422,13 @@ fn compare(model: Model, team: Team) {
   expect paths(team.admin.get("/visits?stuck=true")) == all.filter(path => {
     visit = model.visits[model.position_of_path(path)]
     visit.passes() >= 5 and visit.wanted_but_for_passes() > 0
+  })
+
+  expect paths(team.admin.get("/visits?unlisted=true")) == all.filter(path => {
+    visit = model.visits[model.position_of_path(path)]
+    visit.closed_as is some(kind)
+      and model.is_unlisted(visit.site, kind)
+      and not model.may_be_predator(kind)
   })
 
   for path in model.deleted { expect team.admin.get(path).status() == 404 }
@@ -515,7 +527,7 @@ test "they agree when a new sanctuary or predator catches up with old votes" wit
     :flip_predator(:kiwi),
     :rule(2, :bat),
     :flip_sanctuary(:valley),
-    :field_check(2),
+    :field_check(2, :bat),
   ])
 }
 
@@ -621,4 +633,17 @@ test "they agree on a count from before a merge, whatever older vote is due a re
   (kind, count) = (each(Kind.kiwi, :stoat), each(1, 3))
   next = each(Step.counted_vote(0, 3, kind, count), :counted_rule(0, kind, count))
   play([:send_frame(:hills, 1), earlier, :flip_sanctuary(:hills), next, :ask(4, :hills, 1)])
+}
+
+test "they agree on which closed cases are unlisted, as lists and predators change" with scenarios {
+  next = each(
+    Step.list(:valley, :kiwi),
+    :list(:valley, :bird),
+    :list(:hills, :kiwi),
+    :flip_predator(:kiwi),
+    :flip_predator(:mustelid),
+    :flip_sanctuary(:valley),
+  )
+
+  play([:vote(2, 0, :animal), :field_check(2, each(Kind.all)), next, :unlist(:valley, :kiwi)])
 }

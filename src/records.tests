@@ -70,7 +70,7 @@ fn expect_hidden(
     }
 
     worlds.also_get([
-      "/visits?limit=1", "/visits?unvoted=true", "/visits?stuck=true",
+      "/visits?limit=1", "/visits?unvoted=true", "/visits?stuck=true", "/visits?unlisted=true",
       "/visits?status=with_ranger&area=valley",
     ])
   })
