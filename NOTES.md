@@ -99,7 +99,8 @@
 - A visit whose last frame is dated in the future counts as recent.
 - One save of an area or a taxon raises at most 2,000 reports, on visits with 10,000 votes in all. A
   visit with fewer than five votes counts as having five.
-- A field check is final, and doesn't add to the area's list or go on to an expert.
+- A field check is final, and doesn't add to the area's list. `?unlisted=true` goes by the ranger's label
+  alone, whatever the votes were, and whether or not the area is still a sanctuary.
 - `animal` and `nothing` are never news, and can't be listed.
 - Listing an animal, by hand or by a ruling, settles the visits that were waiting for it and for no
   other, up to 20,000 votes in all, which is 6,666 visits of three votes. Listing it again settles

@@ -71,9 +71,10 @@ pub fn reading_tells_no_secret(
   )
 }
 
-// GET /visits finds visits by their status, their area and whether they're stuck, and sends each as
-// a `list_item`.
+// GET /visits finds visits by their status, their area and whether they're stuck or unlisted, and
+// sends each as a `list_item`.
 pub proof fn a_list_item_tells_no_secret(
+  state: State,
   id: Str,
   visit: Visit,
   other: Visit,
@@ -84,6 +85,8 @@ pub proof fn a_list_item_tells_no_secret(
 
   claim visit.review.status() == other.review.status()
   claim visit.is_stuck() == other.is_stuck()
+  claim state.is_unlisted_case(visit, state.predators())
+    == state.is_unlisted_case(other, state.predators())
   claim visits.list_item(id, visit, viewer, only_unvoted)
     == visits.list_item(id, other, viewer, only_unvoted)
 }

@@ -257,6 +257,21 @@ pub fn State.has_newcomer(self, visit: Visit) -> Bool {
   named.any(group => not @is_old_news(visit.area, group))
 }
 
+// Whether a ranger closed it as an animal that's unlisted there, and isn't a possible predator.
+// `predators` is `@predators()`, which takes too long to look up again for each visit.
+pub fn State.is_unlisted_case(self, visit: Visit, predators: [Label]) -> Bool {
+  claim if predators == @predators() {
+    result
+      == (visit.review.field_check is some(found)
+        and found.label.path.size > 1
+        and not @lists(visit.area, found.label)
+        and not @is_possible_predator(found.label))
+  }
+
+  found = visit.review.field_check else return false
+  not found.label.may_be_predator(predators) and not @is_old_news(visit.area, found.label)
+}
+
 fn State.is_old_news(self, area_id: Str, label: Label) -> Bool {
   claim result == (label.path.size == 1 or @lists(area_id, label))
 

@@ -66,13 +66,14 @@ pub fn reply(id: Str, visit: Visit, viewer: Str) -> VisitReply {
   }
 }
 
-// `unvoted` leaves out the visits that the caller has voted on, and `stuck` those that aren't
-// stuck.
+// `unvoted` leaves out the visits that the caller has voted on, `stuck` those that aren't stuck,
+// and `unlisted` all but the closed cases whose animal is news.
 data Search is http.Query {
   status: Status?,
   area: Slug?,
   unvoted: Bool = false,
   stuck: Bool = false,
+  unlisted: Bool = false,
   from: Text = "",
   limit: PageSize = 50,
 }
@@ -85,7 +86,12 @@ fn list_visits(caller: SignedIn<Text>, request: Request, search: Search) -> Page
       _ = error.check_field("area", state.areas.get(area), "isn't an area")
     }
 
-    key = queue_key(search.status, search.area)
+    if search.unlisted and search.status is not none | some(:closed) {
+      return Page { items: [], next: none }
+    }
+
+    key = queue_key(if search.unlisted { :closed } else { search.status }, search.area)
+    predators = if search.unlisted { state.predators() } else { [] }
     rows = if search.stuck {
       state.visits.all_with_key(it => it.stuck, key)
     } else {
@@ -93,6 +99,7 @@ fn list_visits(caller: SignedIn<Text>, request: Request, search: Search) -> Page
     }
 
     page = rows.page(search.from, search.limit, (id, visit) => {
+      if search.unlisted and not state.is_unlisted_case(visit, predators) { return none }
       list_item(id, visit, caller.id, search.unvoted)
     })
 
