@@ -1,5 +1,7 @@
-import server/scenarios
-import ./scenes { add_sites, appoint, log_in, send_frames, sign_up, with_server }
+import server/scenarios { Reply, TestClient, stored_rows }
+import ./scenes {
+  add_sites, appoint, log_in, refusal, send_frames, sign_up, with_network, with_server,
+}
 import ./state { Camera }
 
 fn frame_at(second: Int, image: Int) -> NewFrame {
@@ -85,5 +87,25 @@ test "a bad upload is refused whole" with scenarios {
     expect admin.post(send, "\{\"frames\":[{script}]}").status() == 400
     expect admin.post(send, "\{\"frames\":[{early},{late}]}").status() == 409
     expect admin.post(send, "\{\"frames\":[{late}]}").status() == 200
+  })
+}
+
+// Sends a frame for each second and image.
+fn send_images(uploader: TestClient, frames: [(Int, Int)]) -> Reply {
+  upload = json.object().put("frames", frames.map(((second, image)) => frame_at(second, image)))
+  uploader.post("/cameras/ridge/frames", upload.finish())
+}
+
+test "a link that's sent with another time is named by its place in the upload" with scenarios {
+  with_network(team => {
+    _ = send_images(team.admin, [(5_000, 617), (5_001, 800)])
+    rows = stored_rows()
+    large = send_images(team.admin, List.filled_by(1_000, i => (i, i)))
+    expect refusal(large) == "409 image_reused"
+    expect large.text_at("field") == "frames[617].image_url"
+
+    small = send_images(team.admin, [(0, 0), (1, 1), (2, 0)])
+    expect refusal(small) == "409 image_reused" and small.text_at("field") == "frames[2].image_url"
+    expect stored_rows() == rows
   })
 }
