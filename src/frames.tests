@@ -109,3 +109,29 @@ test "a link that's sent with another time is named by its place in the upload" 
     expect stored_rows() == rows
   })
 }
+
+type Few = Int where 0 <= it < 4
+type Sent = List<(Few, Few)> where 1 <= it.size <= 6
+
+test "an upload is refused for the first frame that gives a known link another time" (
+  uploads: [Sent; 3],
+) with scenarios {
+  with_network(team => {
+    var saved = List<(Int, Int)>()
+    for upload in uploads {
+      frames: List<(Int, Int)> = upload.map(((second, image)) => (Int(second), Int(image)))
+      culprits = List.filled_by(frames.size, at => at).filter(at => {
+        (saved + frames[..at]).any(it => it.1 == frames[at].1 and it.0 != frames[at].0)
+      })
+
+      reply = send_images(team.admin, frames)
+      if culprits.first() is some(at) {
+        expect refusal(reply) == "409 image_reused"
+        expect reply.text_at("field") == "frames[{at}].image_url"
+      } else {
+        expect reply.status() == 200
+        saved += frames
+      }
+    }
+  })
+}
