@@ -63,8 +63,9 @@
   come first, and one whose frames were all sent before still gets 200.
 - The service keeps an https link to each picture, and never fetches it. Spaces and letters such as ā
   have to be percent-encoded.
-- An upload is saved whole or not at all. Sending a camera's link again changes nothing, and is
-  refused if its time differs, unless its visit has been deleted. Any time in the years 0 to 9999 is
+- An upload is saved whole or not at all. Sending a camera's link again changes nothing, and gets 409
+  `image_reused` if its time differs, unless its visit has been deleted. The reply's `field` names the
+  first such frame, counting from 0, as in `frames[617].image_url`. Any time in the years 0 to 9999 is
   accepted, even a future one.
 - A frame that fills the gap between two unreviewed visits merges them. Both ids go on working.
 - A visit that has 10,000 frames takes no more, and isn't merged. An upload whose merges would move

@@ -74,7 +74,13 @@ fn add_frames(
   }
 
   var ids = List<Text>()
-  for new in frames { ids.push(add_frame(edit state, edit tx, camera, area, new)) }
+  for at, new in frames {
+    id = add_frame(edit state, edit tx, camera, area, new) catch reused {
+      fail error.with_field(reused, "frames[{at}].image_url")
+    }
+
+    ids.push(id)
+  }
 
   ids
 }
