@@ -1,12 +1,5 @@
 # Notes
 
-## Open questions
-- **How should pictures of people be taken out of a predator case?** The ticket on deleting visits
-  doesn't mention reports or field checks, and deleting one would break rule 1 or 7. So a visit that's
-  `with_ranger` or `closed` can't be deleted, and its pictures stay open to every member. In a
-  sanctuary, one vote of `mammal` or `animal` on a walker is enough for that, though `person` isn't.
-  Removing a case's frames while keeping its record would be one answer.
-
 ## What must always hold
 1. A possible predator in a sanctuary goes to a ranger on its first vote, and stays there until a
    ranger's field check closes it. No votes dismiss it, even if its reporter takes theirs back. If
@@ -121,4 +114,5 @@
   of no stated size. If its member is moved to an earlier role in README.md's list between then and
   its being carried out, it gets 403 even if the new role allows it, and can be sent again.
 - Accounts are disabled and never deleted. A disabled member's votes still count.
-- Names are at most 120 characters, ids and members' names 64, links 2,000 bytes and notes 4,000 bytes.
+- Names are at most 120 characters. Ids and members' names are at most 64 bytes, in which `ā` counts as
+  two, links 2,000 bytes and notes 4,000 bytes.
