@@ -52,7 +52,11 @@ pub fn role_of(rank: Int) -> Role {
 // signed in with, so it's used just for a change that's no member's.
 pub fn rank_in(tx: Tx) -> Int { tx.members.get(tx.user_id)?.role else tx.role }
 
-pub fn permit(tx: Tx, action: Action) { permit_rank(rank_in(tx), action) }
+pub fn permit(tx: Tx, action: Action) {
+  claim succeeds == may(role_of(rank_in(tx)), action)
+
+  permit_rank(rank_in(tx), action)
+}
 
 // For a read, pass the rank that reading.stet gives.
 pub fn permit_rank(rank: Int, action: Action) {
