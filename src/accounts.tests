@@ -19,6 +19,16 @@ test "everyone joins as a volunteer, and only an admin gives roles" with scenari
   })
 }
 
+test "a member's name may have 64 bytes" with scenarios {
+  with_server(() => {
+    form = json.object().put("password", "a long password")
+    for (letters, status) in [(32, 201), (33, 400)] {
+      reply = anonymous().post("/join", form.put("name", "ā".repeat(letters)).finish())
+      expect reply.status() == status
+    }
+  })
+}
+
 test "a disabled member is shut out until they're enabled" with scenarios {
   with_server(() => {
     (admin, ann) = (scenes.log_in("admin"), sign_up("ann"))

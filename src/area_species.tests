@@ -1,4 +1,4 @@
-import server/scenarios
+import server/scenarios { wait }
 import ./small_tree { Kind }
 import ./state { Area, queue_key }
 import ./scenes { Team, add_visit, cast, make_known, rule_on, sign_up, standing, with_network }
@@ -127,6 +127,24 @@ test "an animal that's taken off the list is news again" with scenarios {
     expect team.expert.delete("/areas/hills/species/rat").status() == 204
     expect standing(team.admin.get(earlier)) == "settled rat"
     expect standing(team.admin.get(agree_on(team, "ridge", 1, "rat"))) == "new_to_area rat"
+  })
+}
+
+test "an animal is on a list once, from when it was first listed" with scenarios {
+  with_network(team => {
+    make_known(team.expert, "hills", ["weka"])
+    first = team.expert.get("/areas/hills/species")
+    expect first.int_at("items.size") == 1 and first.text_at("items.0.taxon") == "weka"
+
+    wait(1s)
+    make_known(team.expert, "hills", ["weka"])
+    expect standing(rule_on(team.expert, add_visit(team.admin, "ridge", 0), "weka"))
+      == "decided weka"
+    expect team.expert.get("/areas/hills/species").body == first.body
+
+    for status in [204, 404] {
+      expect team.expert.delete("/areas/hills/species/weka").status() == status
+    }
   })
 }
 

@@ -1,7 +1,7 @@
 import server/scenarios { kill, start }
 import ./scenes {
-  add_visit_aged, cast, log_in, make_known, rule_on, save_area, sign_up, standing, with_network,
-  with_server,
+  add_visit_aged, bad_field, cast, id_of, log_in, make_known, rule_on, save_area, sign_up, standing,
+  with_network, with_server,
 }
 
 const valley = `{"name":"Zealandia","is_sanctuary":true}`
@@ -24,6 +24,14 @@ test "an area has to say whether it's a sanctuary, and a volunteer can't add one
   })
 }
 
+test "an area's name may have 120 characters" with scenarios {
+  with_server(() => {
+    (admin, area) = (log_in("admin"), json.object().put("is_sanctuary", false))
+    expect admin.put("/areas/a", area.put("name", "ā".repeat(120)).finish()).status() == 201
+    expect bad_field(admin.put("/areas/b", area.put("name", "ā".repeat(121)).finish())) == "name"
+  })
+}
+
 test "marking a sanctuary sends its recent possible predators to the rangers" with scenarios {
   with_network(team => {
     make_known(team.expert, "hills", ["stoat"])
@@ -43,5 +51,16 @@ test "marking a sanctuary sends its recent possible predators to the rangers" wi
     expect team.ranger.get("/visits?status=with_ranger").int_at("items.size") == 3
     expect marked.int_at("reported") == 3 and marked.json_at("more") == "false"
     expect save_area(team.admin, "hills", is_sanctuary: true).int_at("reported") == 0
+  })
+}
+
+test "marking a sanctuary reports a ruling in preference to a vote" with scenarios {
+  with_network(team => {
+    visit = add_visit_aged(team.admin, "ridge", 24h)
+    _ = cast(team.volunteers[0], visit, "stoat")
+    _ = rule_on(team.expert, visit, "ferret")
+    expect save_area(team.admin, "hills", is_sanctuary: true).int_at("reported") == 1
+    expect standing(team.ranger.get(visit)) == "with_ranger ferret"
+    expect team.ranger.get("{visit}/record").text_at("report.by") == id_of(team.expert)
   })
 }

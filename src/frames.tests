@@ -1,6 +1,6 @@
 import server/scenarios { Reply, TestClient, stored_rows }
 import ./scenes {
-  add_sites, appoint, log_in, refusal, send_frames, sign_up, with_network, with_server,
+  add_sites, appoint, bad_field, log_in, refusal, send_frames, sign_up, with_network, with_server,
 }
 import ./state { Camera }
 
@@ -87,6 +87,23 @@ test "a bad upload is refused whole" with scenarios {
     expect admin.post(send, "\{\"frames\":[{script}]}").status() == 400
     expect admin.post(send, "\{\"frames\":[{early},{late}]}").status() == 409
     expect admin.post(send, "\{\"frames\":[{late}]}").status() == 200
+  })
+}
+
+test "too many frames, or one bad link, are refused by name and save nothing" with scenarios {
+  with_network(team => {
+    too_many = send_frames(team.admin, "ridge", List.filled_by(1_001, second => second))
+    expect bad_field(too_many) == "frames"
+
+    frame = json.object().put("taken_at", "2027-01-01T00:00:00Z")
+    good = frame.put("image_url", "https://img.example/a").finish()
+    too_long = "https://img.example/".pad_end(2_001, 'x')
+    for link in [too_long, "http://img.example/b", "https://img.example/b c"] {
+      body = "\{\"frames\":[{good},{frame.put("image_url", link).finish()}]}"
+      expect bad_field(team.admin.post("/cameras/ridge/frames", body)) == "frames[1].image_url"
+    }
+
+    expect stored_rows("frames").is_empty()
   })
 }
 

@@ -1,7 +1,7 @@
 import server/scenarios
 import ./scenes {
-  add_visit, ask_for_work, cast, make_known, pass_on, refusal, rule_on, send_with_count, sign_up,
-  standing, with_network,
+  add_visit, bad_field, change_role, id_of, save_area, ask_for_work, cast, make_known, pass_on,
+  refusal, rule_on, send_with_count, sign_up, standing, with_network,
 }
 
 test "a visit settles more precisely as precise votes come in" with scenarios {
@@ -107,6 +107,21 @@ test "no votes dismiss a report, and only a ranger's field check closes it" with
   })
 }
 
+test "a reporter who is made an uploader can't vote, but can withdraw, and the report stays theirs"
+    with scenarios {
+  with_network(team => {
+    (kim, visit) = (sign_up("kim"), add_visit(team.admin, "fence", 0))
+    _ = cast(kim, visit, "stoat")
+    change_role(team.admin, kim, :uploader)
+    expect refusal(cast(kim, visit, "weka")) == "403 wrong_role"
+
+    withdrawn = kim.delete("{visit}/vote")
+    expect withdrawn.status() == 200 and standing(withdrawn) == "with_ranger stoat"
+    expect withdrawn.json_at("tally") == "[]"
+    expect team.expert.get("{visit}/record").text_at("report.by") == id_of(kim)
+  })
+}
+
 test "a report stands when its area stops being a sanctuary" with scenarios {
   with_network(team => {
     visit = add_visit(team.admin, "fence", 0)
@@ -131,6 +146,16 @@ test "an expert decides a disagreement, and only another ruling changes that" wi
     }
 
     expect standing(rule_on(team.expert, visit, "possum")) == "decided possum"
+  })
+}
+
+test "a ruling's note may have 4,000 bytes" with scenarios {
+  with_network(team => {
+    ruling = "{add_visit(team.admin, "ridge", 0)}/ruling"
+    weka = json.object().put("label", "weka")
+    expect team.expert.put(ruling, weka.put("note", "ā".repeat(2_000)).finish()).status() == 200
+    expect bad_field(team.expert.put(ruling, weka.put("note", "ā".repeat(2_001)).finish()))
+      == "note"
   })
 }
 
@@ -286,5 +311,27 @@ test "a count that's given has to be a whole number from 1" with scenarios {
         expect reply.status() == 400 and reply.text_at("field") == "frame_count"
       }
     }
+  })
+}
+
+test "a full visit takes a new voter for their own predator, and not for its older ones"
+    with scenarios {
+  with_network(team => {
+    (ann, taken) = (team.volunteers[0], (Clock.now() - 100 * 24h).seconds())
+    visit = add_visit(team.admin, "ridge", taken)
+    expect add_visit(team.admin, "ridge", taken + 1) == visit
+    for i in 0..100 {
+      expect cast(sign_up("voter-{i}"), visit, "stoat").status() == 200
+    }
+
+    expect save_area(team.admin, "hills", is_sanctuary: true).int_at("reported") == 0
+    expect refusal(team.admin.delete(visit)) == "409 needs_ranger"
+
+    expect refusal(send_with_count(ann, visit, "vote", "nothing", 1)) == "409 too_many_votes"
+    expect standing(ann.get(visit)) == "new_to_area stoat"
+
+    accepted = send_with_count(ann, visit, "vote", "rat", 1)
+    expect accepted.status() == 200 and standing(accepted) == "with_ranger rat"
+    expect accepted.json_at("tally") == `[{"label":"stoat","votes":100},{"label":"rat","votes":1}]`
   })
 }

@@ -117,7 +117,9 @@ pub fn begin(member: TestClient, request: Str, body: Str = `{}`) -> Begun {
 
 pub fn Begun.finish(self) -> Reply { scenarios.write(@connection, @body, 10s)[0] }
 
-pub fn path_of(member: TestClient) -> Text { "/members/{member.get("/me").text_at("id")}" }
+pub fn id_of(member: TestClient) -> Text { member.get("/me").text_at("id") }
+
+pub fn path_of(member: TestClient) -> Text { "/members/{id_of(member)}" }
 
 pub fn change_role(admin: TestClient, member: TestClient, role: Role) {
   change = json.object().put("role", role.name).finish()
@@ -138,3 +140,9 @@ pub fn send_with_count(
 
 // Returns a refusal's status and code, as in "409 case_closed".
 pub fn refusal(reply: Reply) -> Text { "{reply.status()} {reply.text_at("error")}" }
+
+// Expects a 400, and returns the field that it names.
+pub fn bad_field(reply: Reply) -> Text {
+  expect reply.status() == 400
+  reply.text_at("field")
+}

@@ -1,8 +1,8 @@
 import tasks
 import server/scenarios { Reply, TestClient, kill, start, wait }
 import ./scenes {
-  Team, add_visit, appoint, ask_for_work, cast, make_known, pass_on, paths, rule_on, save_area,
-  send_frames, sign_up, standing, with_network,
+  Team, add_visit, appoint, ask_for_work, cast, make_known, pass_on, path_of, paths, rule_on,
+  save_area, send_frames, sign_up, standing, with_network,
 }
 
 // Both areas list stoat and weka.
@@ -215,5 +215,20 @@ test "a hold doesn't stop a ruling or a field check, or its member's next reques
     finding = `{"label":"stoat","found_predator":true}`
     expect standing(team.ranger.post("{reported}/field-check", finding)) == "closed stoat"
     expect work(ann) == []
+  })
+}
+
+test "a disabled member's hold and vote still count" with scenarios {
+  with_network(team => {
+    [ann, bo, cy] = team.volunteers
+    (dan, visit) = (sign_up("dan"), add_visit(team.admin, "ridge", 0))
+    for member in [ann, bo] { _ = cast(member, visit, "nothing") }
+    expect work(cy) == [visit]
+    for member in [bo, cy] {
+      expect team.admin.patch(path_of(member), `{"is_disabled":true}`).status() == 200
+    }
+
+    expect work(dan) == []
+    expect standing(cast(dan, visit, "nothing")) == "settled nothing"
   })
 }
