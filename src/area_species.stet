@@ -8,7 +8,7 @@ import ./access
 import ./labels { Label }
 import ./paging { Page, Wanted }
 import ./reading
-import ./review { Place, Review, has_alarm }
+import ./review { Place, Review }
 import ./state { Listing, State, Visit, database }
 
 pub fn add_routes(edit router: http.Router<Text>) {
@@ -120,7 +120,7 @@ spec fn only_settles(was: State, now: State, area: Str, place: Place) -> Bool {
         and visit.review.status() == :new_to_area
         and not was.names_a_newcomer(visit)
         and now.visits.row(id) is some(later)
-        and (later.review.report is not none) == has_alarm(visit.review, place)
+        and (later.review.report is not none) == visit.review.needs_ranger_spec(place)
         and identical(later, Visit {
           ..visit,
           review: Review { ..visit.review, is_news: false, report: later.review.report },

@@ -74,7 +74,7 @@ spec fn may_be_deleted(state: State, id: Str) -> Bool {
     and state.visits.row(frame.visit) is some(visit)
     and visit.review.report is none
     and visit.review.field_check is none
-    and not (state.is_sanctuary(visit.area) and state.names_a_predator(visit.review))
+    and not (state.is_sanctuary(visit.area) and state.names_possible_predator_spec(visit.review))
 }
 
 // The visit and all of its frames are gone, and every other row is as it was.

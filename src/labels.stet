@@ -29,7 +29,7 @@ pub fn Label.is_within(self, group: Label) -> Bool {
 pub fn Label.fits_with(self, other: Label) -> Bool { @is_within(other) or other.is_within(self) }
 
 // Whether this label fails to rule out a predator.
-pub fn Label.may_be_predator(self, predators: [Label]) -> Bool {
+pub fn Label.is_possible_predator(self, predators: [Label]) -> Bool {
   claim result == any predator in predators { not conflict(self, predator) }
 
   predators.any(predator => @fits_with(predator))

@@ -14,10 +14,10 @@ test "a predator, its members and the groups above it may all be predators" {
   for path in [
     "animal", "animal/mammal", "animal/mammal/mustelid", "animal/mammal/mustelid/stoat",
   ] {
-    expect label(path).may_be_predator(predators)
+    expect label(path).is_possible_predator(predators)
   }
 
   for path in ["nothing", "animal/bird", "animal/mammal/bat"] {
-    expect not label(path).may_be_predator(predators)
+    expect not label(path).is_possible_predator(predators)
   }
 }

@@ -1,7 +1,7 @@
 // Marking a sanctuary or a predator sends recent visits to the rangers, though nobody touches them.
 import format
 import json { Json }
-import ./review { Place, Review, has_alarm }
+import ./review { Place, Review }
 import ./state { State, Visit }
 
 const max_age = 90 * 24h
@@ -53,7 +53,7 @@ fn unreported(
   limit: Int,
 ) -> (Set<Text>, Bool) {
   var ids = Set<Text>(), votes = 0
-  for taxon in alarming_taxa(state, place) {
+  for taxon in taxa_needing_ranger(state, place) {
     for area in sanctuaries {
       rows = state.visits.all_by(it => it.unreported).under((taxon, area))
       for row in rows.from((taxon, area, since)) {
@@ -69,7 +69,7 @@ fn unreported(
 }
 
 // The ids of the possible predators that some unreported visit names.
-fn alarming_taxa(state: State, place: Place) -> List<Text> {
+fn taxa_needing_ranger(state: State, place: Place) -> List<Text> {
   state.taxa.all().to_list().filter_map(((id, taxon)) => {
     is_named = state.visits.all_by(it => it.unreported).under(id).limit(1).count() > 0
     if is_named and place.needs_ranger(taxon.label(id)) { some(copy id) } else { none }
@@ -84,7 +84,7 @@ spec fn only_reports(was: State, now: State) -> Bool {
     identical(was.visits.row(id), now.visits.row(id))
       or (was.visits.row(id) is some(visit)
         and visit.review.status() is not :with_ranger | :closed
-        and was.names_a_predator(visit.review)
+        and was.names_possible_predator_spec(visit.review)
         and now.visits.row(id) is some(later)
         and later.review.report is some(report)
         and identical(later, Visit { ..visit, review: Review { ..visit.review, report } }))

@@ -49,7 +49,8 @@ type Steps = List<Step> where it.size <= 30
 // ## The model
 // A method that returns an Int gives the HTTP status that the server should.
 
-// - `reported` has several labels if several old votes became alarming at once. Any may be shown.
+// - `reported` has several labels if several old votes came to need a ranger at once. Any may be
+//   shown.
 // - `was_known` is whether the votes have named no newcomer at any time since the last one.
 // - `held_for` is how many minutes are left of each reviewer's hold.
 data ModelVisit {
@@ -105,33 +106,33 @@ fn Model.position_of_path(self, path: Str) -> Int {
 }
 
 // The server's tree has rats and cats too, so a mammal may always be a predator.
-fn Model.may_be_predator(self, kind: Kind) -> Bool {
+fn Model.is_possible_predator(self, kind: Kind) -> Bool {
   kind is :animal | :mammal or @predators.any(it => it.is_a(kind) or kind.is_a(it))
 }
 
-fn Model.is_alarm(self, site: Site, kind: Kind) -> Bool {
-  @sanctuaries.has(site) and @may_be_predator(kind)
+fn Model.needs_ranger(self, site: Site, kind: Kind) -> Bool {
+  @sanctuaries.has(site) and @is_possible_predator(kind)
 }
 
-// Reports what a reviewer has just seen if it's alarming, or else an earlier vote or ruling that
-// is.
-fn Model.raise_alarm(edit self, at: Int, seen: Kind?) {
+// Reports what a reviewer has just seen if it needs a ranger, or else an older vote or ruling that
+// does.
+fn Model.raise_report(edit self, at: Int, seen: Kind?) {
   site = @visits[at].site
   if not @visits[at].reported.is_empty() { return }
-  @visits[at].reported = if seen is some(kind) and @is_alarm(site, kind) {
+  @visits[at].reported = if seen is some(kind) and @needs_ranger(site, kind) {
     [kind]
   } else {
     earlier = @visits[at].ballot() + [@visits[at].ruling].filter_map(ruling => ruling)
-    earlier.filter(kind => @is_alarm(site, kind))
+    earlier.filter(kind => @needs_ranger(site, kind))
   }
 }
 
-// Reports the recent visits at these sites that have an alarming vote or ruling, and counts them.
+// Reports the recent visits at these sites that need a ranger, and counts them.
 fn Model.report_recent(edit self, sites: [Site]) -> Int {
   before = @visits.count(visit => not visit.reported.is_empty())
   for at in 0..@visits.size {
     is_recent = @visits[at].minutes.any(minute => minute >= lately)
-    if is_recent and sites.has(@visits[at].site) { @raise_alarm(at, none) }
+    if is_recent and sites.has(@visits[at].site) { @raise_report(at, none) }
   }
 
   @visits.count(visit => not visit.reported.is_empty()) - before
@@ -140,7 +141,7 @@ fn Model.report_recent(edit self, sites: [Site]) -> Int {
 fn Model.set_vote(edit self, which: Which, reviewer: Reviewer, kind: Kind?) -> Int {
   at = @position_of(@frame(which))
   if @visits[at].is_closed() { return 409 }
-  @raise_alarm(at, kind)
+  @raise_report(at, kind)
   edit visit = @visits[at]
   if kind is none and visit.votes[reviewer] is none { return 200 }
   visit.votes[reviewer] = kind
@@ -210,7 +211,7 @@ fn Model.ask(
 fn Model.rule(edit self, which: Which, kind: Kind) -> Int {
   at = @position_of(@frame(which))
   if not @visits[at].reported.is_empty() { return 409 }
-  @raise_alarm(at, kind)
+  @raise_report(at, kind)
   @visits[at].ruling = kind
   @visits[at].is_reviewed = true
   if @visits[at].reported.is_empty() { _ = @list(@visits[at].site, kind) }
@@ -239,7 +240,10 @@ fn Model.delete(edit self, which: Which) -> Int {
   at = @position_of(@frame(which))
   visit = @visits[at]
   said = visit.ballot() + [visit.ruling].filter_map(ruling => ruling)
-  if not visit.reported.is_empty() or said.any(kind => @is_alarm(visit.site, kind)) { return 409 }
+  if not visit.reported.is_empty() or said.any(kind => @needs_ranger(visit.site, kind)) {
+    return 409
+  }
+
   gone = @frames.filter(frame => @position_of(frame) == at)
   @deleted += gone.map(frame => frame.path)
   @frames.retain(frame => not gone.has(frame))
@@ -252,7 +256,7 @@ fn Model.list(edit self, site: Site, kind: Kind) -> Int {
   @known.push_unique((site, kind))
   for at in 0..@visits.size {
     is_waiting = @visits[at].standings()[0].starts_with("new_to_area")
-    if is_waiting and not @has_newcomer(@visits[at]) { @raise_alarm(at, none) }
+    if is_waiting and not @has_newcomer(@visits[at]) { @raise_report(at, none) }
   }
 
   204
@@ -428,7 +432,7 @@ fn compare(model: Model, team: Team) {
     visit = model.visits[model.position_of_path(path)]
     visit.closed_as is some(kind)
       and model.is_unlisted(visit.site, kind)
-      and not model.may_be_predator(kind)
+      and not model.is_possible_predator(kind)
   })
 
   for path in model.deleted { expect team.admin.get(path).status() == 404 }

@@ -21,8 +21,9 @@ pub data FieldCheck { by: Text, at: Moment, label: Label, found_predator: Bool, 
 // What matters about a visit's area at the moment that someone reviews it.
 pub data Place { is_sanctuary: Bool, predators: List<Label>, known: List<Label> }
 
+// Whether this label is a possible predator in a sanctuary.
 pub fn Place.needs_ranger(self, label: Label) -> Bool {
-  @is_sanctuary and label.may_be_predator(@predators)
+  @is_sanctuary and label.is_possible_predator(@predators)
 }
 
 // Whether two of the votes support something within `label` that's unlisted here.
@@ -119,11 +120,14 @@ pub fn Review.vote(
   now: Moment,
   is_outdated: Bool = false,
 ) {
-  claim if old @field_check is none and is_alarm(place, label) { @status() == :with_ranger }
-  claim if succeeds and has_alarm(old self, place) { @status() == :with_ranger }
-  claim if not is_alarm(place, label) and not has_alarm(old self, place) { @report == old @report }
+  claim if old @field_check is none and place.needs_ranger_spec(label) { @status() == :with_ranger }
+  claim if succeeds and (old self).needs_ranger_spec(place) { @status() == :with_ranger }
+  claim if not place.needs_ranger_spec(label) and not (old self).needs_ranger_spec(place) {
+    @report == old @report
+  }
+
   claim if old @field_check is none and ((old @votes).size < 100 or (old @votes).has(reviewer)) {
-    succeeds == (not is_outdated or is_due_a_report(old self, label, place))
+    succeeds == (not is_outdated or (old self).raises_any_report_spec(label, place))
   }
 
   claim if succeeds { @votes.get(reviewer) == label and is_counted(self, place) }
@@ -131,16 +135,20 @@ pub fn Review.vote(
 
   if @field_check is not none { fail Refusal.case_closed }
 
-  // A full visit still takes a report, or a crowd of votes could keep it from the ranger.
-  is_report = @report is none and place.needs_ranger(label)
-  if @votes.size >= max_votes and not @votes.has(reviewer) and not is_report {
+  // A full visit takes one more voter if they've seen a possible predator, or a crowd of votes
+  // could keep that from the ranger. Older labels don't count here, since refusing this vote loses
+  // none.
+  reports_own_label = @report is none and place.needs_ranger(label)
+  if @votes.size >= max_votes and not @votes.has(reviewer) and not reports_own_label {
     fail Refusal.too_many_votes
   }
 
-  if is_outdated and not @would_report(label, place) { fail Refusal.visit_changed }
+  // Older labels do count here. A count is checked so that no predator goes unseen, and any report
+  // has a ranger look at all of the frames.
+  if is_outdated and not @raises_any_report(label, place) { fail Refusal.visit_changed }
 
-  if is_report { @report = Report { by: reviewer, at: now, label } }
-  @report_earlier_alarm(place, now)
+  if reports_own_label { @report = Report { by: reviewer, at: now, label } }
+  @report_older_label(place, now)
   @votes[reviewer] = label
   @has_begun = true
   @recount(place)
@@ -150,12 +158,12 @@ pub fn Review.vote(
 pub fn Review.withdraw(edit self, reviewer: Str, place: Place, now: Moment) {
   claim succeeds == (old @field_check is none)
   claim if succeeds { not @votes.has(reviewer) }
-  claim if succeeds and has_alarm(old self, place) { @status() == :with_ranger }
+  claim if succeeds and (old self).needs_ranger_spec(place) { @status() == :with_ranger }
   claim if succeeds and (old @votes).has(reviewer) { is_counted(self, place) }
-  claim if not has_alarm(old self, place) { @report == old @report }
+  claim if not (old self).needs_ranger_spec(place) { @report == old @report }
 
   if @field_check is not none { fail Refusal.case_closed }
-  @report_earlier_alarm(place, now)
+  @report_older_label(place, now)
   if @votes.swap_remove(reviewer) is not none { @recount(place) }
 }
 
@@ -164,14 +172,14 @@ pub fn Review.decide(edit self, ruling: Ruling, place: Place, is_outdated: Bool 
   claim succeeds
     == (old @field_check is none
       and old @report is none
-      and (not is_outdated or is_due_a_report(old self, ruling.label, place)))
+      and (not is_outdated or (old self).raises_any_report_spec(ruling.label, place)))
   claim if succeeds {
     identical(@ruling, some(ruling)) and identical(@votes, old @votes)
   }
 
   claim if succeeds {
     @status()
-      == if is_alarm(place, ruling.label) or has_alarm(old self, place) {
+      == if place.needs_ranger_spec(ruling.label) or (old self).needs_ranger_spec(place) {
         :with_ranger
       } else {
         :decided
@@ -180,13 +188,13 @@ pub fn Review.decide(edit self, ruling: Ruling, place: Place, is_outdated: Bool 
 
   if @field_check is not none { fail Refusal.case_closed }
   if @report is not none { fail Refusal.with_ranger }
-  if is_outdated and not @would_report(ruling.label, place) { fail Refusal.visit_changed }
+  if is_outdated and not @raises_any_report(ruling.label, place) { fail Refusal.visit_changed }
 
   if place.needs_ranger(ruling.label) {
     @report = Report { by: ruling.by, at: ruling.at, label: ruling.label }
   }
 
-  @report_earlier_alarm(place, ruling.at)
+  @report_older_label(place, ruling.at)
   @ruling = ruling
   @has_begun = true
 }
@@ -203,53 +211,55 @@ pub fn Review.close(edit self, field_check: FieldCheck) {
 // Fails if deleting the visit would lose a predator case, or one that's due. A vote or a ruling
 // that's older than its sanctuary may not have been reported yet.
 pub fn Review.permit_deletion(self, place: Place) {
-  claim succeeds == (@status() is not :with_ranger | :closed and not has_alarm(self, place))
+  claim succeeds == (@status() is not :with_ranger | :closed and not @needs_ranger_spec(place))
 
   if @field_check is not none { fail Refusal.case_closed }
   if @report is not none { fail Refusal.with_ranger }
   if @needs_ranger(place) { fail Refusal.needs_ranger }
 }
 
-// Whether its ruling or one of its votes is a ranger's business.
+// Whether its ruling or one of its votes is for a possible predator in a sanctuary.
 fn Review.needs_ranger(self, place: Place) -> Bool {
   (@ruling is some(ruling) and place.needs_ranger(ruling.label))
     or @votes.any((_, label) => place.needs_ranger(label))
 }
 
-// Whether a vote or a ruling with this label would raise its first report.
-fn Review.would_report(self, label: Label, place: Place) -> Bool {
+// Whether a vote or a ruling with this label would raise the visit's first report, for that label
+// or for an older one.
+fn Review.raises_any_report(self, label: Label, place: Place) -> Bool {
   @report is none and (place.needs_ranger(label) or @needs_ranger(place))
 }
 
 // Ends the wait of a visit whose newcomers are now all on the area's list.
 pub fn Review.clear_news(edit self, place: Place, now: Moment) {
   require @status() == :new_to_area
-  claim @status() == if has_alarm(old self, place) { :with_ranger } else { :settled }
+  claim @status() == if (old self).needs_ranger_spec(place) { :with_ranger } else { :settled }
 
-  @report_earlier_alarm(place, now)
+  @report_older_label(place, now)
   @is_news = false
 }
 
-// Reports a vote or a ruling that a new sanctuary or predator has made alarming.
+// Reports a vote or a ruling that needs a ranger now that a sanctuary or a predator has been
+// marked.
 pub fn Review.report_after_marking(edit self, place: Place, now: Moment) {
   require @status() is not :with_ranger | :closed
-  claim (@status() == :with_ranger) == has_alarm(old self, place)
+  claim (@status() == :with_ranger) == (old self).needs_ranger_spec(place)
   claim identical(self, Review { ..old self, report: @report })
 
-  @report_earlier_alarm(place, now)
+  @report_older_label(place, now)
 }
 
 // Since a vote or a ruling was given, its area may have become a sanctuary, or its label a possible
 // predator. This reports it before anything can settle, outweigh or replace it.
-fn Review.report_earlier_alarm(edit self, place: Place, now: Moment) {
+fn Review.report_older_label(edit self, place: Place, now: Moment) {
   if @report is not none { return }
   if @ruling is some(ruling) and place.needs_ranger(ruling.label) {
     @report = Report { by: ruling.by, at: now, label: ruling.label }
     return
   }
 
-  alarm = @votes.entry_list().first_where(vote => place.needs_ranger(vote.value)) else return
-  @report = Report { by: alarm.key, at: now, label: alarm.value }
+  older = @votes.entry_list().first_where(vote => place.needs_ranger(vote.value)) else return
+  @report = Report { by: older.key, at: now, label: older.value }
 }
 
 fn Review.recount(edit self, place: Place) {
@@ -259,10 +269,21 @@ fn Review.recount(edit self, place: Place) {
 }
 
 // ## Terms for claims
+// These never run. One that ends in `_spec` is what the function of the same name is held to, and
+// is written out again so that one slip can't change both.
 
 // In a sanctuary, a label that doesn't rule out every predator.
-pub spec fn is_alarm(place: Place, label: Label) -> Bool {
-  place.is_sanctuary and any predator in place.predators { not conflict(label, predator) }
+pub spec fn Place.needs_ranger_spec(self, label: Label) -> Bool {
+  @is_sanctuary and any predator in @predators { not conflict(label, predator) }
+}
+
+pub spec fn Review.needs_ranger_spec(self, place: Place) -> Bool {
+  (@ruling is some(ruling) and place.needs_ranger_spec(ruling.label))
+    or any _, label in @votes { place.needs_ranger_spec(label) }
+}
+
+spec fn Review.raises_any_report_spec(self, label: Label, place: Place) -> Bool {
+  @report is none and (place.needs_ranger_spec(label) or @needs_ranger_spec(place))
 }
 
 pub spec fn names_taxon(review: Review, taxon: Str) -> Bool {
@@ -285,15 +306,6 @@ pub spec fn lacking_votes(review: Review) -> Int {
   } else {
     0
   }
-}
-
-pub spec fn has_alarm(review: Review, place: Place) -> Bool {
-  (review.ruling is some(ruling) and is_alarm(place, ruling.label))
-    or any _, label in review.votes { is_alarm(place, label) }
-}
-
-pub spec fn is_due_a_report(review: Review, label: Label, place: Place) -> Bool {
-  review.report is none and (is_alarm(place, label) or has_alarm(review, place))
 }
 
 // Unless an expert or a ranger has the visit, its status and label follow from its current votes,

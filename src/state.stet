@@ -8,8 +8,7 @@ import ./consensus { adds_up_to, are_in_dispute, is_named_twice }
 import ./labels { Label, conflict, lies_in }
 import ./names { Name }
 import ./review {
-  Place, Refusal, Review, Ruling, Status, is_alarm, is_counted, lacking_votes, names_taxon,
-  shows_its_votes,
+  Place, Refusal, Review, Ruling, Status, is_counted, lacking_votes, names_taxon, shows_its_votes,
 }
 
 pub data Area { name: Name, is_sanctuary: Bool }
@@ -210,7 +209,7 @@ pub fn State.label(self, id: Str) -> Label? { (try @taxa.get(id)).label(id) }
 
 pub fn State.predators(self) -> List<Label> {
   claim every label: Label {
-    (any predator in result { not conflict(label, predator) }) == @is_possible_predator(label)
+    (any predator in result { not conflict(label, predator) }) == @is_possible_predator_spec(label)
   }
 
   @taxa.all_with_key(it => it.predator, 1).to_list().map(((id, taxon)) => taxon.label(id))
@@ -224,7 +223,8 @@ pub fn State.sanctuaries(self) -> List<Text> {
 
 pub fn State.place(self, area_id: Str) -> Place {
   claim every label: Label {
-    is_alarm(result, label) == (@is_sanctuary(area_id) and @is_possible_predator(label))
+    result.needs_ranger_spec(label)
+      == (@is_sanctuary(area_id) and @is_possible_predator_spec(label))
   }
 
   claim every label: Label {
@@ -265,11 +265,11 @@ pub fn State.is_unlisted_case(self, visit: Visit, predators: [Label]) -> Bool {
       == (visit.review.field_check is some(found)
         and found.label.path.size > 1
         and not @lists(visit.area, found.label)
-        and not @is_possible_predator(found.label))
+        and not @is_possible_predator_spec(found.label))
   }
 
   found = visit.review.field_check else return false
-  not found.label.may_be_predator(predators) and not @is_old_news(visit.area, found.label)
+  not found.label.is_possible_predator(predators) and not @is_old_news(visit.area, found.label)
 }
 
 fn State.is_old_news(self, area_id: Str, label: Label) -> Bool {
@@ -292,15 +292,15 @@ pub spec fn State.is_sanctuary(self, area_id: Str) -> Bool {
   @areas.row(area_id) is some(area) and area.is_sanctuary
 }
 
-spec fn State.is_possible_predator(self, label: Label) -> Bool {
+spec fn State.is_possible_predator_spec(self, label: Label) -> Bool {
   any id: Text {
     @taxa.row(id) is some(taxon) and taxon.is_predator and not conflict(label, taxon.label(id))
   }
 }
 
-pub spec fn State.names_a_predator(self, review: Review) -> Bool {
-  (review.ruling is some(ruling) and @is_possible_predator(ruling.label))
-    or any _, label in review.votes { @is_possible_predator(label) }
+pub spec fn State.names_possible_predator_spec(self, review: Review) -> Bool {
+  (review.ruling is some(ruling) and @is_possible_predator_spec(ruling.label))
+    or any _, label in review.votes { @is_possible_predator_spec(label) }
 }
 
 pub spec fn State.names_a_newcomer(self, visit: Visit) -> Bool {

@@ -51,7 +51,7 @@ fn taxon_reply(id: Str, taxon: Taxon, predators: [Label]) -> TaxonReply {
     name: taxon.name,
     parent: taxon.ancestors.last(),
     is_predator: taxon.is_predator,
-    may_be_predator: taxon.label(id).may_be_predator(predators),
+    may_be_predator: taxon.label(id).is_possible_predator(predators),
   }
 }
 

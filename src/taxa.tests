@@ -13,11 +13,11 @@ test "in the first tree, the possible predators are the pests and the groups abo
   var state = State {}
   first_taxa.plant(edit state)
   for id in ["animal", "mammal", "mustelid", "stoat", "ship-rat", "possum", "cat"] {
-    expect label_in(state, "label", id).may_be_predator(state.predators())
+    expect label_in(state, "label", id).is_possible_predator(state.predators())
   }
 
   for id in ["nothing", "bird", "brown-kiwi", "bat", "tuatara"] {
-    expect not label_in(state, "label", id).may_be_predator(state.predators())
+    expect not label_in(state, "label", id).is_possible_predator(state.predators())
   }
 }
 

@@ -134,16 +134,18 @@ fn State.either_needs_ranger(
   now: Review,
 ) -> Bool {
   claim if predators == @predators() {
-    result == (@is_sanctuary(area_id) and (@names_a_predator(was) or @names_a_predator(now)))
+    result
+      == (@is_sanctuary(area_id)
+        and (@names_possible_predator_spec(was) or @names_possible_predator_spec(now)))
   }
 
   if @areas.get(area_id)?.is_sanctuary != true { return false }
-  may_name_any(was, predators) or may_name_any(now, predators)
+  names_possible_predator(was, predators) or names_possible_predator(now, predators)
 }
 
-fn may_name_any(review: Review, predators: [Label]) -> Bool {
-  (review.ruling is some(ruling) and ruling.label.may_be_predator(predators))
-    or review.votes.any((_, label) => label.may_be_predator(predators))
+fn names_possible_predator(review: Review, predators: [Label]) -> Bool {
+  (review.ruling is some(ruling) and ruling.label.is_possible_predator(predators))
+    or review.votes.any((_, label) => label.is_possible_predator(predators))
 }
 
 // Whether each vote in one version of a visit is also in the other, apart from one reviewer's.
