@@ -1,4 +1,4 @@
-// The animals that are known in each area. Any other would be news there.
+// Each area's list of animals. A visit that shows an unlisted one waits for an expert.
 import error
 import json { Json }
 import server/http { Request, Response, SignedIn, Staff }
@@ -43,22 +43,24 @@ fn settle_waiting(
   claim only_settles(old state, state, area, place)
 
   for id in waiting_for(state, area, listed, limit) {
-    _ = state.visits.update(id, visit => visit.review.clear_news(place, now))
+    _ = state.visits.update(id, visit => visit.review.settle_after_listing(place, now))
   }
 }
 
-// Returns visits that have at most `limit` votes in all. A known stoat makes "mustelid" old news
-// too. Those that still wait for another animal don't count, or they could block the rest for good.
+// Returns visits that have at most `limit` votes in all. Once stoat is listed, so is "mustelid".
+// Those that still wait for another animal don't count, or they could block the rest for good.
 fn waiting_for(state: State, area: Str, listed: Label, limit: Int) -> List<Text> {
   claim every id in result {
-    state.visits.row(id) is some(visit) and visit.area == area and not state.names_a_newcomer(visit)
+    state.visits.row(id) is some(visit)
+      and visit.area == area
+      and not state.has_unlisted_spec(visit)
   }
 
   var ids = List<Text>(), votes = 0
   for group in listed.path {
     for row in state.visits.all_with_key(it => it.news, (area, group)) {
       visit = row.value()
-      if state.has_newcomer(visit) { continue }
+      if state.has_unlisted(visit) { continue }
       votes += visit.review.votes.size
       if votes > limit { return ids }
       ids.push(row.key())
@@ -118,7 +120,7 @@ spec fn only_settles(was: State, now: State, area: Str, place: Place) -> Bool {
       or (was.visits.row(id) is some(visit)
         and visit.area == area
         and visit.review.status() == :new_to_area
-        and not was.names_a_newcomer(visit)
+        and not was.has_unlisted_spec(visit)
         and now.visits.row(id) is some(later)
         and (later.review.report is not none) == visit.review.needs_ranger_spec(place)
         and identical(later, Visit {

@@ -1,7 +1,7 @@
 import server/scenarios { wait }
 import ./small_tree { Kind }
 import ./state { Area, queue_key }
-import ./scenes { Team, add_visit, cast, make_known, rule_on, sign_up, standing, with_network }
+import ./scenes { Team, add_visit, cast, add_to_list, rule_on, sign_up, standing, with_network }
 
 // Has all three volunteers give a new visit the same label, and returns its path.
 fn agree_on(team: Team, camera: Str, second: Int, label: Str) -> Text {
@@ -10,9 +10,9 @@ fn agree_on(team: Team, camera: Str, second: Int, label: Str) -> Text {
   visit
 }
 
-test "a label is news unless something within it is on that area's list" with scenarios {
+test "a label is unlisted unless something within it is on that area's list" with scenarios {
   with_network(team => {
-    make_known(team.expert, "hills", ["stoat", "kiwi"])
+    add_to_list(team.expert, "hills", ["stoat", "kiwi"])
     for second, (camera, label, expected) in [
       ("ridge", "stoat", "settled"),
       ("ridge", "mustelid", "settled"),
@@ -32,7 +32,7 @@ test "listing an animal settles the visits that were waiting for it, and no othe
   with_network(team => {
     (weka, bird) = (agree_on(team, "ridge", 0, "weka"), agree_on(team, "ridge", 1, "bird"))
     (kea, elsewhere) = (agree_on(team, "ridge", 2, "kea"), agree_on(team, "fence", 3, "weka"))
-    make_known(team.expert, "hills", ["weka"])
+    add_to_list(team.expert, "hills", ["weka"])
     expect standing(team.admin.get(weka)) == "settled weka"
     expect standing(team.admin.get(bird)) == "settled bird"
     expect standing(team.admin.get(kea)) == "new_to_area kea"
@@ -52,7 +52,7 @@ fn label_as(team: Team, second: Int, labels: [Str; 3]) -> Text {
 
 test "two votes for an unlisted animal hold a visit until that animal is listed" with scenarios {
   with_network(team => {
-    make_known(team.expert, "hills", ["weka"])
+    add_to_list(team.expert, "hills", ["weka"])
     paths = [
       label_as(team, 0, ["kakapo", "kakapo", "bird"]),
       label_as(team, 1, ["kakapo", "kakapo", "weka"]),
@@ -64,7 +64,7 @@ test "two votes for an unlisted animal hold a visit until that animal is listed"
       == ["new_to_area bird", "new_to_area bird", "new_to_area bird", "new_to_area animal"]
     expect team.expert.get("/visits?status=new_to_area").int_at("items.size") == 4
 
-    make_known(team.expert, "hills", ["kea"])
+    add_to_list(team.expert, "hills", ["kea"])
     expect paths.map(path => standing(team.expert.get(path)))
       == ["new_to_area bird", "new_to_area bird", "settled bird", "new_to_area animal"]
 
@@ -74,10 +74,10 @@ test "two votes for an unlisted animal hold a visit until that animal is listed"
   })
 }
 
-test "one vote for an unlisted animal isn't news, and nor are two that are outvoted"
+test "one vote for an unlisted animal doesn't hold a visit, and nor do two that are outvoted"
     with scenarios {
   with_network(team => {
-    make_known(team.expert, "hills", ["weka"])
+    add_to_list(team.expert, "hills", ["weka"])
     lone = label_as(team, 0, ["kakapo", "bird", "bird"])
     listed = label_as(team, 1, ["weka", "weka", "bird"])
     for visit in [lone, listed] { expect standing(team.expert.get(visit)) == "settled bird" }
@@ -97,7 +97,7 @@ test "one vote for an unlisted animal isn't news, and nor are two that are outvo
 
 test "a listed stoat doesn't hide two votes of weasel" with scenarios {
   with_network(team => {
-    make_known(team.expert, "hills", ["stoat"])
+    add_to_list(team.expert, "hills", ["stoat"])
     pair = label_as(team, 0, ["weasel", "weasel", "stoat"])
     spread = label_as(team, 1, ["stoat", "weasel", "ferret"])
     expect standing(team.expert.get(pair)) == "new_to_area mustelid"
@@ -112,16 +112,16 @@ test "in a new sanctuary, a listing sends an old vote for a predator to a ranger
     expect standing(cast(team.ranger, outvoted, "cat")) == "new_to_area kea"
     expect team.admin.put("/areas/hills", `{"name":"Hills","is_sanctuary":true}`).status() == 200
 
-    make_known(team.expert, "hills", ["stoat", "kea"])
+    add_to_list(team.expert, "hills", ["stoat", "kea"])
     expect standing(team.ranger.get(agreed)) == "with_ranger stoat"
     expect standing(team.ranger.get(outvoted)) == "with_ranger cat"
     expect standing(team.ranger.get(harmless)) == "settled kea"
   })
 }
 
-test "an animal that's taken off the list is news again" with scenarios {
+test "an animal that's taken off the list is unlisted again" with scenarios {
   with_network(team => {
-    make_known(team.expert, "hills", ["rat"])
+    add_to_list(team.expert, "hills", ["rat"])
     earlier = agree_on(team, "ridge", 0, "rat")
     expect team.ranger.get("/areas/hills/species").text_at("items.0.taxon") == "rat"
     expect team.expert.delete("/areas/hills/species/rat").status() == 204
@@ -132,12 +132,12 @@ test "an animal that's taken off the list is news again" with scenarios {
 
 test "an animal is on a list once, from when it was first listed" with scenarios {
   with_network(team => {
-    make_known(team.expert, "hills", ["weka"])
+    add_to_list(team.expert, "hills", ["weka"])
     first = team.expert.get("/areas/hills/species")
     expect first.int_at("items.size") == 1 and first.text_at("items.0.taxon") == "weka"
 
     wait(1s)
-    make_known(team.expert, "hills", ["weka"])
+    add_to_list(team.expert, "hills", ["weka"])
     expect standing(rule_on(team.expert, add_visit(team.admin, "ridge", 0), "weka"))
       == "decided weka"
     expect team.expert.get("/areas/hills/species").body == first.body

@@ -1,7 +1,7 @@
 import server/scenarios { kill, start }
 import ./scenes {
-  add_visit_aged, bad_field, cast, id_of, log_in, make_known, rule_on, save_area, sign_up, standing,
-  with_network, with_server,
+  add_visit_aged, bad_field, cast, id_of, log_in, add_to_list, rule_on, save_area, sign_up,
+  standing, with_network, with_server,
 }
 
 const valley = `{"name":"Zealandia","is_sanctuary":true}`
@@ -34,7 +34,7 @@ test "an area's name may have 120 characters" with scenarios {
 
 test "marking a sanctuary sends its recent possible predators to the rangers" with scenarios {
   with_network(team => {
-    make_known(team.expert, "hills", ["stoat"])
+    add_to_list(team.expert, "hills", ["stoat"])
     ages = [10 * 24h, 89 * 24h, 24h, 91 * 24h, 25h]
     paths = ages.map(age => add_visit_aged(team.admin, "ridge", age))
     for volunteer in team.volunteers {

@@ -2,7 +2,7 @@ import json
 import tasks
 import server/scenarios { Reply, kill, start }
 import ./scenes {
-  Team, add_visit, appoint, ask_for_work, cast, make_known, pass_on, paths, rule_on, save_area,
+  Team, add_visit, appoint, ask_for_work, cast, add_to_list, pass_on, paths, rule_on, save_area,
   send_frames, sign_up, standing, with_network,
 }
 
@@ -12,7 +12,7 @@ const finding = `{"label":"stoat","found_predator":true}`
 // The camera "ridge" is in an ordinary area that lists stoat and weka.
 fn with_list(scene: fn(Team)) {
   with_network(team => {
-    make_known(team.expert, "hills", ["stoat", "weka"])
+    add_to_list(team.expert, "hills", ["stoat", "weka"])
     scene(team)
   })
 }

@@ -6,7 +6,7 @@ import server/access_test { Customer }
 import server/request_search
 import server/scenarios { kill, start, stored_rows }
 import ./scenes {
-  add_sites, add_visit, add_visit_aged, appoint, ask_for_work, cast, log_in, make_known, pass_on,
+  add_sites, add_visit, add_visit_aged, appoint, ask_for_work, cast, log_in, add_to_list, pass_on,
   rule_on, save_area, send_frames, send_with_count, sign_up, standing, with_network, with_server,
 }
 
@@ -198,7 +198,7 @@ fn set_up_customer(name: Str) -> Customer {
   _ = admin.put("/areas/{name}", `{"name":"Area","is_sanctuary":true}`)
   _ = admin.put("/cameras/{name}", json.object().put("name", "Camera").put("area", name).finish())
   _ = expert.put("/taxa/{name}", `{"name":"Magpie","parent":"bird","is_predator":false}`)
-  make_known(expert, name, ["weka", "kea"])
+  add_to_list(expert, name, ["weka", "kea"])
   _ = expert.delete("/areas/{name}/species/kea")
   for second, label in ["stoat", "rat", "kiwi", "kaka"] {
     visit = add_visit(uploader, name, second)

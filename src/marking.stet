@@ -34,7 +34,7 @@ pub fn report_recent(
   claim only_reports(old state, state)
 
   // An area's list has no bearing on a report.
-  place = Place { is_sanctuary: true, predators: state.predators(), known: [] }
+  place = Place { is_sanctuary: true, predators: state.predators(), listed: [] }
   (ids, more) = unreported(state, sanctuaries, place, now - max_age, limit)
   for id in ids {
     _ = state.visits.update(id, visit => visit.review.report_after_marking(place, now))

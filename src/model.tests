@@ -51,7 +51,7 @@ type Steps = List<Step> where it.size <= 30
 
 // - `reported` has several labels if several old votes came to need a ranger at once. Any may be
 //   shown.
-// - `was_known` is whether the votes have named no newcomer at any time since the last one.
+// - `was_listed` is whether the votes have named no unlisted animal at any time since the last one.
 // - `held_for` is how many minutes are left of each reviewer's hold.
 data ModelVisit {
   site: Site,
@@ -60,7 +60,7 @@ data ModelVisit {
   votes: [Kind?; 6] = [none; 6],
   passed: [Bool; 6] = [false; 6],
   held_for: [Int; 6] = [0; 6],
-  was_known: Bool = false,
+  was_listed: Bool = false,
   ruling: Kind? = none,
   reported: List<Kind> = [],
   closed_as: Kind? = none,
@@ -73,7 +73,7 @@ data Model {
   frames: List<SentFrame> = [],
   deleted: List<Text> = [],
   visits: List<ModelVisit> = [],
-  known: List<(Site, Kind)> = [],
+  listed: List<(Site, Kind)> = [],
   sanctuaries: List<Site> = [:valley],
   predators: List<Kind> = [:mustelid],
 }
@@ -90,7 +90,7 @@ fn ModelVisit.standings(self) -> List<Text> {
   match small_tree.outcome(@ballot()) {
     "undecided" => ["open"]
     "disputed" => ["disputed"]
-    agreed => if @was_known { ["settled {agreed}"] } else { ["new_to_area {agreed}"] }
+    agreed => if @was_listed { ["settled {agreed}"] } else { ["new_to_area {agreed}"] }
   }
 }
 
@@ -151,7 +151,7 @@ fn Model.set_vote(edit self, which: Which, reviewer: Reviewer, kind: Kind?) -> I
   }
 
   visit.is_reviewed = true
-  visit.was_known = false
+  visit.was_listed = false
   200
 }
 
@@ -253,17 +253,17 @@ fn Model.delete(edit self, which: Which) -> Int {
 
 fn Model.list(edit self, site: Site, kind: Kind) -> Int {
   if kind is :nothing | :animal { return 400 }
-  @known.push_unique((site, kind))
+  @listed.push_unique((site, kind))
   for at in 0..@visits.size {
     is_waiting = @visits[at].standings()[0].starts_with("new_to_area")
-    if is_waiting and not @has_newcomer(@visits[at]) { @raise_report(at, none) }
+    if is_waiting and not @has_unlisted(@visits[at]) { @raise_report(at, none) }
   }
 
   204
 }
 
 fn Model.unlist(edit self, site: Site, kind: Kind) -> Int {
-  _ = @known.remove(@known.find((site, kind)) else return 404)
+  _ = @listed.remove(@listed.find((site, kind)) else return 404)
   204
 }
 
@@ -284,10 +284,10 @@ fn Model.add_frame(edit self, frame: SentFrame) {
 }
 
 fn Model.is_unlisted(self, site: Site, kind: Kind) -> Bool {
-  kind is not :nothing | :animal and not @known.any(it => it.0 == site and it.1.is_a(kind))
+  kind is not :nothing | :animal and not @listed.any(it => it.0 == site and it.1.is_a(kind))
 }
 
-fn Model.has_newcomer(self, visit: ModelVisit) -> Bool {
+fn Model.has_unlisted(self, visit: ModelVisit) -> Bool {
   agreed = Kind.from_name(small_tree.outcome(visit.ballot())) else return false
   Kind.all.any(kind => {
     kind.is_a(agreed)
@@ -296,9 +296,9 @@ fn Model.has_newcomer(self, visit: ModelVisit) -> Bool {
   })
 }
 
-fn Model.note_what_is_known(edit self) {
+fn Model.note_what_is_listed(edit self) {
   for at in 0..@visits.size {
-    if not @has_newcomer(@visits[at]) { @visits[at].was_known = true }
+    if not @has_unlisted(@visits[at]) { @visits[at].was_listed = true }
   }
 }
 
@@ -413,7 +413,7 @@ fn take_step(edit model: Model, team: Team, step: Step) {
     }
   }
 
-  model.note_what_is_known()
+  model.note_what_is_listed()
 }
 
 fn column(page: Reply, field: Str) -> List<Text> {
@@ -452,7 +452,7 @@ fn compare(model: Model, team: Team) {
   }
 
   for site in Site.all {
-    listed = model.known.filter(it => it.0 == site).map(it => copy it.1.name)
+    listed = model.listed.filter(it => it.0 == site).map(it => copy it.1.name)
     expect column(team.admin.get("/areas/{site.name}/species"), "taxon") == listed.sorted()
   }
 }
@@ -502,7 +502,7 @@ test "they agree as an animal goes on and off an area's list" with scenarios {
   ])
 }
 
-test "they agree on a visit with two newcomers, whichever is listed or taken off first"
+test "they agree on a visit with two unlisted animals, whichever is listed or taken off first"
     with scenarios {
   (first, second) = each((Kind.stoat, Kind.weasel), (:weasel, :stoat))
   play([

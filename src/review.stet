@@ -18,27 +18,31 @@ pub data Ruling { by: Text, at: Moment, label: Label, note: Note }
 // one, or signs of one, on the ground.
 pub data FieldCheck { by: Text, at: Moment, label: Label, found_predator: Bool, note: Note }
 
-// What matters about a visit's area at the moment that someone reviews it.
-pub data Place { is_sanctuary: Bool, predators: List<Label>, known: List<Label> }
+// What matters about a visit's area at the moment that someone reviews it. `listed` is its list.
+pub data Place { is_sanctuary: Bool, predators: List<Label>, listed: List<Label> }
 
 // Whether this label is a possible predator in a sanctuary.
 pub fn Place.needs_ranger(self, label: Label) -> Bool {
   @is_sanctuary and label.is_possible_predator(@predators)
 }
 
-// Whether two of the votes support something within `label` that's unlisted here.
-fn Place.has_newcomer(self, votes: [Label], label: Label) -> Bool {
-  claim result == names_a_newcomer(self, votes, label)
+// Whether nothing within this group is on the list. "animal" and "nothing" are never unlisted.
+fn Place.is_unlisted(self, group: Label) -> Bool {
+  not group.is_top() and not @listed.any(animal => animal.is_within(group))
+}
 
-  consensus.named_twice(votes, label).any(group => {
-    not group.is_top() and not @known.any(animal => animal.is_within(group))
-  })
+// Whether two of the votes support something within `label` that's unlisted here.
+fn Place.has_unlisted(self, votes: [Label], label: Label) -> Bool {
+  claim result == @has_unlisted_spec(votes, label)
+
+  consensus.named_twice(votes, label).any(group => @is_unlisted(group))
 }
 
 // - `votes` has each reviewer's current vote, by their id.
 // - `has_begun` stays true once anyone has reviewed the visit, which then takes no more frames.
 // - `consensus` is what the votes add up to. It's kept so that lists don't have to count them.
-// - `is_news` is whether they agree on a label, and two support an unlisted animal within it.
+// - `is_news` is the saved name for what `has_unlisted` said of the votes. They agree on a label,
+//   and two support an unlisted animal within it.
 pub data Review {
   votes: Map<Text, Label> = Map(),
   has_begun: Bool = false,
@@ -230,8 +234,8 @@ fn Review.raises_any_report(self, label: Label, place: Place) -> Bool {
   @report is none and (place.needs_ranger(label) or @needs_ranger(place))
 }
 
-// Ends the wait of a visit whose newcomers are now all on the area's list.
-pub fn Review.clear_news(edit self, place: Place, now: Moment) {
+// Ends the wait of a visit whose unlisted animals have all been listed.
+pub fn Review.settle_after_listing(edit self, place: Place, now: Moment) {
   require @status() == :new_to_area
   claim @status() == if (old self).needs_ranger_spec(place) { :with_ranger } else { :settled }
 
@@ -265,7 +269,7 @@ fn Review.report_older_label(edit self, place: Place, now: Moment) {
 fn Review.recount(edit self, place: Place) {
   votes = @votes.values()
   @consensus = consensus.of(votes)
-  @is_news = @consensus is :agreed(label) and place.has_newcomer(votes, label)
+  @is_news = @consensus is :agreed(label) and place.has_unlisted(votes, label)
 }
 
 // ## Terms for claims
@@ -313,18 +317,18 @@ pub spec fn lacking_votes(review: Review) -> Int {
 pub spec fn is_counted(review: Review, place: Place) -> Bool {
   shows_its_votes(review)
     and if review.status() is :settled | :new_to_area and review.label() is some(label) {
-      (review.status() == :new_to_area) == names_a_newcomer(place, review.votes.values(), label)
+      (review.status() == :new_to_area) == place.has_unlisted_spec(review.votes.values(), label)
     }
 }
 
-spec fn names_a_newcomer(place: Place, votes: [Label], label: Label) -> Bool {
+spec fn Place.has_unlisted_spec(self, votes: [Label], label: Label) -> Bool {
   any group: Label {
-    is_named_twice(votes, group, label) and is_unlisted(place, group)
+    is_named_twice(votes, group, label) and @is_unlisted_spec(group)
   }
 }
 
-spec fn is_unlisted(place: Place, group: Label) -> Bool {
-  group.path.size > 1 and every animal in place.known { not lies_in(animal, group) }
+spec fn Place.is_unlisted_spec(self, group: Label) -> Bool {
+  group.path.size > 1 and every animal in @listed { not lies_in(animal, group) }
 }
 
 pub spec fn shows_its_votes(review: Review) -> Bool {
@@ -347,6 +351,6 @@ pub proof fn two_votes_are_never_hidden(review: Review, place: Place, one: Size,
   require one < other < votes.size, votes[one] == votes[other]
 
   claim if review.label() is some(group) and lies_in(votes[one], group) {
-    not is_unlisted(place, votes[one])
+    not place.is_unlisted_spec(votes[one])
   }
 }

@@ -3,7 +3,7 @@ import ./small_tree { Kind }
 const now = Moment.epoch()
 
 fn sanctuary() -> Place {
-  Place { is_sanctuary: true, predators: [Kind.mustelid.label()], known: [] }
+  Place { is_sanctuary: true, predators: [Kind.mustelid.label()], listed: [] }
 }
 
 fn full_review() -> Review {

@@ -1,12 +1,12 @@
 import server/scenarios
 import ./scenes {
-  add_visit, bad_field, change_role, id_of, save_area, ask_for_work, cast, make_known, pass_on,
+  add_visit, bad_field, change_role, id_of, save_area, ask_for_work, cast, add_to_list, pass_on,
   refusal, rule_on, send_with_count, sign_up, standing, with_network,
 }
 
 test "a visit settles more precisely as precise votes come in" with scenarios {
   with_network(team => {
-    make_known(team.expert, "hills", ["stoat"])
+    add_to_list(team.expert, "hills", ["stoat"])
     visit = add_visit(team.admin, "ridge", 0)
     [ann, bo, cy] = team.volunteers
     expect standing(cast(ann, visit, "stoat")) == "open"
@@ -20,7 +20,7 @@ test "a visit settles more precisely as precise votes come in" with scenarios {
 
 test "a reviewer's new vote replaces their old one, and they can take it back" with scenarios {
   with_network(team => {
-    make_known(team.expert, "hills", ["kiwi"])
+    add_to_list(team.expert, "hills", ["kiwi"])
     visit = add_visit(team.admin, "ridge", 0)
     [ann, bo, cy] = team.volunteers
     for _ in 0..3 { expect standing(cast(ann, visit, "kiwi")) == "open" }
@@ -39,7 +39,7 @@ test "a reviewer's new vote replaces their old one, and they can take it back" w
 
 test "a visit is with the experts for just as long as its votes are in dispute" with scenarios {
   with_network(team => {
-    make_known(team.expert, "hills", ["stoat"])
+    add_to_list(team.expert, "hills", ["stoat"])
     visit = add_visit(team.admin, "ridge", 0)
     [ann, bo, cy] = team.volunteers
     (di, ed) = (sign_up("di"), sign_up("ed"))

@@ -93,7 +93,7 @@ pub fn standing(visit: Reply) -> Text {
   if visit.json_at("label") == "null" { status } else { "{status} {visit.text_at("label")}" }
 }
 
-pub fn make_known(expert: TestClient, area: Str, taxa: [Str]) {
+pub fn add_to_list(expert: TestClient, area: Str, taxa: [Str]) {
   for taxon in taxa {
     expect expert.put("/areas/{area}/species/{taxon}", "").status() == 204
   }

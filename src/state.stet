@@ -228,33 +228,33 @@ pub fn State.place(self, area_id: Str) -> Place {
   }
 
   claim every label: Label {
-    (any animal in result.known { lies_in(animal, label) }) == @lists(area_id, label)
+    (any animal in result.listed { lies_in(animal, label) }) == @is_listed_spec(area_id, label)
   }
 
   area = @areas.get(area_id) else panic("an area is never removed")
-  Place { is_sanctuary: area.is_sanctuary, predators: @predators(), known: @known_in(area_id) }
+  Place { is_sanctuary: area.is_sanctuary, predators: @predators(), listed: @listed_in(area_id) }
 }
 
-fn State.known_in(self, area_id: Str) -> List<Label> {
+fn State.listed_in(self, area_id: Str) -> List<Label> {
   claim every label: Label {
-    (any animal in result { lies_in(animal, label) }) == @lists(area_id, label)
+    (any animal in result { lies_in(animal, label) }) == @is_listed_spec(area_id, label)
   }
 
-  var known = List<Label>()
+  var listed = List<Label>()
   for (_, listing) in take @listings.all().under(area_id).to_list() {
-    known.push(take listing.label)
+    listed.push(take listing.label)
   }
 
-  known
+  listed
 }
 
 // Whether the votes agree on a label, and two support something within it that's unlisted there.
-pub fn State.has_newcomer(self, visit: Visit) -> Bool {
-  claim result == @names_a_newcomer(visit)
+pub fn State.has_unlisted(self, visit: Visit) -> Bool {
+  claim result == @has_unlisted_spec(visit)
 
   :agreed(label) = visit.review.consensus else return false
   named = consensus.named_twice(visit.review.votes.values(), label)
-  named.any(group => not @is_old_news(visit.area, group))
+  named.any(group => @is_unlisted(visit.area, group))
 }
 
 // Whether a ranger closed it as an animal that's unlisted there, and isn't a possible predator.
@@ -263,24 +263,24 @@ pub fn State.is_unlisted_case(self, visit: Visit, predators: [Label]) -> Bool {
   claim if predators == @predators() {
     result
       == (visit.review.field_check is some(found)
-        and found.label.path.size > 1
-        and not @lists(visit.area, found.label)
+        and @is_unlisted_spec(visit.area, found.label)
         and not @is_possible_predator_spec(found.label))
   }
 
   found = visit.review.field_check else return false
-  not found.label.is_possible_predator(predators) and not @is_old_news(visit.area, found.label)
+  not found.label.is_possible_predator(predators) and @is_unlisted(visit.area, found.label)
 }
 
-fn State.is_old_news(self, area_id: Str, label: Label) -> Bool {
-  claim result == (label.path.size == 1 or @lists(area_id, label))
+// This answers as a Place does, but by an index, without reading the area's whole list.
+fn State.is_unlisted(self, area_id: Str, label: Label) -> Bool {
+  claim result == @is_unlisted_spec(area_id, label)
 
-  if label.is_top() { return true }
+  if label.is_top() { return false }
   for row in @listings.all_with_key(it => it.within, (area_id, label.id())) {
-    if row.value().label.is_within(label) { return true }
+    if row.value().label.is_within(label) { return false }
   }
 
-  false
+  true
 }
 
 pub const database = saved_state.Database<State>.new()
@@ -303,16 +303,19 @@ pub spec fn State.names_possible_predator_spec(self, review: Review) -> Bool {
     or any _, label in review.votes { @is_possible_predator_spec(label) }
 }
 
-pub spec fn State.names_a_newcomer(self, visit: Visit) -> Bool {
+pub spec fn State.has_unlisted_spec(self, visit: Visit) -> Bool {
   visit.review.consensus is :agreed(label) and any group: Label {
     is_named_twice(visit.review.votes.values(), group, label)
-      and group.path.size > 1
-      and not @lists(visit.area, group)
+      and @is_unlisted_spec(visit.area, group)
   }
 }
 
+spec fn State.is_unlisted_spec(self, area_id: Str, label: Label) -> Bool {
+  label.path.size > 1 and not @is_listed_spec(area_id, label)
+}
+
 // Whether something within the label is on the area's list.
-pub spec fn State.lists(self, area_id: Str, label: Label) -> Bool {
+pub spec fn State.is_listed_spec(self, area_id: Str, label: Label) -> Bool {
   any key: (Text, Text) {
     key.0 == area_id and @listings.row(key) is some(listing) and lies_in(listing.label, label)
   }

@@ -324,8 +324,7 @@ test "only an expert rules on a visit or lists an animal" {
     ruled = broken_by(role, state => change(edit state, "voted", review => review.ruling = ruling))
     expect ruled == if role == :expert { "" } else { "only an expert can rule on a visit" }
     listed = broken_by(role, state => state.listings.put(("valley", "kiwi"), listing))
-    expect listed
-      == if role == :expert { "" } else { "only an expert can change what's known in an area" }
+    expect listed == if role == :expert { "" } else { "only an expert can edit an area's list" }
   }
 }
 

@@ -63,7 +63,7 @@ pub State is saved_state.Stored {
 
     only_experts_list = listings.all_changes(before.listings, (_, _, _) => rank == Role.expert.rank)
     kept_only_experts_list =
-      tx.keeps_rule("only an expert can change what's known in an area", only_experts_list)
+      tx.keeps_rule("only an expert can edit an area's list", only_experts_list)
     proved require kept_only_experts_list
 
     // A list shows a listing's key, while visits are settled by its label.
@@ -127,12 +127,12 @@ pub State is saved_state.Stored {
       tx.keeps_rule("a visit shows what its current votes add up to", votes_are_counted)
     proved require kept_votes_are_counted
 
-    news_is_held = are_all_kept or keeps(:news_is_held, before, after, tx)
-    kept_news_is_held = tx.keeps_rule(
+    unlisted_animals_wait = are_all_kept or keeps(:unlisted_animals_wait, before, after, tx)
+    kept_unlisted_animals_wait = tx.keeps_rule(
       "an agreed visit waits exactly if two votes name an unlisted animal within its label",
-      news_is_held,
+      unlisted_animals_wait,
     )
-    proved require kept_news_is_held
+    proved require kept_unlisted_animals_wait
 
     only_experts_decide = are_all_kept or keeps(:only_experts_decide, before, after, tx)
     kept_only_experts_decide =

@@ -6,7 +6,7 @@ type VisitRule =
   | reviews_are_marked
   | only_own_vote
   | votes_are_counted
-  | news_is_held
+  | unlisted_animals_wait
   | only_experts_decide
   | labels_are_real
   | reports_stay
@@ -59,12 +59,12 @@ inline fn VisitRule.allows(
       or review.consensus == consensus.of(review.votes.values())
 
     // This looks only at reviews that change, so taking an animal off a list unsettles no visit.
-    :news_is_held => {
+    :unlisted_animals_wait => {
       visit = now else return true
       status = review.status()
       if status is not :settled | :new_to_area { return true }
       if earlier.status() == status and earlier == review { return true }
-      (status == :new_to_area) == after.has_newcomer(visit)
+      (status == :new_to_area) == after.has_unlisted(visit)
     }
     :only_experts_decide =>
       is_deleted or review.ruling == earlier.ruling or rank == Role.expert.rank

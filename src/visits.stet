@@ -67,7 +67,7 @@ pub fn reply(id: Str, visit: Visit, viewer: Str) -> VisitReply {
 }
 
 // `unvoted` leaves out the visits that the caller has voted on, `stuck` those that aren't stuck,
-// and `unlisted` all but the closed cases whose animal is news.
+// and `unlisted` all but the closed cases whose animal is unlisted.
 data Search is http.Query {
   status: Status?,
   area: Slug?,

@@ -1,6 +1,6 @@
 import server/scenarios { anonymous }
 import ./scenes {
-  add_sites, add_visit, cast, log_in, make_known, pass_on, paths, rule_on, send_frames, sign_up,
+  add_sites, add_visit, cast, log_in, add_to_list, pass_on, paths, rule_on, send_frames, sign_up,
   with_network, with_server,
 }
 
@@ -96,7 +96,7 @@ test "a visit is stuck while only its passes keep it from wanting votes" with sc
 test "experts can list the closed cases whose animal is new to its area" with scenarios {
   with_network(team => {
     (ann, eva) = (team.volunteers[0], team.expert)
-    make_known(eva, "valley", ["weka"])
+    add_to_list(eva, "valley", ["weka"])
     visits = List.filled_by(6, i => add_visit(team.admin, "fence", i * 600))
     for visit in visits { _ = cast(ann, visit, "animal") }
     for i, label in ["kakapo", "weka", "stoat", "nothing", "takahe"] {
@@ -122,7 +122,7 @@ test "experts can list the closed cases whose animal is new to its area" with sc
     expect paths(first) == [a] and paths(second) == [e] and second.json_at("next") == "null"
 
     before = (eva.get(a).body, eva.get("{a}/record").body)
-    make_known(eva, "valley", ["kakapo"])
+    add_to_list(eva, "valley", ["kakapo"])
     expect paths(eva.get("/visits?unlisted=true")) == [e]
     expect (eva.get(a).body, eva.get("{a}/record").body) == before
 

@@ -1,14 +1,14 @@
 import tasks
 import server/scenarios { Reply, TestClient, kill, start, wait }
 import ./scenes {
-  Team, add_visit, appoint, ask_for_work, cast, make_known, pass_on, path_of, paths, rule_on,
+  Team, add_visit, appoint, ask_for_work, cast, add_to_list, pass_on, path_of, paths, rule_on,
   save_area, send_frames, sign_up, standing, with_network,
 }
 
 // Both areas list stoat and weka.
 fn with_lists(scene: fn(Team)) {
   with_network(team => {
-    for area in ["hills", "valley"] { make_known(team.expert, area, ["stoat", "weka"]) }
+    for area in ["hills", "valley"] { add_to_list(team.expert, area, ["stoat", "weka"]) }
     scene(team)
   })
 }
