@@ -100,11 +100,11 @@ fn after_vote(
   label: Label?,
   place: Place,
   now: Moment,
-  is_outdated: Bool,
+  is_wrong_count: Bool,
 ) -> Voted {
   var review = copy before
   if label is some(seen) {
-    review.vote(viewer, seen, place, now, is_outdated) catch refusal {
+    review.vote(viewer, seen, place, now, is_wrong_count) catch refusal {
       return Voted { review, refusal }
     }
   } else {
@@ -115,8 +115,8 @@ fn after_vote(
 }
 
 // A vote or a withdrawal is refused alike, and leaves the reviews looking alike. So by the proofs
-// above, neither its own reply nor any later one tells them apart. Whether a vote is
-// outdated depends only on the visit's `frame_count`, which anyone may see.
+// above, neither its own reply nor any later one tells them apart. Whether a vote's
+// count is wrong depends only on the visit's `frame_count`, which anyone may see.
 pub proof fn voting_tells_no_secret(
   a: Review,
   b: Review,
@@ -124,17 +124,17 @@ pub proof fn voting_tells_no_secret(
   label: Label?,
   place: Place,
   now: Moment,
-  is_outdated: Bool,
+  is_wrong_count: Bool,
 ) {
   require reviews_look_alike(a, b, viewer)
 
-  claim if after_vote(a, viewer, label, place, now, is_outdated) returns ours
-      and after_vote(b, viewer, label, place, now, is_outdated) returns theirs {
+  claim if after_vote(a, viewer, label, place, now, is_wrong_count) returns ours
+      and after_vote(b, viewer, label, place, now, is_wrong_count) returns theirs {
     ours.refusal == theirs.refusal and reviews_look_alike(ours.review, theirs.review, viewer)
   }
 
-  if after_vote(a, viewer, label, place, now, is_outdated) returns ours
-      and after_vote(b, viewer, label, place, now, is_outdated) returns theirs {
+  if after_vote(a, viewer, label, place, now, is_wrong_count) returns ours
+      and after_vote(b, viewer, label, place, now, is_wrong_count) returns theirs {
     prove a.votes.has(viewer) == b.votes.has(viewer)
     prove ours.refusal == theirs.refusal
     prove votes_look_alike(ours.review.votes, theirs.review.votes, viewer)

@@ -114,15 +114,15 @@ pub fn Review.named_taxa(self) -> List<Text> {
 }
 
 // Casts a reviewer's vote, in place of any that they had. It can't overturn a ruling, but may still
-// report a predator that the expert missed. It's outdated if the reviewer saw a different number of
-// frames.
+// report a predator that the expert missed. `is_wrong_count` is whether the reviewer gave a
+// `frame_count` that isn't the visit's.
 pub fn Review.vote(
   edit self,
   reviewer: Str,
   label: Label,
   place: Place,
   now: Moment,
-  is_outdated: Bool = false,
+  is_wrong_count: Bool = false,
 ) {
   claim if old @field_check is none and place.needs_ranger_spec(label) { @status() == :with_ranger }
   claim if succeeds and (old self).needs_ranger_spec(place) { @status() == :with_ranger }
@@ -131,7 +131,7 @@ pub fn Review.vote(
   }
 
   claim if old @field_check is none and ((old @votes).size < 100 or (old @votes).has(reviewer)) {
-    succeeds == (not is_outdated or (old self).raises_any_report_spec(label, place))
+    succeeds == (not is_wrong_count or (old self).raises_any_report_spec(label, place))
   }
 
   claim if succeeds { @votes.get(reviewer) == label and is_counted(self, place) }
@@ -149,7 +149,7 @@ pub fn Review.vote(
 
   // Older labels do count here. A count is checked so that no predator goes unseen, and any report
   // has a ranger look at all of the frames.
-  if is_outdated and not @raises_any_report(label, place) { fail Refusal.visit_changed }
+  if is_wrong_count and not @raises_any_report(label, place) { fail Refusal.visit_changed }
 
   if reports_own_label { @report = Report { by: reviewer, at: now, label } }
   @report_older_label(place, now)
@@ -172,11 +172,11 @@ pub fn Review.withdraw(edit self, reviewer: Str, place: Place, now: Moment) {
 }
 
 // Records an expert's ruling, in place of any earlier one.
-pub fn Review.decide(edit self, ruling: Ruling, place: Place, is_outdated: Bool = false) {
+pub fn Review.decide(edit self, ruling: Ruling, place: Place, is_wrong_count: Bool = false) {
   claim succeeds
     == (old @field_check is none
       and old @report is none
-      and (not is_outdated or (old self).raises_any_report_spec(ruling.label, place)))
+      and (not is_wrong_count or (old self).raises_any_report_spec(ruling.label, place)))
   claim if succeeds {
     identical(@ruling, some(ruling)) and identical(@votes, old @votes)
   }
@@ -192,7 +192,7 @@ pub fn Review.decide(edit self, ruling: Ruling, place: Place, is_outdated: Bool 
 
   if @field_check is not none { fail Refusal.case_closed }
   if @report is not none { fail Refusal.with_ranger }
-  if is_outdated and not @raises_any_report(ruling.label, place) { fail Refusal.visit_changed }
+  if is_wrong_count and not @raises_any_report(ruling.label, place) { fail Refusal.visit_changed }
 
   if place.needs_ranger(ruling.label) {
     @report = Report { by: ruling.by, at: ruling.at, label: ruling.label }

@@ -1,5 +1,5 @@
 // The stored data. state_rules.stet has the rules that every change to it has to pass.
-part state_rules, visit_rules, visit_work
+part state_rules, visit_reviewing, visit_rules, visit_work
 
 import server/saved_state { Tx }
 import server/store

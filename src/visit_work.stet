@@ -46,40 +46,6 @@ pub fn Visit.release(edit self, member: Str) {
   _ = @holds.swap_remove(member)
 }
 
-// Casts a member's vote, which takes the place of any pass or hold of theirs. `frames_seen` is how
-// many frames they say that they looked at.
-pub fn Visit.vote(
-  edit self,
-  member: Str,
-  label: Label,
-  place: Place,
-  now: Moment,
-  frames_seen: Int? = none,
-) {
-  claim if succeeds { is_seen_or_reported(old self, self, frames_seen) }
-  claim if fails { identical(self, old self) }
-  claim if fails Refusal.visit_changed { is_wrong_count(old self, frames_seen) }
-  claim if succeeds { not @passes.has(member) and not @holds.has(member) }
-  claim if succeeds { is_counted(@review, place) }
-  claim @area == old @area
-
-  @review.vote(member, label, place, now, @differs_from(frames_seen))
-  @passes.swap_remove(member)
-  @release(member)
-}
-
-pub fn Visit.decide(edit self, ruling: Ruling, place: Place, frames_seen: Int?) {
-  claim if succeeds { is_seen_or_reported(old self, self, frames_seen) }
-  claim if fails { identical(self, old self) }
-  claim if fails Refusal.visit_changed { is_wrong_count(old self, frames_seen) }
-
-  @review.decide(ruling, place, @differs_from(frames_seen))
-}
-
-fn Visit.differs_from(self, frames_seen: Int?) -> Bool {
-  frames_seen is some(count) and count != @frame_count
-}
-
 // Records that a member can't tell what the visit shows.
 pub fn Visit.pass(edit self, member: Str) {
   claim succeeds
@@ -97,17 +63,6 @@ pub fn Visit.pass(edit self, member: Str) {
 }
 
 // ## Terms for claims
-
-// If the reviewer gave a count, the visit has that many frames, or has just had its first report.
-spec fn is_seen_or_reported(was: Visit, now: Visit, frames_seen: Int?) -> Bool {
-  if frames_seen is some(count) {
-    count == now.frame_count or (was.review.report is none and now.review.status() == :with_ranger)
-  }
-}
-
-spec fn is_wrong_count(visit: Visit, frames_seen: Int?) -> Bool {
-  frames_seen is not none and frames_seen != visit.frame_count
-}
 
 spec fn wants(visit: Visit) -> Int {
   if visit.passes.size < 5 { lacking_votes(visit.review) } else { 0 }
