@@ -58,7 +58,7 @@ fn waiting_for(state: State, area: Str, listed: Label, limit: Int) -> List<Text>
 
   var ids = List<Text>(), votes = 0
   for group in listed.path {
-    for row in state.visits.all_with_key(it => it.news, (area, group)) {
+    for row in state.visits.all_with_key(it => it.waiting, (area, group)) {
       visit = row.value()
       if state.has_unlisted(visit) { continue }
       votes += visit.review.votes.size

@@ -6,7 +6,7 @@ import ./labels { Label, conflict, lies_in }
 
 const min_support = 3
 const support_per_opponent = 3
-const min_support_for_news = 2
+const min_support_if_unlisted = 2
 const max_votes_to_deepen = 5
 
 pub type Consensus = undecided | disputed | agreed(Label)
@@ -143,7 +143,7 @@ fn deepest_named_twice(votes: [Label], vote: Label) -> Label? {
 
   for depth in reverse 1..=vote.path.size {
     group = vote.group_at(depth)
-    if support(votes, group) >= min_support_for_news { return group }
+    if support(votes, group) >= min_support_if_unlisted { return group }
   }
 
   none

@@ -1,5 +1,6 @@
-// The stored data. state_rules.stet has the rules that every change to it has to pass.
-part state_rules, visit_reviewing, visit_rules, visit_work
+// The stored data. state_rules.stet has the rules that every change to it has to pass, and
+// visit_indexes.stet has the ways to find a visit.
+part state_rules, visit_indexes, visit_reviewing, visit_rules, visit_work
 
 import server/saved_state { Tx }
 import server/store
@@ -75,120 +76,6 @@ pub data Visit {
   review: Review = Review {},
   passes: Set<Text> = Set(),
   holds: Map<Text, Moment> = Map(),
-}
-
-// A visit with this many frames takes no more. Merging visits moves their frames, and one change
-// only has time for so many.
-const full_frame_count = 10_000
-
-pub data VisitIndexes {
-  queue: store.Index<(Text, Text)>,      // by `queue_key`
-  stuck: store.Index<(Text, Text)>,      // the same, for those that are stuck
-  piles: store.Index<(Text, Text)>,      // those that want votes, by `pile_key`
-  held: store.Index<Text>,               // by each member who has a hold to end
-  growing: store.Index<(Text, Moment)>,  // those that can take more frames, by camera and end
-  news: store.Index<(Text, Text)>,       // waiting ones, by area and each taxon they may wait for
-
-  // Those with no report, by each taxon that they name, and then by area and end.
-  unreported: store.Index<(Text, Text, Moment)>,
-}
-
-// The key of the visits that have this status and area. None stands for any.
-pub fn queue_key(status: Status?, area: Str?) -> (Text, Text) {
-  (status?.name else "", area else "")
-}
-
-// All the visits that want votes, those of them that have none, or those that have a report.
-pub type Pile = wanting | unvoted | with_ranger
-
-// The key of a pile's visits in this area. None stands for any. No key says whether an area is a
-// sanctuary, so that marking one needn't file its visits again.
-pub fn pile_key(pile: Pile, area: Str?) -> (Text, Text) { (pile.name, area else "") }
-
-pub VisitIndexes is store.Indexes<Text, Visit> {
-  fn add_keys(edit self, _id: Text, visit: Visit) {
-    // These queues are the only way that a ranger or an expert hears of a visit.
-    claim @queue.has(queue_key(visit.review.status(), none))
-    claim @queue.has(queue_key(visit.review.status(), visit.area))
-
-    // A listing reaches no other area's visits.
-    claim every key: (Text, Text) {
-      if @news.has(key) and not (old @news).has(key) { key.0 == visit.area }
-    }
-
-    // This is the only way that a new sanctuary or predator finds its visits.
-    claim every taxon: Text {
-      if visit.review.status() is not :with_ranger | :closed and names_taxon(visit.review, taxon) {
-        @unreported.has((taxon, visit.area, visit.last_at))
-      }
-    }
-
-    // A request for work can reach every visit that wants votes, and none of another area.
-    claim if wants(visit) > 0 {
-      @piles.has(pile_key(:wanting, none)) and @piles.has(pile_key(:wanting, visit.area))
-    }
-
-    claim every key: (Text, Text) {
-      if @piles.has(key) and not (old @piles).has(key) { key.1 == "" or key.1 == visit.area }
-    }
-
-    claim every member: Text {
-      @held.has(member)
-        == ((old @held).has(member)
-          or (visit.holds.has(member) and visit.review.field_check is none))
-    }
-
-    // However many pass a visit that's short of votes, someone can still find it.
-    claim if visit.review.votes.size < 3
-        and visit.review.ruling is none
-        and visit.review.field_check is none {
-      @piles.has(pile_key(:wanting, none)) or @stuck.has(queue_key(none, none))
-    }
-
-    status = visit.review.status()
-    add_to_queues(edit @queue, status, visit.area)
-    if visit.is_stuck() { add_to_queues(edit @stuck, status, visit.area) }
-    if visit.votes_wanted() > 0 {
-      @piles.add(pile_key(:wanting, visit.area))
-      @piles.add(pile_key(:wanting, none))
-      if visit.review.votes.is_empty() { @piles.add(pile_key(:unvoted, visit.area)) }
-      if status == :with_ranger {
-        @piles.add(pile_key(:with_ranger, visit.area))
-        @piles.add(pile_key(:with_ranger, none))
-      }
-    }
-
-    // A closed case never changes, so its last holds are left to run out.
-    if status != :closed { add_all(edit @held, visit.holds.keys()) }
-
-    if not visit.review.has_begun and visit.frame_count < full_frame_count {
-      @growing.add((visit.camera, visit.last_at))
-    }
-
-    if status == :new_to_area and visit.review.consensus is :agreed(label) {
-      named = consensus.named_twice(visit.review.votes.values(), label)
-      add_all(edit @news, named.map(group => (copy visit.area, copy group.id())))
-    }
-
-    if status is not :with_ranger | :closed {
-      keys = visit.review.named_taxa().map(taxon => (copy taxon, copy visit.area, visit.last_at))
-      add_all(edit @unreported, keys)
-    }
-  }
-}
-
-fn add_to_queues(edit index: store.Index<(Text, Text)>, status: Status, area: Str) {
-  index.add(queue_key(status, area))
-  index.add(queue_key(status, none))
-  index.add(queue_key(none, area))
-  index.add(queue_key(none, none))
-}
-
-// With a loop in `add_keys` itself, a proof wouldn't know which rows any of its indexes find.
-fn add_all<Key: store.SavedKey>(edit index: store.Index<Key>, keys: [Key]) {
-  claim every key: Key { index.has(key) == ((old index).has(key) or keys.has(key)) }
-
-  for key in keys { index.add(key) }
 }
 
 pub type State {
