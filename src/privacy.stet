@@ -71,15 +71,15 @@ pub fn reading_tells_no_secret(
   )
 }
 
-// GET /visits finds visits by their status, their area and whether they're stuck or unlisted, and
-// sends each as a `list_item`.
+// GET /visits finds visits by their status, their area and whether they're stuck, and has
+// `list_item` filter and send each one.
 pub proof fn a_list_item_tells_no_secret(
   state: State,
   id: Str,
   visit: Visit,
   other: Visit,
   viewer: Str,
-  only_unvoted: Bool,
+  filters: [visits.Filter],
 ) {
   require visits_look_alike(visit, other, viewer)
 
@@ -87,8 +87,8 @@ pub proof fn a_list_item_tells_no_secret(
   claim visit.is_stuck() == other.is_stuck()
   claim state.is_unlisted_case(visit, state.predators())
     == state.is_unlisted_case(other, state.predators())
-  claim visits.list_item(id, visit, viewer, only_unvoted)
-    == visits.list_item(id, other, viewer, only_unvoted)
+  claim visits.list_item(state, id, visit, viewer, filters)
+    == visits.list_item(state, id, other, viewer, filters)
 }
 
 data Voted { review: Review, refusal: Refusal? = none }

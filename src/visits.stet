@@ -2,7 +2,9 @@
 import error
 import json { Json }
 import server/http { Request, SignedIn }
+import server/store
 import server/verbs { Verbs }
+import ./labels { Label }
 import ./names { Slug }
 import ./paging { Page, PageSize, Wanted }
 import ./reading
@@ -66,8 +68,6 @@ pub fn reply(id: Str, visit: Visit, viewer: Str) -> VisitReply {
   }
 }
 
-// `unvoted` leaves out the visits that the caller has voted on, `stuck` those that aren't stuck,
-// and `unlisted` all but the closed cases whose animal is unlisted.
 data Search is http.Query {
   status: Status?,
   area: Slug?,
@@ -78,6 +78,46 @@ data Search is http.Query {
   limit: PageSize = 50,
 }
 
+// Each of a search's flags is a filter. `unlisted` holds the predators, which take too long to look
+// up again for each visit.
+pub type Filter = unvoted | stuck | unlisted(predators: List<Label>)
+
+fn Search.filters(self, state: State) -> List<Filter> {
+  var filters = List<Filter>()
+  if @unvoted { filters.push(:unvoted) }
+  if @stuck { filters.push(:stuck) }
+  if @unlisted { filters.push(:unlisted(state.predators())) }
+  filters
+}
+
+fn Filter.keeps(self, state: State, visit: Visit, viewer: Str) -> Bool {
+  match self {
+    :unvoted => not visit.review.votes.has(viewer)
+    :stuck => visit.is_stuck()
+    :unlisted(predators) => state.is_unlisted_case(visit, predators)
+  }
+}
+
+// The shortest queue that has every visit which the search could list, or none if it can't list
+// any. The filters have the last word, and this only saves them work.
+fn Search.queue(
+  self,
+  state: State,
+) -> store.Iter<Text, Visit, store.InMemory, store.ByIndex<Text>>? {
+  status = match (@unlisted, @status) {
+    (false, _) => @status
+    (true, none | some(:closed)) => some(Status.closed)
+    (true, _) => return none
+  }
+
+  key = queue_key(status, @area)
+  if @stuck {
+    state.visits.all_with_key(it => it.stuck, key)
+  } else {
+    state.visits.all_with_key(it => it.queue, key)
+  }
+}
+
 // Visits are listed in the order that they arrived, so that a wrong clock can't bury one.
 fn list_visits(caller: SignedIn<Text>, request: Request, search: Search) -> Page<VisitReply> {
   reading.from_state(request, caller, (state, _) => {
@@ -86,29 +126,28 @@ fn list_visits(caller: SignedIn<Text>, request: Request, search: Search) -> Page
       _ = error.check_field("area", state.areas.get(area), "isn't an area")
     }
 
-    if search.unlisted and search.status is not none | some(:closed) {
-      return Page { items: [], next: none }
-    }
-
-    key = queue_key(if search.unlisted { :closed } else { search.status }, search.area)
-    predators = if search.unlisted { state.predators() } else { [] }
-    rows = if search.stuck {
-      state.visits.all_with_key(it => it.stuck, key)
-    } else {
-      state.visits.all_with_key(it => it.queue, key)
-    }
-
-    page = rows.page(search.from, search.limit, (id, visit) => {
-      if search.unlisted and not state.is_unlisted_case(visit, predators) { return none }
-      list_item(id, visit, caller.id, search.unvoted)
+    queue = search.queue(state) else return Page { items: [], next: none }
+    filters = search.filters(state)
+    page = queue.page(search.from, search.limit, (id, visit) => {
+      list_item(state, id, visit, caller.id, filters)
     })
 
     paging.reply(page)
   })
 }
 
-pub fn list_item(id: Str, visit: Visit, viewer: Str, only_unvoted: Bool) -> VisitReply? {
-  if only_unvoted and visit.review.votes.has(viewer) { none } else { reply(id, visit, viewer) }
+pub fn list_item(
+  state: State,
+  id: Str,
+  visit: Visit,
+  viewer: Str,
+  filters: [Filter],
+) -> VisitReply? {
+  if filters.all(filter => filter.keeps(state, visit, viewer)) {
+    reply(id, visit, viewer)
+  } else {
+    none
+  }
 }
 
 fn show_visit(caller: SignedIn<Text>, request: Request, id: Str) -> VisitReply {
