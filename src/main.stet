@@ -45,11 +45,19 @@ fn add_routes(edit router: http.Router<Text>) {
   router.health("/healthz", () => true)
 }
 
+// Before a request's body has arrived, the library takes `:down` to mean "read the body, and then
+// call `sign_in` again". It isn't an outage, and no client sees it.
+fn ask_again_with_body() -> auth.SignIn<Text> { :down }
+
+// A member's role may change while their body arrives, so they're signed in after it. Anyone else
+// is answered at once.
+//
+// An upload of over 64 KiB, or of no stated size, is the exception. The library reads that only for
+// a member who is signed in, so `with_body` doesn't wait for it. Like any change, it still goes by
+// the role that its member has when it's saved.
 fn sign_in(request: http.SignInRequest) -> auth.SignIn<Text> {
   found = members.identify_caller(request, database.members())
-
-  // A member's role may change while their body arrives. :down has the server ask again after it.
-  if found is :known(_) and request.with_body() is none { :down } else { found }
+  if found is :known(_) and request.with_body() is none { ask_again_with_body() } else { found }
 }
 
 pub fn main() {
