@@ -44,11 +44,9 @@ fn upload(caller: Staff<Text>, request: Request, id: Str, body: Upload) -> Respo
   database.write(request, caller, (state, tx) => {
     access.permit(tx, :upload_frames)
     area = error.found(state.cameras.get(id)).area
-    (has_room, frames_before) = (room.is_left_for_frames(state, memory), state.frames.size())
-    frame_ids = add_frames(edit state, edit tx, id, area, body.frames)
-
-    // Frames that were all sent before take no room.
-    if not has_room and state.frames.size() > frames_before { fail room.refusal() }
+    frame_ids = room.limit_upload(edit state, memory, growing => {
+      add_frames(edit growing, edit tx, id, area, body.frames)
+    })
 
     // A later frame may have merged an earlier one's visit away, so they're looked up last.
     frames = frame_ids.map(frame_id => {

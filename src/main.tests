@@ -1,6 +1,5 @@
 // Tests of the whole service: races, failures, access, and agreement with a plain model.
 import json
-import runtime
 import tasks
 import server/access_test { Customer }
 import server/request_search
@@ -150,32 +149,6 @@ test "a volunteer can't fill the store by repeating requests" with scenarios {
     }
 
     expect stored_rows().size == rows_before
-  })
-}
-
-test "a server that's short of memory takes no new frame, and its staff can still report"
-    with scenarios {
-  with_network(team => {
-    ann = team.volunteers[0]
-    (voted, ruled) = (add_visit(team.admin, "fence", 0), add_visit(team.admin, "fence", 600))
-    (older, spare) = (add_visit(team.admin, "ridge", 0), add_visit(team.admin, "ridge", 600))
-    _ = cast(ann, older, "stoat")
-    _ = save_area(team.admin, "hills", is_sanctuary: true)
-
-    runtime.simulate_memory_shortage(true)
-    rows = stored_rows("frames")
-    expect send_frames(team.admin, "fence", [1_200]).status() == 507
-    expect send_frames(team.admin, "fence", [0, 30]).status() == 507
-    expect send_frames(team.admin, "fence", [0]).status() == 200
-    expect send_frames(ann, "fence", [1_200]).status() == 403
-    expect stored_rows("frames") == rows
-
-    // This is 79% of the memory, where the store keeps its reserve for staff.
-    expect cast(ann, voted, "kiwi").status() == 507
-    expect standing(cast(team.ranger, voted, "stoat")) == "with_ranger stoat"
-    expect standing(rule_on(team.expert, ruled, "rat")) == "with_ranger rat"
-    expect standing(cast(team.ranger, older, "nothing")) == "with_ranger stoat"
-    expect team.admin.delete(spare).status() == 200
   })
 }
 

@@ -8,6 +8,7 @@ import ./access
 import ./area_species
 import ./names { Slug }
 import ./review { FieldCheck, Note, Refusal, Ruling }
+import ./room
 import ./state { State, Visit, database }
 import ./taxa
 import ./visits
@@ -37,13 +38,7 @@ pub fn refuse(refusal: Refusal) -> error.Error {
 
 // Saves a visit, and replies with it.
 fn save(edit state: State, edit tx: Tx, id: Str, visit: Visit) -> Response {
-  // A new report may use some of the store's reserve, whatever has filled the rest.
-  if visit.review.report is not none
-      and state.visits.get(id) is some(was)
-      and was.review.report is none {
-    tx.allow_when_full()
-  }
-
+  room.allow_new_report(edit tx, state, id, visit)
   state.visits.put(id, visit)
   http.json_of(200, visits.reply(id, visit, tx.user_id))
 }

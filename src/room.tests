@@ -1,7 +1,9 @@
 import server/saved_state
 import server/scenarios { kill, start, stored_rows }
 import ./main as server
-import ./scenes { add_visit, send_frames, set_up_network }
+import ./scenes {
+  add_visit, cast, rule_on, save_area, send_frames, set_up_network, standing, with_network,
+}
 import ./state { Frame, Visit }
 
 const million = 1_000_000
@@ -23,6 +25,32 @@ test "uploads stop at half of the memory by their rows, or at three fifths of it
   expect is_left_for_frames(state, Memory { limit: 10 * million, in_use: 6 * million - 1 })
   expect not is_left_for_frames(state, Memory { limit: 10 * million, in_use: 6 * million })
   expect is_left_for_frames(state, none)
+}
+
+test "a server that's short of memory takes no new frame, and its staff can still report"
+    with scenarios {
+  with_network(team => {
+    ann = team.volunteers[0]
+    (voted, ruled) = (add_visit(team.admin, "fence", 0), add_visit(team.admin, "fence", 600))
+    (older, spare) = (add_visit(team.admin, "ridge", 0), add_visit(team.admin, "ridge", 600))
+    _ = cast(ann, older, "stoat")
+    _ = save_area(team.admin, "hills", is_sanctuary: true)
+
+    runtime.simulate_memory_shortage(true)
+    rows = stored_rows("frames")
+    expect send_frames(team.admin, "fence", [1_200]).status() == 507
+    expect send_frames(team.admin, "fence", [0, 30]).status() == 507
+    expect send_frames(team.admin, "fence", [0]).status() == 200
+    expect send_frames(ann, "fence", [1_200]).status() == 403
+    expect stored_rows("frames") == rows
+
+    // This is 79% of the memory, where the store keeps its reserve for staff.
+    expect cast(ann, voted, "kiwi").status() == 507
+    expect standing(cast(team.ranger, voted, "stoat")) == "with_ranger stoat"
+    expect standing(rule_on(team.expert, ruled, "rat")) == "with_ranger rat"
+    expect standing(cast(team.ranger, older, "nothing")) == "with_ranger stoat"
+    expect team.admin.delete(spare).status() == 200
+  })
 }
 
 // Runs the server on data that has no count, as an older build would have left it.

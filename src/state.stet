@@ -86,7 +86,7 @@ pub type State {
   pub listings: store.Table<(Text, Text), Listing, store.InMemory, ListingIndexes> = store.Table(),
   pub frames: store.Table<Text, Frame, store.InMemory, FrameIndexes> = store.Table(),
   pub visits: store.Table<Text, Visit, store.InMemory, VisitIndexes> = store.Table(),
-  // The sum of the frames' `text_size`, which `add_to_change` keeps up.
+  // The sum of the frames' `text_size`, for room.stet. `add_to_change` keeps it up.
   pub frame_text_size: Int = 0,
 }
 
