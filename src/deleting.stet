@@ -3,7 +3,7 @@ import json { Json }
 import server/http { Request, Response, Staff }
 import server/verbs { Verbs }
 import ./access
-import ./reviewing
+import ./refusals { refuse }
 import ./state { State, database }
 import ./visits
 
@@ -29,10 +29,7 @@ fn delete(edit state: State, id: Str) -> Int {
   }
 
   (visit_id, visit) = visits.find(state, id)
-  visit.review.permit_deletion(state.place(visit.area)) catch refusal {
-    fail reviewing.refuse(refusal)
-  }
-
+  visit.review.permit_deletion(state.place(visit.area)) catch refusal { fail refuse(refusal) }
   state.visits.remove(visit_id)
   remove_frames(edit state, visit_id)
 }
@@ -42,15 +39,7 @@ fn remove_frames(edit state: State, visit_id: Str) -> Int {
   claim identical(state, State { ..old state, frames: state.frames })
   claim lacks_only_frames(old state, state, visit_id)
 
-  ids = state.frames.all_by(it => it.in_visit).under(visit_id).keys()
-  prove every id in ids {
-    state.frames.row(id) is some(frame) and frame.visit == visit_id
-  }
-
-  prove every id: Text {
-    if state.frames.row(id) is some(frame) and frame.visit == visit_id { ids.has(id) }
-  }
-
+  ids = state.frame_ids_in(visit_id)
   for done, id in ids {
     invariant every other: Text {
       if ids[..done].has(other) {

@@ -187,15 +187,7 @@ fn move_frames(edit state: State, visit_id: Str, into: Str) {
     }
   }
 
-  ids = state.frames.all_by(it => it.in_visit).under(visit_id).keys()
-  prove every id in ids {
-    state.frames.row(id) is some(frame) and frame.visit == visit_id
-  }
-
-  prove every id: Text {
-    if state.frames.row(id) is some(frame) and frame.visit == visit_id { ids.has(id) }
-  }
-
+  ids = state.frame_ids_in(visit_id)
   for done, id in ids {
     invariant every other: Text {
       if ids[..done].has(other) {

@@ -1,5 +1,4 @@
 // The routes by which people review a visit.
-import error
 import json { Json }
 import server/http { Request, Response, SignedIn, Staff }
 import server/saved_state { Tx }
@@ -7,7 +6,8 @@ import server/verbs { Verbs }
 import ./access
 import ./area_species
 import ./names { Slug }
-import ./review { FieldCheck, Note, Refusal, Ruling }
+import ./refusals { refuse }
+import ./review { FieldCheck, Note, Ruling }
 import ./room
 import ./state { State, Visit, database }
 import ./taxa
@@ -19,21 +19,6 @@ pub fn add_routes(edit router: http.Router<Text>) {
   router.write("PUT /visits/:id/pass", pass)
   router.write("PUT /visits/:id/ruling", decide)
   router.write("POST /visits/:id/field-check", close)
-}
-
-pub fn refuse(refusal: Refusal) -> error.Error {
-  match refusal {
-    :too_many_votes => error.conflict("This visit has enough votes.", code: "too_many_votes")
-    :case_closed => error.conflict("A ranger has closed this case.", code: "case_closed")
-    :no_report => error.conflict("No predator has been reported in this visit.", code: "no_report")
-    :with_ranger =>
-      error.conflict("Only a field check can end a predator report.", code: "with_ranger")
-    :needs_ranger =>
-      error.conflict("A ranger has yet to hear of a possible predator here.", code: "needs_ranger")
-    :already_voted => error.conflict("You have a vote on this visit.", code: "already_voted")
-    :too_many_passes => error.conflict("This visit has enough passes.", code: "too_many_passes")
-    :visit_changed => error.conflict("This visit now has other frames.", code: "visit_changed")
-  }
 }
 
 // Saves a visit, and replies with it.

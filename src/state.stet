@@ -94,6 +94,15 @@ pub State is store.Tables
 
 pub fn State.label(self, id: Str) -> Label? { (try @taxa.get(id)).label(id) }
 
+pub fn State.frame_ids_in(self, visit_id: Str) -> List<Text> {
+  claim every id in result { @frames.row(id) is some(frame) and frame.visit == visit_id }
+  claim every id: Text {
+    if @frames.row(id) is some(frame) and frame.visit == visit_id { result.has(id) }
+  }
+
+  @frames.all_by(it => it.in_visit).under(visit_id).keys()
+}
+
 pub fn State.predators(self) -> List<Label> {
   claim every label: Label {
     (any predator in result { not conflict(label, predator) }) == @is_possible_predator_spec(label)
