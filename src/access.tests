@@ -2,23 +2,25 @@
 import tasks
 import server/scenarios { TestClient, served_routes, set_disk_fault, stored_rows, wait }
 import ./scenes {
-  add_visit, appoint, begin, cast, change_role, log_in, path_of, sign_up, standing, with_network,
+  add_visit, appoint, begin, cast, change_role, close_case, finding, log_in, path_of, rule_on,
+  sign_up, standing, with_network,
 }
 
-const finding = `{"label":"nothing","found_predator":false}`
+const nothing_found = finding("nothing")
 const frame = `{"frames":[{"taken_at":"1970-01-01T00:00:30Z","image_url":"https://img.example/a"}]}`
 
 test "a former ranger can't close a case with a request that they began as one" with scenarios {
   with_network(team => {
     visit = add_visit(team.admin, "fence", 0)
-    begun = begin(team.ranger, "POST {visit}/field-check", finding)
+    begun = begin(team.ranger, "POST {visit}/field-check", nothing_found)
     change_role(team.admin, team.ranger, :admin)
     _ = cast(team.volunteers[0], visit, "stoat")
     expect begun.finish().status() == 403
     expect standing(team.admin.get(visit)) == "with_ranger stoat"
     expect team.admin.get("{visit}/record").json_at("field_check") == "null"
 
-    unchanged = begin(appoint(team.admin, "tai", :ranger), "POST {visit}/field-check", finding)
+    unchanged =
+      begin(appoint(team.admin, "tai", :ranger), "POST {visit}/field-check", nothing_found)
     wait(1s)
     expect unchanged.finish().status() == 200
   })
@@ -52,8 +54,7 @@ test "a read shows nothing to a member who has lost the right to it" with scenar
     (by_kim, by_lee) = (begin(kim, "GET {visit}/record"), begin(lee, "GET {visit}/record"))
     change_role(team.admin, kim, :volunteer)
     expect team.admin.patch(path_of(lee), `{"is_disabled":true}`).status() == 200
-    ruling = `{"label":"kiwi","note":"nest by the stream"}`
-    expect team.expert.put("{visit}/ruling", ruling).status() == 200
+    expect rule_on(team.expert, visit, "kiwi", note: "nest by the stream").status() == 200
     for (reply, status) in [(by_kim.finish(), 403), (by_lee.finish(), 401)] {
       expect reply.status() == status and not reply.contains("nest by the stream")
     }
@@ -93,7 +94,7 @@ table body_for(pattern: Str) -> Str {
   "/taxa/:id"               => `{"name":"Kea","parent":"parrot","is_predator":false}`
   "/visits/:id/vote"        => `{"label":"stoat"}`
   "/visits/:id/ruling"      => `{"label":"kea"}`
-  "/visits/:id/field-check" => finding
+  "/visits/:id/field-check" => nothing_found
   "/me/password"            => `{"old_password":"kim password","new_password":"kim password"}`
   else                      => `{}`
 }
@@ -167,7 +168,7 @@ test "a request that waits behind a change of role goes by the new role" with sc
     statuses = tasks.map_index(2, i => {
       if i == 0 { return team.admin.patch(rua, `{"role":"admin"}`).status() }
       wait(100ms)
-      team.ranger.post("{visit}/field-check", finding).status()
+      close_case(team.ranger, visit, "nothing").status()
     })
 
     expect statuses == [200, 403]

@@ -1,5 +1,5 @@
 import server/scenarios { TestClient, anonymous, start }
-import ./scenes { appoint, path_of, sign_up, with_server }
+import ./scenes { appoint, path_of, save_area, sign_up, with_server }
 
 test "everyone joins as a volunteer, and only an admin gives roles" with scenarios {
   with_server(() => {
@@ -8,7 +8,7 @@ test "everyone joins as a volunteer, and only an admin gives roles" with scenari
     expect ann.get("/me").text_at("role") == "volunteer"
     expect ranger.get("/me").text_at("role") == "ranger"
 
-    path = "/members/{ann.get("/me").text_at("id")}"
+    path = path_of(ann)
     for outsider in [ann, ranger] {
       expect outsider.patch(path, `{"role":"expert"}`).status() == 403
       expect outsider.get("/members").status() == 403
@@ -32,7 +32,7 @@ test "a member's name may have 64 bytes" with scenarios {
 test "a disabled member is shut out until they're enabled" with scenarios {
   with_server(() => {
     (admin, ann) = (scenes.log_in("admin"), sign_up("ann"))
-    path = "/members/{ann.get("/me").text_at("id")}"
+    path = path_of(ann)
     expect admin.patch(path, `{"is_disabled":true}`).json_at("is_disabled") == "true"
     expect ann.get("/me").status() == 401
     expect admin.patch(path, `{"is_disabled":false}`).status() == 200
@@ -52,13 +52,13 @@ test "a new password replaces the old one" with scenarios {
 test "the first account can take back an admin's role" with scenarios {
   with_server(() => {
     head = scenes.log_in("admin")
-    (ann, bob) = (appoint(head, "ann", :admin), appoint(head, "bob", :admin))
-    for member in [bob, head] {
+    (ann, bo) = (appoint(head, "ann", :admin), appoint(head, "bo", :admin))
+    for member in [bo, head] {
       expect ann.patch(path_of(member), `{"is_disabled":true}`).status() == 403
     }
 
-    expect head.patch(path_of(bob), `{"role":"volunteer"}`).status() == 200
-    expect scenes.save_area(bob, "valley", is_sanctuary: false).status() == 403
+    expect head.patch(path_of(bo), `{"role":"volunteer"}`).status() == 200
+    expect save_area(bo, "valley", is_sanctuary: false).status() == 403
 
     expect head.get("/me").text_at("role") == "head_admin"
     expect head.patch(path_of(ann), `{"role":"head_admin"}`).status() == 403
@@ -104,7 +104,7 @@ test "only a head admin changes an admin, and no request makes or changes a head
 
   outranks = (by, of) is (:admin, :ranger) | (:head_admin, :ranger | :admin)
   with_server(() => {
-    (caller, target) = (new_member("ann", by), new_member("bob", of))
+    (caller, target) = (new_member("ann", by), new_member("bo", of))
     before = scenes.log_in("admin").get("/members").body
     expect caller.patch(path_of(caller), change).status() == 403
 

@@ -1,7 +1,9 @@
 import server/scenarios { wait }
 import ./small_tree { Kind }
 import ./state { Area, queue_key }
-import ./scenes { Team, add_visit, cast, add_to_list, rule_on, sign_up, standing, with_network }
+import ./scenes {
+  Team, add_to_list, add_visit, cast, rule_on, save_area, sign_up, standing, with_network,
+}
 
 // Has all three volunteers give a new visit the same label, and returns its path.
 fn agree_on(team: Team, camera: Str, second: Int, label: Str) -> Text {
@@ -110,7 +112,7 @@ test "in a new sanctuary, a listing sends an old vote for a predator to a ranger
     (agreed, outvoted) = (agree_on(team, "ridge", 0, "stoat"), agree_on(team, "ridge", 1, "kea"))
     harmless = agree_on(team, "ridge", 2, "kea")
     expect standing(cast(team.ranger, outvoted, "cat")) == "new_to_area kea"
-    expect team.admin.put("/areas/hills", `{"name":"Hills","is_sanctuary":true}`).status() == 200
+    expect save_area(team.admin, "hills", is_sanctuary: true).status() == 200
 
     add_to_list(team.expert, "hills", ["stoat", "kea"])
     expect standing(team.ranger.get(agreed)) == "with_ranger stoat"

@@ -1,26 +1,24 @@
 import server/scenarios { kill, start }
 import ./scenes {
-  add_visit_aged, bad_field, cast, id_of, log_in, add_to_list, rule_on, save_area, sign_up,
+  add_to_list, add_visit_aged, bad_field, cast, id_of, log_in, rule_on, save_area, sign_up,
   standing, with_network, with_server,
 }
-
-const valley = `{"name":"Zealandia","is_sanctuary":true}`
 
 test "an admin adds an area, which survives a crash" with scenarios {
   with_server(() => {
     admin = log_in("admin")
-    expect admin.put("/areas/valley", valley).status() == 201
+    expect save_area(admin, "valley", is_sanctuary: true).status() == 201
 
     kill()
     start([])
-    expect admin.put("/areas/valley", valley).status() == 200
+    expect save_area(admin, "valley", is_sanctuary: true).status() == 200
   })
 }
 
 test "an area has to say whether it's a sanctuary, and a volunteer can't add one" with scenarios {
   with_server(() => {
     expect log_in("admin").put("/areas/valley", `{"name":"Zealandia"}`).status() == 400
-    expect sign_up("ann").put("/areas/valley", valley).status() == 403
+    expect save_area(sign_up("ann"), "valley", is_sanctuary: true).status() == 403
   })
 }
 

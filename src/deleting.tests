@@ -2,12 +2,11 @@ import json
 import tasks
 import server/scenarios { Reply, kill, start }
 import ./scenes {
-  Team, add_visit, appoint, ask_for_work, cast, add_to_list, pass_on, paths, rule_on, save_area,
-  send_frames, sign_up, standing, with_network,
+  Team, add_to_list, add_visit, appoint, ask_for_work, cast, close_case, pass_on, paths, refusal,
+  rule_on, save_area, send_frames, sign_up, standing, with_network,
 }
 
 const two_am = 2 * 60 * 60
-const finding = `{"label":"stoat","found_predator":true}`
 
 // The camera "ridge" is in an ordinary area that lists stoat and weka.
 fn with_list(scene: fn(Team)) {
@@ -32,7 +31,7 @@ fn expect_gone(team: Team, visit: Str) {
     ann.delete("{visit}/vote"),
     pass_on(ann, visit),
     rule_on(team.expert, visit, "weka"),
-    team.ranger.post("{visit}/field-check", finding),
+    close_case(team.ranger, visit, "stoat", found_predator: true),
     team.admin.delete(visit),
   ]
 
@@ -50,11 +49,11 @@ fn everything_about(team: Team, visit: Str) -> List<Text> {
 
 test "a visit goes with its votes, passes and holds, and stays gone" with scenarios {
   with_list(team => {
-    [ann, bob, cam] = team.volunteers
+    [ann, bo, cy] = team.volunteers
     a = "/visits/{send_frames(team.admin, "ridge", [0, 10, 20]).text_at("frames.0.visit")}"
     b = add_visit(team.admin, "ridge", two_am)
-    expect cast(ann, a, "nothing").status() == 200 and pass_on(bob, a).status() == 200
-    expect paths(ask_for_work(cam, `{"limit":1}`)) == [a]
+    expect cast(ann, a, "nothing").status() == 200 and pass_on(bo, a).status() == 200
+    expect paths(ask_for_work(cy, `{"limit":1}`)) == [a]
 
     expect_deleted(team.admin.delete(a), frames: 3)
     for restarts in [false, true] {
@@ -65,7 +64,7 @@ test "a visit goes with its votes, passes and holds, and stays gone" with scenar
 
       expect_gone(team, a)
       expect paths(ann.get("/visits")) == [b]
-      expect paths(ask_for_work(cam)) == [b]
+      expect paths(ask_for_work(cy)) == [b]
     }
   })
 }
@@ -154,8 +153,7 @@ test "paging carries on past the visits on both sides of its cursor" with scenar
 
 fn expect_refused(team: Team, visit: Str, code: Str) {
   before = everything_about(team, visit)
-  reply = team.admin.delete(visit)
-  expect reply.status() == 409 and reply.contains(code)
+  expect refusal(team.admin.delete(visit)) == "409 {code}"
   expect everything_about(team, visit) == before
 }
 
@@ -171,7 +169,7 @@ test "a report isn't deleted, even without its vote or its sanctuary, or once it
     _ = save_area(team.admin, "valley", is_sanctuary: false)
     expect_refused(team, visit, "with_ranger")
 
-    expect standing(team.ranger.post("{visit}/field-check", finding)) == "closed stoat"
+    expect standing(close_case(team.ranger, visit, "stoat", found_predator: true)) == "closed stoat"
     expect_refused(team, visit, "case_closed")
   })
 }

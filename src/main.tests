@@ -5,11 +5,10 @@ import server/access_test { Customer }
 import server/request_search
 import server/scenarios { kill, start, stored_rows }
 import ./scenes {
-  add_sites, add_visit, add_visit_aged, appoint, ask_for_work, cast, log_in, add_to_list, pass_on,
-  rule_on, save_area, send_frames, send_with_count, sign_up, standing, with_network, with_server,
+  add_to_list, add_visit, add_visit_aged, appoint, ask_for_work, cast, close_case, log_in, pass_on,
+  rule_on, save_area, save_taxon, send_frames, send_with_count, sign_up, standing, with_network,
+  with_server,
 }
-
-const finding = `{"label":"bat","found_predator":false}`
 
 // ## Races and failures
 
@@ -78,11 +77,10 @@ test "a predator reaches the ranger whether its vote or either of its marks come
     with scenarios {
   with_network(team => {
     visit = add_visit_aged(team.admin, "ridge", 24h)
-    rabbit = `{"name":"Rabbit","parent":"mammal","is_predator":true}`
     replies = simulate(only: [], () => {
       tasks.map_index(3, i => match i {
         0 => save_area(team.admin, "hills", is_sanctuary: true)
-        1 => team.expert.put("/taxa/rabbit", rabbit)
+        1 => save_taxon(team.expert, "rabbit", "mammal", is_predator: true)
         else => cast(team.volunteers[0], visit, "rabbit")
       })
     })
@@ -109,7 +107,7 @@ test "when two field checks race, only one closes the case" with scenarios {
     visit = add_visit(team.admin, "fence", 0)
     _ = cast(team.volunteers[0], visit, "rat")
     statuses = simulate(only: [], () => {
-      tasks.map_index(2, _ => team.ranger.post("{visit}/field-check", finding).status())
+      tasks.map_index(2, _ => close_case(team.ranger, visit, "bat").status())
     })
 
     expect statuses.sorted() == [200, 409]
@@ -168,15 +166,15 @@ fn set_up_customer(name: Str) -> Customer {
   (volunteer, spare) = (log_in(name), log_in(name))
   _ = spare.post("/logout", "")
 
-  _ = admin.put("/areas/{name}", `{"name":"Area","is_sanctuary":true}`)
+  _ = save_area(admin, name, is_sanctuary: true)
   _ = admin.put("/cameras/{name}", json.object().put("name", "Camera").put("area", name).finish())
-  _ = expert.put("/taxa/{name}", `{"name":"Magpie","parent":"bird","is_predator":false}`)
+  _ = save_taxon(expert, name, "bird")
   add_to_list(expert, name, ["weka", "kea"])
   _ = expert.delete("/areas/{name}/species/kea")
   for second, label in ["stoat", "rat", "kiwi", "kaka"] {
     visit = add_visit(uploader, name, second)
     _ = cast(volunteer, visit, label)
-    if label == "rat" { _ = ranger.post("{visit}/field-check", finding) }
+    if label == "rat" { _ = close_case(ranger, visit, "bat") }
     if label == "kiwi" { _ = rule_on(expert, visit, label) }
   }
 

@@ -2,8 +2,8 @@
 import json
 import server/scenarios { Reply, kill, start, wait }
 import ./scenes {
-  Team, ask_for_work, cast, pass_on, paths, rule_on, save_area, send_frames, send_with_count,
-  standing, with_network,
+  Team, ask_for_work, cast, close_case, pass_on, paths, rule_on, save_area, save_taxon, send_frames,
+  send_with_count, standing, with_network,
 }
 import ./small_tree { Kind }
 
@@ -371,8 +371,7 @@ fn take_step(edit model: Model, team: Team, step: Step) {
       expect reply.status() == model.with_count(which, count, it => it.rule(which, kind))
     }
     :field_check(which, kind) => {
-      finding = json.object().put("label", kind.name).put("found_predator", false).finish()
-      reply = team.ranger.post("{model.frame(which).path}/field-check", finding)
+      reply = close_case(team.ranger, model.frame(which).path, kind.name)
       expect reply.status() == model.close(which, kind)
     }
     :delete(which) => {
@@ -400,9 +399,7 @@ fn take_step(edit model: Model, team: Team, step: Step) {
     }
     :flip_predator(kind) => if kind.path.split('/').list() is [.., parent, _] {
       is_predator = flip(edit model.predators, kind)
-      taxon =
-        json.object().put("name", "Taxon").put("parent", parent).put("is_predator", is_predator)
-      reply = team.expert.put("/taxa/{kind.name}", taxon.finish())
+      reply = save_taxon(team.expert, kind.name, parent, is_predator)
       expect_reported(reply, if is_predator { model.report_recent(Site.all) } else { 0 })
     }
     :send_frame(site, minute) => send_frame(edit model, team, site, minute)

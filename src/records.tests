@@ -1,20 +1,18 @@
-import json
 import server/scenarios { Reply, TestClient }
 import server/two_worlds
 import ./scenes {
-  Team, add_visit, appoint, ask_for_work, cast, pass_on, rule_on, set_up_network, with_network,
-  with_server,
+  Team, add_visit, appoint, ask_for_work, cast, close_case, id_of, pass_on, paths, rule_on,
+  set_up_network, with_network, with_server,
 }
 
 test "staff see who said what, and volunteers don't" with scenarios {
   with_network(team => {
     [ann, bo, _] = team.volunteers
-    ann_id = ann.get("/me").text_at("id")
+    ann_id = id_of(ann)
     visit = add_visit(team.admin, "fence", 0)
-    _ = team.expert.put("{visit}/ruling", `{"label":"kiwi","note":"Beside the burrow."}`)
+    _ = rule_on(team.expert, visit, "kiwi", note: "Beside the burrow.")
     _ = cast(ann, visit, "mustelid")
-    finding = `{"label":"stoat","found_predator":true,"note":"Trap 12."}`
-    _ = team.ranger.post("{visit}/field-check", finding)
+    _ = close_case(team.ranger, visit, "stoat", found_predator: true, note: "Trap 12.")
 
     record = team.expert.get("{visit}/record")
     expect record.text_at("votes.0.by") == ann_id and record.text_at("report.by") == ann_id
@@ -77,11 +75,9 @@ fn expect_hidden(
 }
 
 fn write_notes(team: Team, paths: TwoVisits, note: Str) -> Reply {
-  body = json.object().put("label", "kiwi").put("note", note)
-  expect team.expert.put("{paths.quiet}/ruling", body.finish()).status() == 200
+  expect rule_on(team.expert, paths.quiet, "kiwi", note).status() == 200
   _ = cast(team.volunteers[0], paths.reported, "stoat")
-  finding = body.put("found_predator", false).finish()
-  closed = team.ranger.post("{paths.reported}/field-check", finding)
+  closed = close_case(team.ranger, paths.reported, "kiwi", note: note)
   expect closed.status() == 200
   closed
 }

@@ -1,7 +1,7 @@
 import server/scenarios
 import ./scenes {
-  add_visit, bad_field, change_role, id_of, save_area, ask_for_work, cast, add_to_list, pass_on,
-  refusal, rule_on, send_with_count, sign_up, standing, with_network,
+  add_to_list, add_visit, ask_for_work, bad_field, cast, change_role, close_case, id_of, pass_on,
+  refusal, rule_on, save_area, send_with_count, sign_up, standing, with_network,
 }
 
 test "a visit settles more precisely as precise votes come in" with scenarios {
@@ -87,8 +87,7 @@ test "no votes dismiss a report, and only a ranger's field check closes it" with
   with_network(team => {
     visit = add_visit(team.admin, "fence", 0)
     [ann, bo, cy] = team.volunteers
-    finding = `{"label":"weka","found_predator":false,"note":"Only weka prints."}`
-    expect team.ranger.post("{visit}/field-check", finding).contains("no_report")
+    expect refusal(close_case(team.ranger, visit, "weka")) == "409 no_report"
 
     _ = cast(ann, visit, "stoat")
     expect standing(ann.delete("{visit}/vote")) == "with_ranger stoat"
@@ -97,13 +96,14 @@ test "no votes dismiss a report, and only a ranger's field check closes it" with
     }
 
     for other in [ann, team.expert, team.admin] {
-      expect other.post("{visit}/field-check", finding).status() == 403
+      expect close_case(other, visit, "weka").status() == 403
     }
 
-    expect standing(team.ranger.post("{visit}/field-check", finding)) == "closed weka"
-    expect team.ranger.post("{visit}/field-check", finding).contains("case_closed")
-    expect cast(ann, visit, "stoat").contains("case_closed")
-    expect ann.delete("{visit}/vote").contains("case_closed")
+    closed = close_case(team.ranger, visit, "weka", note: "Only weka prints.")
+    expect standing(closed) == "closed weka"
+    expect refusal(close_case(team.ranger, visit, "weka")) == "409 case_closed"
+    expect refusal(cast(ann, visit, "stoat")) == "409 case_closed"
+    expect refusal(ann.delete("{visit}/vote")) == "409 case_closed"
   })
 }
 
@@ -126,7 +126,7 @@ test "a report stands when its area stops being a sanctuary" with scenarios {
   with_network(team => {
     visit = add_visit(team.admin, "fence", 0)
     _ = cast(team.volunteers[0], visit, "cat")
-    expect team.admin.put("/areas/valley", `{"name":"Valley","is_sanctuary":false}`).status() == 200
+    expect save_area(team.admin, "valley", is_sanctuary: false).status() == 200
     expect standing(cast(team.volunteers[0], visit, "kiwi")) == "with_ranger cat"
   })
 }
@@ -151,11 +151,9 @@ test "an expert decides a disagreement, and only another ruling changes that" wi
 
 test "a ruling's note may have 4,000 bytes" with scenarios {
   with_network(team => {
-    ruling = "{add_visit(team.admin, "ridge", 0)}/ruling"
-    weka = json.object().put("label", "weka")
-    expect team.expert.put(ruling, weka.put("note", "ā".repeat(2_000)).finish()).status() == 200
-    expect bad_field(team.expert.put(ruling, weka.put("note", "ā".repeat(2_001)).finish()))
-      == "note"
+    visit = add_visit(team.admin, "ridge", 0)
+    expect rule_on(team.expert, visit, "weka", note: "ā".repeat(2_000)).status() == 200
+    expect bad_field(rule_on(team.expert, visit, "weka", note: "ā".repeat(2_001))) == "note"
   })
 }
 
@@ -177,7 +175,7 @@ test "in a sanctuary, a ruling can raise a report but can't end or prevent one" 
   with_network(team => {
     raised = add_visit(team.admin, "fence", 0)
     expect standing(rule_on(team.expert, raised, "ferret")) == "with_ranger ferret"
-    expect rule_on(team.expert, raised, "kiwi").status() == 409
+    expect refusal(rule_on(team.expert, raised, "kiwi")) == "409 with_ranger"
     expect team.expert.get("/areas/valley/species").int_at("items.size") == 0
 
     missed = add_visit(team.admin, "fence", 1)
@@ -192,7 +190,7 @@ test "a vote from before its area was a sanctuary can't be outvoted, withdrawn o
     [ann, bo, _] = team.volunteers
     paths = List.filled_by(3, i => add_visit(team.admin, "ridge", i * 600))
     for visit in paths { _ = cast(ann, visit, "stoat") }
-    expect team.admin.put("/areas/hills", `{"name":"Hills","is_sanctuary":true}`).status() == 200
+    expect save_area(team.admin, "hills", is_sanctuary: true).status() == 200
 
     expect standing(cast(bo, paths[0], "nothing")) == "with_ranger stoat"
     expect standing(ann.delete("{paths[1]}/vote")) == "with_ranger stoat"
@@ -205,7 +203,7 @@ test "a ruling from before its area was a sanctuary can't be voted past or repla
   with_network(team => {
     (voted, replaced) = (add_visit(team.admin, "ridge", 0), add_visit(team.admin, "ridge", 600))
     for visit in [voted, replaced] { _ = rule_on(team.expert, visit, "ferret") }
-    expect team.admin.put("/areas/hills", `{"name":"Hills","is_sanctuary":true}`).status() == 200
+    expect save_area(team.admin, "hills", is_sanctuary: true).status() == 200
 
     expect standing(cast(team.volunteers[0], voted, "nothing")) == "with_ranger ferret"
     expect standing(rule_on(team.expert, replaced, "nothing")) == "with_ranger ferret"
@@ -241,7 +239,7 @@ test "a pass doesn't report an old vote, as a review would" with scenarios {
     [ann, bo, _] = team.volunteers
     visit = add_visit(team.admin, "ridge", 0)
     _ = cast(ann, visit, "stoat")
-    expect team.admin.put("/areas/hills", `{"name":"Hills","is_sanctuary":true}`).status() == 200
+    expect save_area(team.admin, "hills", is_sanctuary: true).status() == 200
     expect standing(pass_on(bo, visit)) == "open"
   })
 }
@@ -265,7 +263,7 @@ test "a frame clears the passes of the visits that it joins, and of no other" wi
 test "a vote or a ruling on one frame doesn't count for a second that has joined it"
     with scenarios {
   with_network(team => {
-    [ann, bob, _] = team.volunteers
+    [ann, bo, _] = team.volunteers
     visit = add_visit(team.admin, "fence", 7_200)
     for volunteer in team.volunteers {
       expect ask_for_work(volunteer).int_at("items.0.frame_count") == 1
@@ -278,26 +276,25 @@ test "a vote or a ruling on one frame doesn't count for a second that has joined
 
     expect standing(ann.get(visit)) == "open" and ann.get(visit).json_at("tally") == "[]"
     expect ask_for_work(ann).int_at("items.0.frames.size") == 2
-    zero = send_with_count(ann, visit, "vote", "nothing", 0)
-    expect zero.status() == 400 and zero.text_at("field") == "frame_count"
+    expect bad_field(send_with_count(ann, visit, "vote", "nothing", 0)) == "frame_count"
     expect refusal(send_with_count(ann, visit, "vote", "nothing", 3)) == "409 visit_changed"
     expect send_with_count(ann, visit, "vote", "nothing", 2).status() == 200
-    expect cast(bob, visit, "nothing").status() == 200
+    expect cast(bo, visit, "nothing").status() == 200
   })
 }
 
 test "a report is raised whatever its count, and the other refusals come first" with scenarios {
   with_network(team => {
-    [ann, bob, _] = team.volunteers
+    [ann, bo, _] = team.volunteers
     (visit, ordinary) = (add_visit(team.admin, "fence", 0), add_visit(team.admin, "ridge", 0))
     for camera in ["fence", "ridge"] { _ = add_visit(team.admin, camera, 30) }
     expect send_with_count(ann, visit, "vote", "moa", 1).text_at("field") == "label"
     expect standing(send_with_count(ann, visit, "vote", "stoat", 1)) == "with_ranger stoat"
-    expect refusal(send_with_count(bob, visit, "vote", "stoat", 1)) == "409 visit_changed"
+    expect refusal(send_with_count(bo, visit, "vote", "stoat", 1)) == "409 visit_changed"
     expect refusal(send_with_count(team.expert, visit, "ruling", "kiwi", 1)) == "409 with_ranger"
 
-    _ = team.ranger.post("{visit}/field-check", `{"label":"stoat","found_predator":true}`)
-    expect refusal(send_with_count(bob, visit, "vote", "stoat", 1)) == "409 case_closed"
+    _ = close_case(team.ranger, visit, "stoat", found_predator: true)
+    expect refusal(send_with_count(bo, visit, "vote", "stoat", 1)) == "409 case_closed"
     expect refusal(send_with_count(ann, ordinary, "vote", "stoat", 1)) == "409 visit_changed"
   })
 }
@@ -308,7 +305,7 @@ test "a count that's given has to be a whole number from 1" with scenarios {
     for route in ["vote", "ruling"] {
       for count in ["0", "-1", "1.5", `"1"`, "null"] {
         reply = team.expert.put("{visit}/{route}", "\{\"label\":\"stoat\",\"frame_count\":{count}}")
-        expect reply.status() == 400 and reply.text_at("field") == "frame_count"
+        expect bad_field(reply) == "frame_count"
       }
     }
   })

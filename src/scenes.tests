@@ -26,8 +26,8 @@ pub fn appoint(admin: TestClient, name: Str, role: Role) -> TestClient {
 
 // Adds the camera "fence" in the sanctuary "valley", and "ridge" in the ordinary area "hills".
 pub fn add_sites(admin: TestClient) {
-  expect admin.put("/areas/valley", `{"name":"Valley","is_sanctuary":true}`).status() == 201
-  expect admin.put("/areas/hills", `{"name":"Hills","is_sanctuary":false}`).status() == 201
+  expect save_area(admin, "valley", is_sanctuary: true).status() == 201
+  expect save_area(admin, "hills", is_sanctuary: false).status() == 201
   expect admin.put("/cameras/fence", `{"name":"Fence","area":"valley"}`).status() == 201
   expect admin.put("/cameras/ridge", `{"name":"Ridge","area":"hills"}`).status() == 201
 }
@@ -74,6 +74,11 @@ pub fn save_area(admin: TestClient, id: Str, is_sanctuary: Bool) -> Reply {
   admin.put("/areas/{id}", json.object().put("name", id).put("is_sanctuary", is_sanctuary).finish())
 }
 
+pub fn save_taxon(member: TestClient, id: Str, parent: Str, is_predator: Bool = false) -> Reply {
+  body = json.object().put("name", id).put("parent", parent).put("is_predator", is_predator)
+  member.put("/taxa/{id}", body.finish())
+}
+
 pub fn cast(reviewer: TestClient, visit: Str, label: Str) -> Reply {
   reviewer.put("{visit}/vote", json.object().put("label", label).finish())
 }
@@ -99,8 +104,27 @@ pub fn add_to_list(expert: TestClient, area: Str, taxa: [Str]) {
   }
 }
 
-pub fn rule_on(expert: TestClient, visit: Str, label: Str) -> Reply {
-  expert.put("{visit}/ruling", json.object().put("label", label).finish())
+pub fn rule_on(expert: TestClient, visit: Str, label: Str, note: Str? = none) -> Reply {
+  var body = json.object().put("label", label)
+  if note is some(text) { body = body.put("note", text) }
+  expert.put("{visit}/ruling", body.finish())
+}
+
+// Returns the body of a field check.
+pub fn finding(label: Str, found_predator: Bool = false, note: Str? = none) -> Text {
+  var body = json.object().put("label", label).put("found_predator", found_predator)
+  if note is some(text) { body = body.put("note", text) }
+  body.finish()
+}
+
+pub fn close_case(
+  ranger: TestClient,
+  visit: Str,
+  label: Str,
+  found_predator: Bool = false,
+  note: Str? = none,
+) -> Reply {
+  ranger.post("{visit}/field-check", finding(label, found_predator, note))
 }
 
 // A request whose headers have been sent, and whose body is held back.

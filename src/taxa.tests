@@ -1,12 +1,8 @@
 import server/scenarios { Reply, TestClient, kill, start }
 import ./first_taxa
 import ./scenes {
-  add_visit_aged, appoint, cast, log_in, save_area, sign_up, standing, with_network, with_server,
-}
-
-fn put(client: TestClient, id: Str, parent: Str, is_predator: Bool = false) -> Reply {
-  body = json.object().put("name", id).put("parent", parent).put("is_predator", is_predator)
-  client.put("/taxa/{id}", body.finish())
+  add_visit_aged, appoint, cast, log_in, save_area, save_taxon, sign_up, standing, with_network,
+  with_server,
 }
 
 test "in the first tree, the possible predators are the pests and the groups above them" {
@@ -24,14 +20,14 @@ test "in the first tree, the possible predators are the pests and the groups abo
 test "an expert extends the tree, and a restart doesn't undo their edits" with scenarios {
   with_server(() => {
     expert = appoint(log_in("admin"), "eva", :expert)
-    expect put(sign_up("ann"), "magpie", "bird").status() == 403
-    expect put(expert, "magpie", "bird").status() == 201
-    expect put(expert, "weka", "rail", is_predator: true).status() == 200
+    expect save_taxon(sign_up("ann"), "magpie", "bird").status() == 403
+    expect save_taxon(expert, "magpie", "bird").status() == 201
+    expect save_taxon(expert, "weka", "rail", is_predator: true).status() == 200
 
     kill()
     start([])
-    expect put(expert, "magpie", "bird").json_at("may_be_predator") == "false"
-    expect put(expert, "rail", "bird").json_at("may_be_predator") == "true"
+    expect save_taxon(expert, "magpie", "bird").json_at("may_be_predator") == "false"
+    expect save_taxon(expert, "rail", "bird").json_at("may_be_predator") == "true"
     expect expert.get("/taxa").contains("magpie")
   })
 }
@@ -39,18 +35,18 @@ test "an expert extends the tree, and a restart doesn't undo their edits" with s
 test "a taxon needs a real parent, and can't move or go too deep" with scenarios {
   with_server(() => {
     admin = log_in("admin")
-    expect put(admin, "moa", "ratite").status() == 400
-    expect put(admin, "wind", "nothing").status() == 400
-    expect put(admin, "stoat", "bird").status() == 409
-    expect put(admin, "mammal", "stoat").status() == 409
-    expect put(admin, "animal", "animal").status() == 409
+    expect save_taxon(admin, "moa", "ratite").status() == 400
+    expect save_taxon(admin, "wind", "nothing").status() == 400
+    expect save_taxon(admin, "stoat", "bird").status() == 409
+    expect save_taxon(admin, "mammal", "stoat").status() == 409
+    expect save_taxon(admin, "animal", "animal").status() == 409
 
-    expect put(admin, "level-2", "animal").status() == 201
+    expect save_taxon(admin, "level-2", "animal").status() == 201
     for depth in 3..=12 {
-      expect put(admin, "level-{depth}", "level-{depth - 1}").status() == 201
+      expect save_taxon(admin, "level-{depth}", "level-{depth - 1}").status() == 201
     }
 
-    expect put(admin, "level-13", "level-12").status() == 400
+    expect save_taxon(admin, "level-13", "level-12").status() == 400
   })
 }
 
@@ -63,7 +59,7 @@ test "marking a predator sends its recent visits in every sanctuary to the range
       expect standing(cast(team.volunteers[0], visit, "rabbit")) == "open"
     }
 
-    marked = put(team.expert, "rabbit", "mammal", is_predator: true)
+    marked = save_taxon(team.expert, "rabbit", "mammal", is_predator: true)
     expect paths.map(path => standing(team.ranger.get(path)))
       == ["with_ranger rabbit", "with_ranger rabbit", "open"]
     expect marked.int_at("reported") == 2 and marked.json_at("more") == "false"

@@ -1,7 +1,7 @@
 import server/scenarios { anonymous }
 import ./scenes {
-  add_sites, add_visit, cast, log_in, add_to_list, pass_on, paths, rule_on, send_frames, sign_up,
-  with_network, with_server,
+  add_sites, add_to_list, add_visit, cast, close_case, log_in, pass_on, paths, rule_on, send_frames,
+  sign_up, with_network, with_server,
 }
 
 test "after two visits merge, either id shows all the frames in order" with scenarios {
@@ -100,8 +100,7 @@ test "experts can list the closed cases whose animal is new to its area" with sc
     visits = List.filled_by(6, i => add_visit(team.admin, "fence", i * 600))
     for visit in visits { _ = cast(ann, visit, "animal") }
     for i, label in ["kakapo", "weka", "stoat", "nothing", "takahe"] {
-      finding = json.object().put("label", label).put("found_predator", false).finish()
-      expect team.ranger.post("{visits[i]}/field-check", finding).status() == 200
+      expect close_case(team.ranger, visits[i], label).status() == 200
     }
 
     (a, b, e) = (visits[0], visits[1], visits[4])

@@ -1,8 +1,8 @@
 import tasks
 import server/scenarios { Reply, TestClient, kill, start, wait }
 import ./scenes {
-  Team, add_visit, appoint, ask_for_work, cast, add_to_list, pass_on, path_of, paths, rule_on,
-  save_area, send_frames, sign_up, standing, with_network,
+  Team, add_to_list, add_visit, appoint, ask_for_work, cast, close_case, id_of, pass_on, path_of,
+  paths, refusal, rule_on, save_area, send_frames, sign_up, standing, with_network,
 }
 
 // Both areas list stoat and weka.
@@ -29,7 +29,7 @@ fn work(member: TestClient, body: Str = `{}`) -> List<Text> { paths(ask_for_work
 
 test "a member gets the visits that want votes, and no sign of what anyone thought" with scenarios {
   with_lists(team => {
-    [ann, bob, _] = team.volunteers
+    [ann, bo, _] = team.volunteers
     [a, b, _, _, _, _, g, h] = add_visits(team, "ridge", [
       [],
       ["stoat", "stoat", "mammal"],
@@ -54,13 +54,13 @@ test "a member gets the visits that want votes, and no sign of what anyone thoug
     }
 
     expect standing(cast(ann, b, "stoat")) == "settled stoat"
-    expect work(bob) == [a]
+    expect work(bo) == [a]
   })
 }
 
 test "sanctuaries and reports come first, by the areas as they are now" with scenarios {
   with_lists(team => {
-    [ann, bob, cam] = team.volunteers
+    [ann, bo, cy] = team.volunteers
     p = add_visit(team.admin, "ridge", 0)
     [q, r, s] = add_visits(team, "fence", [["weka"], ["animal"], []])
     expect work(ann) == [s, r, q, p]
@@ -69,7 +69,7 @@ test "sanctuaries and reports come first, by the areas as they are now" with sce
     _ = save_area(team.admin, "hills", is_sanctuary: true)
     expect work(ann) == [p, s, r, q]
 
-    for member in [bob, cam] { _ = cast(member, r, "weka") }
+    for member in [bo, cy] { _ = cast(member, r, "weka") }
     expect work(ann) == [p, s, r, q]
 
     _ = cast(sign_up("dan"), r, "weka")
@@ -83,8 +83,8 @@ test "sanctuaries and reports come first, by the areas as they are now" with sce
 
 test "five passes hold a visit back, until one of them becomes a vote" with scenarios {
   with_lists(team => {
-    [ann, bob, cam] = team.volunteers
-    (others, fay) = ([bob, cam, sign_up("dan"), sign_up("eru")], sign_up("fay"))
+    [ann, bo, cy] = team.volunteers
+    (others, fay) = ([bo, cy, sign_up("dan"), sign_up("eru")], sign_up("fay"))
     visit = add_visit(team.admin, "fence", 0)
     _ = pass_on(ann, visit)
     for member in others { _ = pass_on(member, visit) }
@@ -100,14 +100,12 @@ test "five passes hold a visit back, until one of them becomes a vote" with scen
     record = team.expert.get("{visit}/record")
     passed_by =
       List.filled_by(record.int_at("passed_by.size"), i => record.text_at("passed_by.{i}"))
-    expect passed_by.sorted() == others.map(member => member.get("/me").text_at("id")).sorted()
-    expect work(fay) == [visit] and work(bob) == []
+    expect passed_by.sorted() == others.map(member => id_of(member)).sorted()
+    expect work(fay) == [visit] and work(bo) == []
 
-    refused = pass_on(ann, visit)
-    expect refused.status() == 409 and refused.contains("already_voted")
-    _ = team.ranger.post("{visit}/field-check", `{"label":"stoat","found_predator":true}`)
-    closed = pass_on(fay, visit)
-    expect closed.status() == 409 and closed.contains("case_closed")
+    expect refusal(pass_on(ann, visit)) == "409 already_voted"
+    _ = close_case(team.ranger, visit, "stoat", found_predator: true)
+    expect refusal(pass_on(fay, visit)) == "409 case_closed"
   })
 }
 
@@ -125,10 +123,10 @@ test "a member gets ten visits unless they ask for another number" with scenario
 
 test "a visit goes to as many members as it wants votes, for ten minutes" with scenarios {
   with_lists(team => {
-    [ann, bob, cam] = team.volunteers
+    [ann, bo, cy] = team.volunteers
     (dan, eru, fay, gus) = (sign_up("dan"), sign_up("eru"), sign_up("fay"), sign_up("gus"))
     [a, b, c] = add_visits(team, "ridge", [[], [], ["stoat", "stoat", "mammal"]])
-    expect [ann, bob, cam, dan].map(member => work(member, `{"limit":1}`)) == [[a], [a], [a], [b]]
+    expect [ann, bo, cy, dan].map(member => work(member, `{"limit":1}`)) == [[a], [a], [a], [b]]
     expect [eru, fay, gus, ann].map(member => work(member)) == [[b, c], [b], [], [a]]
 
     kill()
@@ -190,19 +188,19 @@ test "a frame that only joins a visit ends its holds too" with scenarios {
 
 test "a hold outlasts a bad request, and ends with a pass" with scenarios {
   with_lists(team => {
-    [ann, bob, _] = team.volunteers
+    [ann, bo, _] = team.volunteers
     [visit] = add_visits(team, "ridge", [["stoat", "stoat", "mammal"]])
     expect work(ann) == [visit]
     for body in [`{"limit":0}`, `{"limit":21}`, `{"limit":"1"}`, `{"area":"nowhere"}`] {
       expect ask_for_work(ann, body).status() == 400
     }
 
-    expect work(bob) == []
+    expect work(bo) == []
     uploader = appoint(team.admin, "uma", :uploader)
     expect ask_for_work(uploader).status() == 403 and pass_on(uploader, visit).status() == 403
 
     expect standing(pass_on(ann, visit)) == "settled mammal"
-    expect work(bob) == [visit]
+    expect work(bo) == [visit]
   })
 }
 
@@ -212,8 +210,8 @@ test "a hold doesn't stop a ruling or a field check, or its member's next reques
     [reported, ruled] = add_visits(team, "fence", [["stoat"], ["weka"]])
     expect work(ann) == [reported, ruled]
     expect standing(rule_on(team.expert, ruled, "weka")) == "decided weka"
-    finding = `{"label":"stoat","found_predator":true}`
-    expect standing(team.ranger.post("{reported}/field-check", finding)) == "closed stoat"
+    expect standing(close_case(team.ranger, reported, "stoat", found_predator: true))
+      == "closed stoat"
     expect work(ann) == []
   })
 }

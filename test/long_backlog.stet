@@ -20,7 +20,7 @@ fn check_work(member: web.Client, expected: [Text]) {
 
 fn main() {
   server = start()
-  (admin, ann, bob) = (sign_in("/login", "admin"), sign_in("/join", "ann"), sign_in("/join", "bob"))
+  (admin, ann, bo) = (sign_in("/login", "admin"), sign_in("/join", "ann"), sign_in("/join", "bo"))
   add_site(admin, is_sanctuary: false)
   var visits = List<Text>()
   for batch in 0..visit_count by 1_000 {
@@ -32,6 +32,6 @@ fn main() {
   })
 
   check_work(ann, visits[voted_count..voted_count + 10])
-  check_work(bob, visits[..10])
+  check_work(bo, visits[..10])
   _ = exec.stop(server, :term, 10s)
 }
