@@ -2,14 +2,8 @@ import server/scenarios { wait }
 import ./small_tree { Kind }
 import ./state { Area, queue_key }
 import ./scenes {
-  Team, add_to_list, add_visit, cast, rule_on, save_area, sign_up, standing, with_network,
-}
-
-// Has all three volunteers give a new visit the same label, and returns its path.
-fn agree_on(team: Team, camera: Str, second: Int, label: Str) -> Text {
-  visit = add_visit(team.admin, camera, second)
-  for volunteer in team.volunteers { _ = cast(volunteer, visit, label) }
-  visit
+  add_to_list, add_visit, add_voted_visit, cast, rule_on, save_area, sign_up, standing,
+  with_network,
 }
 
 test "a label is unlisted unless something within it is on that area's list" with scenarios {
@@ -24,7 +18,7 @@ test "a label is unlisted unless something within it is on that area's list" wit
       ("fence", "kiwi", "new_to_area"),
       ("fence", "nothing", "settled"),
     ] {
-      visit = agree_on(team, camera, second, label)
+      visit = add_voted_visit(team, camera, second, [label; 3])
       expect standing(team.admin.get(visit)) == "{expected} {label}"
     }
   })
@@ -32,8 +26,10 @@ test "a label is unlisted unless something within it is on that area's list" wit
 
 test "listing an animal settles the visits that were waiting for it, and no others" with scenarios {
   with_network(team => {
-    (weka, bird) = (agree_on(team, "ridge", 0, "weka"), agree_on(team, "ridge", 1, "bird"))
-    (kea, elsewhere) = (agree_on(team, "ridge", 2, "kea"), agree_on(team, "fence", 3, "weka"))
+    weka = add_voted_visit(team, "ridge", 0, ["weka"; 3])
+    bird = add_voted_visit(team, "ridge", 1, ["bird"; 3])
+    kea = add_voted_visit(team, "ridge", 2, ["kea"; 3])
+    elsewhere = add_voted_visit(team, "fence", 3, ["weka"; 3])
     add_to_list(team.expert, "hills", ["weka"])
     expect standing(team.admin.get(weka)) == "settled weka"
     expect standing(team.admin.get(bird)) == "settled bird"
@@ -42,24 +38,14 @@ test "listing an animal settles the visits that were waiting for it, and no othe
   })
 }
 
-// Has each volunteer give a new visit in the hills their own label, and returns its path.
-fn label_as(team: Team, second: Int, labels: [Str; 3]) -> Text {
-  visit = add_visit(team.admin, "ridge", second)
-  for i, label in labels {
-    expect cast(team.volunteers[i], visit, label).status() == 200
-  }
-
-  visit
-}
-
 test "two votes for an unlisted animal hold a visit until that animal is listed" with scenarios {
   with_network(team => {
     add_to_list(team.expert, "hills", ["weka"])
     paths = [
-      label_as(team, 0, ["kakapo", "kakapo", "bird"]),
-      label_as(team, 1, ["kakapo", "kakapo", "weka"]),
-      label_as(team, 2, ["kakapo", "kea", "bird"]),
-      label_as(team, 3, ["kakapo", "kakapo", "animal"]),
+      add_voted_visit(team, "ridge", 0, ["kakapo", "kakapo", "bird"]),
+      add_voted_visit(team, "ridge", 1, ["kakapo", "kakapo", "weka"]),
+      add_voted_visit(team, "ridge", 2, ["kakapo", "kea", "bird"]),
+      add_voted_visit(team, "ridge", 3, ["kakapo", "kakapo", "animal"]),
     ]
 
     expect paths.map(path => standing(team.expert.get(path)))
@@ -80,18 +66,18 @@ test "one vote for an unlisted animal doesn't hold a visit, and nor do two that 
     with scenarios {
   with_network(team => {
     add_to_list(team.expert, "hills", ["weka"])
-    lone = label_as(team, 0, ["kakapo", "bird", "bird"])
-    listed = label_as(team, 1, ["weka", "weka", "bird"])
+    lone = add_voted_visit(team, "ridge", 0, ["kakapo", "bird", "bird"])
+    listed = add_voted_visit(team, "ridge", 1, ["weka", "weka", "bird"])
     for visit in [lone, listed] { expect standing(team.expert.get(visit)) == "settled bird" }
 
-    empty = agree_on(team, "ridge", 2, "nothing")
+    empty = add_voted_visit(team, "ridge", 2, ["nothing"; 3])
     for i, label in ["nothing", "nothing", "nothing", "kakapo", "kakapo"] {
       expect cast(sign_up("voter-{i}"), empty, label).status() == 200
     }
 
     expect standing(team.expert.get(empty)) == "settled nothing"
 
-    changed = label_as(team, 3, ["kakapo", "kakapo", "bird"])
+    changed = add_voted_visit(team, "ridge", 3, ["kakapo", "kakapo", "bird"])
     expect standing(team.expert.get(changed)) == "new_to_area bird"
     expect standing(cast(team.volunteers[0], changed, "bird")) == "settled bird"
   })
@@ -100,8 +86,8 @@ test "one vote for an unlisted animal doesn't hold a visit, and nor do two that 
 test "a listed stoat doesn't hide two votes of weasel" with scenarios {
   with_network(team => {
     add_to_list(team.expert, "hills", ["stoat"])
-    pair = label_as(team, 0, ["weasel", "weasel", "stoat"])
-    spread = label_as(team, 1, ["stoat", "weasel", "ferret"])
+    pair = add_voted_visit(team, "ridge", 0, ["weasel", "weasel", "stoat"])
+    spread = add_voted_visit(team, "ridge", 1, ["stoat", "weasel", "ferret"])
     expect standing(team.expert.get(pair)) == "new_to_area mustelid"
     expect standing(team.expert.get(spread)) == "settled mustelid"
   })
@@ -109,8 +95,9 @@ test "a listed stoat doesn't hide two votes of weasel" with scenarios {
 
 test "in a new sanctuary, a listing sends an old vote for a predator to a ranger" with scenarios {
   with_network(team => {
-    (agreed, outvoted) = (agree_on(team, "ridge", 0, "stoat"), agree_on(team, "ridge", 1, "kea"))
-    harmless = agree_on(team, "ridge", 2, "kea")
+    agreed = add_voted_visit(team, "ridge", 0, ["stoat"; 3])
+    outvoted = add_voted_visit(team, "ridge", 1, ["kea"; 3])
+    harmless = add_voted_visit(team, "ridge", 2, ["kea"; 3])
     expect standing(cast(team.ranger, outvoted, "cat")) == "new_to_area kea"
     expect save_area(team.admin, "hills", is_sanctuary: true).status() == 200
 
@@ -124,11 +111,12 @@ test "in a new sanctuary, a listing sends an old vote for a predator to a ranger
 test "an animal that's taken off the list is unlisted again" with scenarios {
   with_network(team => {
     add_to_list(team.expert, "hills", ["rat"])
-    earlier = agree_on(team, "ridge", 0, "rat")
+    earlier = add_voted_visit(team, "ridge", 0, ["rat"; 3])
     expect team.ranger.get("/areas/hills/species").text_at("items.0.taxon") == "rat"
     expect team.expert.delete("/areas/hills/species/rat").status() == 204
     expect standing(team.admin.get(earlier)) == "settled rat"
-    expect standing(team.admin.get(agree_on(team, "ridge", 1, "rat"))) == "new_to_area rat"
+    expect standing(team.admin.get(add_voted_visit(team, "ridge", 1, ["rat"; 3])))
+      == "new_to_area rat"
   })
 }
 

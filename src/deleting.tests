@@ -2,18 +2,8 @@ import json
 import tasks
 import server/scenarios { Reply, kill, start }
 import ./scenes {
-  Team, add_to_list, add_visit, appoint, ask_for_work, cast, close_case, pass_on, paths, refusal,
-  rule_on, save_area, send_frames, sign_up, standing, with_network,
-}
-
-const two_am = 2 * 60 * 60
-
-// The camera "ridge" is in an ordinary area that lists stoat and weka.
-fn with_list(scene: fn(Team)) {
-  with_network(team => {
-    add_to_list(team.expert, "hills", ["stoat", "weka"])
-    scene(team)
-  })
+  Team, add_visit, appoint, ask_for_work, cast, close_case, pass_on, paths, refusal, rule_on,
+  save_area, send_frames, sign_up, standing, two_am, with_lists, with_network,
 }
 
 fn expect_deleted(reply: Reply, frames: Int) {
@@ -48,7 +38,7 @@ fn everything_about(team: Team, visit: Str) -> List<Text> {
 }
 
 test "a visit goes with its votes, passes and holds, and stays gone" with scenarios {
-  with_list(team => {
+  with_lists(team => {
     [ann, bo, cy] = team.volunteers
     a = "/visits/{send_frames(team.admin, "ridge", [0, 10, 20]).text_at("frames.0.visit")}"
     b = add_visit(team.admin, "ridge", two_am)
@@ -70,7 +60,7 @@ test "a visit goes with its votes, passes and holds, and stays gone" with scenar
 }
 
 test "only an admin or a head admin deletes a visit" with scenarios {
-  with_list(team => {
+  with_lists(team => {
     (head, admin) = (team.admin, appoint(team.admin, "ada", :admin))
     (visit, other) = (add_visit(head, "ridge", 0), add_visit(head, "ridge", two_am))
     for member in [team.volunteers[0], appoint(head, "uma", :uploader), team.expert, team.ranger] {
@@ -85,7 +75,7 @@ test "only an admin or a head admin deletes a visit" with scenarios {
 }
 
 test "a merged visit is deleted by an old id, and all of its ids go" with scenarios {
-  with_list(team => {
+  with_lists(team => {
     ids = [0, 100, 50].map(second => {
       "/visits/{send_frames(team.admin, "ridge", [two_am + second]).text_at("frames.0.id")}"
     })
@@ -97,7 +87,7 @@ test "a merged visit is deleted by an old id, and all of its ids go" with scenar
 }
 
 test "a deleted visit's neighbors are left alone, and its link makes a new frame" with scenarios {
-  with_list(team => {
+  with_lists(team => {
     ann = team.volunteers[0]
     a = add_visit(team.admin, "ridge", two_am)
     _ = cast(ann, a, "weka")
@@ -120,7 +110,7 @@ test "a deleted visit's neighbors are left alone, and its link makes a new frame
 }
 
 test "what a deleted visit's ruling listed and settled stays so" with scenarios {
-  with_list(team => {
+  with_lists(team => {
     (a, b) = (add_visit(team.admin, "ridge", 0), add_visit(team.admin, "ridge", two_am))
     for volunteer in team.volunteers { _ = cast(volunteer, b, "takahe") }
     expect standing(team.admin.get(b)) == "new_to_area takahe"
@@ -134,7 +124,7 @@ test "what a deleted visit's ruling listed and settled stays so" with scenarios 
 }
 
 test "paging carries on past the visits on both sides of its cursor" with scenarios {
-  with_list(team => {
+  with_lists(team => {
     ann = team.volunteers[0]
     [a, b, c, d, e] =
       [0, 1, 2, 3, 4].map(i => add_visit(team.admin, "ridge", i * 600)) else panic("there are five")
@@ -197,7 +187,7 @@ test "a person in a sanctuary is deleted, and so is a predator outside one" with
 // ## Races and failures
 
 test "ten votes that race with a deletion don't bring the visit back" with scenarios {
-  with_list(team => {
+  with_lists(team => {
     visit = add_visit(team.admin, "ridge", 0)
     voters = List.filled_by(10, i => sign_up("voter-{i}"))
     statuses = simulate(only: [], () => {

@@ -4,7 +4,7 @@ import server/scenarios { wait }
 import server/verbs { Verbs }
 import ./access { Role }
 import ./accounts
-import ./scenes { appoint, log_in, path_of }
+import ./scenes { admin_settings, appoint, log_in, path_of }
 
 fn show_rank(caller: SignedIn<Text>, request: Request) -> http.Response {
   _ = tasks.sleep(1s)
@@ -32,7 +32,7 @@ fn main() {
 test "a read that has waited goes by its member's role and session as they are by then"
     with scenarios {
   change = each("raise", "lower", "disable", "log out")
-  scenarios.run(main, settings: ["ADMIN_NAME=admin", "ADMIN_PASSWORD=admin password"], () => {
+  scenarios.run(main, settings: admin_settings, () => {
     admin = log_in("admin")
     kim = appoint(admin, "kim", :expert)
     _ = log_in("kim")  // Another session doesn't stand in for this one.

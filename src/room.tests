@@ -2,7 +2,8 @@ import server/saved_state
 import server/scenarios { kill, start, stored_rows }
 import ./main as server
 import ./scenes {
-  add_visit, cast, rule_on, save_area, send_frames, set_up_network, standing, with_network,
+  add_visit, admin_settings, cast, rule_on, save_area, send_frames, set_up_network, standing,
+  with_network,
 }
 import ./state { Frame, Visit }
 
@@ -70,7 +71,7 @@ fn saved_count() -> List<Text> {
 
 test "the frames' text is counted through uploads, merges, deletions and an upgrade"
     with scenarios {
-  scenarios.run(main, settings: ["ADMIN_NAME=admin", "ADMIN_PASSWORD=admin password"], () => {
+  scenarios.run(main, settings: admin_settings, () => {
     admin = set_up_network().admin
     each_size = "fencehttps://img.example/100".size
     spare = add_visit(admin, "fence", 900)

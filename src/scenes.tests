@@ -4,9 +4,9 @@ import server/scenarios { Reply, TestClient, anonymous, as_user }
 import ./access { Role }
 import ./main
 
-pub fn with_server(scene: fn()) {
-  scenarios.run(main.main, settings: ["ADMIN_NAME=admin", "ADMIN_PASSWORD=admin password"], scene)
-}
+pub const admin_settings: List<Text> = ["ADMIN_NAME=admin", "ADMIN_PASSWORD=admin password"]
+
+pub fn with_server(scene: fn()) { scenarios.run(main.main, settings: admin_settings, scene) }
 
 pub fn sign_up(name: Str) -> TestClient {
   as_user(name).with_login(anonymous().post("/join", "name={name}&password={name}+password", :form))
@@ -31,6 +31,8 @@ pub fn add_sites(admin: TestClient) {
   expect admin.put("/cameras/fence", `{"name":"Fence","area":"valley"}`).status() == 201
   expect admin.put("/cameras/ridge", `{"name":"Ridge","area":"hills"}`).status() == 201
 }
+
+pub const two_am = 2 * 60 * 60
 
 data SentFrame is json.Json { taken_at: Moment, image_url: Text }
 
@@ -60,6 +62,14 @@ pub fn set_up_network() -> Team {
 
 pub fn with_network(scene: fn(Team)) { with_server(() => scene(set_up_network())) }
 
+// The same, where both areas list stoat and weka.
+pub fn with_lists(scene: fn(Team)) {
+  with_network(team => {
+    for area in ["hills", "valley"] { add_to_list(team.expert, area, ["stoat", "weka"]) }
+    scene(team)
+  })
+}
+
 // Sends one frame, and returns the path of its visit.
 pub fn add_visit(uploader: TestClient, camera: Str, second: Int) -> Text {
   "/visits/{send_frames(uploader, camera, [second]).text_at("frames.0.visit")}"
@@ -68,6 +78,22 @@ pub fn add_visit(uploader: TestClient, camera: Str, second: Int) -> Text {
 // Does the same for a frame that was taken that long ago.
 pub fn add_visit_aged(uploader: TestClient, camera: Str, age: Duration) -> Text {
   add_visit(uploader, camera, (Clock.now() - age).seconds())
+}
+
+// Adds a visit with a vote for each label. They're the three volunteers', unless others are given.
+pub fn add_voted_visit(
+  team: Team,
+  camera: Str,
+  second: Int,
+  labels: [Str],
+  voters: [TestClient]? = none,
+) -> Text {
+  visit = add_visit(team.admin, camera, second)
+  for i, label in labels {
+    expect cast((voters else team.volunteers[..])[i], visit, label).status() == 200
+  }
+
+  visit
 }
 
 pub fn save_area(admin: TestClient, id: Str, is_sanctuary: Bool) -> Reply {

@@ -1,25 +1,17 @@
 import tasks
 import server/scenarios { Reply, TestClient, kill, start, wait }
 import ./scenes {
-  Team, add_to_list, add_visit, appoint, ask_for_work, cast, close_case, id_of, pass_on, path_of,
-  paths, refusal, rule_on, save_area, send_frames, sign_up, standing, with_network,
+  Team, add_visit, add_voted_visit, appoint, ask_for_work, cast, close_case, id_of, pass_on,
+  path_of, paths, refusal, rule_on, save_area, send_frames, sign_up, standing, two_am, with_lists,
+  with_network,
 }
 
-// Both areas list stoat and weka.
-fn with_lists(scene: fn(Team)) {
-  with_network(team => {
-    for area in ["hills", "valley"] { add_to_list(team.expert, area, ["stoat", "weka"]) }
-    scene(team)
-  })
-}
-
-// Adds a visit for each list of labels. Those are the votes of members whom no test names.
-fn add_visits<n>(team: Team, camera: Str, ballots: [List<Text>; n]) -> [Text; n] {
+// Adds a visit for each ballot. No test names its voters, so any volunteer may be handed it.
+fn add_visits<n>(team: Team, camera: Str, ballots: [List<Str>; n]) -> [Text; n] {
   voters = List.filled_by(ballots.map(it => it.size).max() else 0, i => sign_up("{camera}-{i}"))
   var visits: [Text; n] = [""; n]
   for at, ballot in ballots {
-    visits[at] = add_visit(team.admin, camera, at * 600)
-    for i, label in ballot { expect cast(voters[i], visits[at], label).status() == 200 }
+    visits[at] = add_voted_visit(team, camera, at * 600, ballot, voters)
   }
 
   visits
@@ -153,7 +145,6 @@ test "thirty who ask at the same moment share a hundred visits, three to each" w
 test "a new frame frees the visits that it joins, and an item has the first twenty" with scenarios {
   with_network(team => {
     ann = team.volunteers[0]
-    two_am = 2 * 60 * 60
     first = add_visit(team.admin, "ridge", two_am)
     second = add_visit(team.admin, "ridge", two_am + 100)
     _ = pass_on(ann, first)
