@@ -1,10 +1,11 @@
 import server/scenarios { wait }
-import ./small_tree { Kind }
-import ./state { Area, queue_key }
+import ./samples { now, sample_visit }
 import ./scenes {
   add_to_list, add_visit, add_voted_visit, cast, rule_on, save_area, sign_up, standing,
   with_network,
 }
+import ./small_tree { Kind }
+import ./state { Area, queue_key }
 
 test "a label is unlisted unless something within it is on that area's list" with scenarios {
   with_network(team => {
@@ -174,18 +175,10 @@ fn Ballot.waits_with(self, listed: Kind) -> Bool {
 
 // Casts each ballot on a visit in the hills, where nothing is listed.
 fn queue_of(ballots: [Ballot]) -> State {
-  now = Moment.epoch()
   var state = State {}
   state.areas.put("hills", Area { name: "Hills", is_sanctuary: false })
   for id, ballot in ballots {
-    var visit = Visit {
-      camera: "ridge",
-      area: "hills",
-      first_at: now,
-      last_at: now,
-      frame_count: 1,
-    }
-
+    var visit = sample_visit("hills")
     for voter, kind in ballot.votes() {
       visit.review.vote("{voter}", kind.label(), state.place("hills"), now)
     }
@@ -206,7 +199,7 @@ fn list_until_done(ballots: [Ballot], listed: Kind, limit: Limit) {
   others = votes_waiting(queue_of(ballots.filter(ballot => ballot.waits_with(listed))))
   loop {
     before = votes_waiting(state)
-    add(edit state, saved_state.fake_tx("eva", Moment.epoch()), "hills", listed.label(), limit)
+    add(edit state, saved_state.fake_tx("eva", now), "hills", listed.label(), limit)
     after = votes_waiting(state)
     expect before - after <= limit
     if after == others { break }

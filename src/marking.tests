@@ -1,5 +1,6 @@
 import ./first_taxa
 import ./review { Ruling }
+import ./samples { sample_visit }
 import ./small_tree { Kind }
 import ./state { Area, Visit }
 
@@ -42,14 +43,7 @@ fn newly_marked(seen: [Seen]) -> State {
 
   place = state.place("hills")
   for id, it in seen {
-    var visit = Visit {
-      camera: "ridge",
-      area: it.site.id,
-      first_at: Moment.epoch(),
-      last_at: it.age.last_at,
-      frame_count: 2,
-    }
-
+    var visit = Visit { ..sample_visit(it.site.id), last_at: it.age.last_at, frame_count: 2 }
     for voter, kind in it.votes { visit.review.vote("{voter}", kind.label(), place, now) }
     if it.ruling is some(kind) {
       visit.review.decide(Ruling { by: "eva", at: now, label: kind.label(), note: "" }, place)

@@ -1,6 +1,5 @@
+import ./samples { now }
 import ./small_tree { Kind }
-
-const now = Moment.epoch()
 
 fn sanctuary() -> Place {
   Place { is_sanctuary: true, predators: [Kind.mustelid.label()], listed: [] }

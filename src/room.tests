@@ -1,26 +1,19 @@
 import server/saved_state
 import server/scenarios { kill, start, stored_rows }
 import ./main as server
+import ./samples { now, sample_visit }
 import ./scenes {
   add_visit, admin_settings, cast, rule_on, save_area, send_frames, set_up_network, standing,
   with_network,
 }
-import ./state { Frame, Visit }
+import ./state { Frame }
 
 const million = 1_000_000
 
 test "uploads stop at half of the memory by their rows, or at three fifths of it in use" {
   var state = State { frame_text_size: 333_000 }
-  at = Moment.epoch()
-  state.frames.put("a", Frame { camera: "fence", visit: "a", taken_at: at, image_url: "" })
-  state.visits.put("a", Visit {
-    camera: "fence",
-    area: "valley",
-    first_at: at,
-    last_at: at,
-    frame_count: 1,
-  })
-
+  state.frames.put("a", Frame { camera: "fence", visit: "a", taken_at: now, image_url: "" })
+  state.visits.put("a", sample_visit())
   expect is_left_for_frames(state, Memory { limit: 2_000_002, in_use: million })
   expect not is_left_for_frames(state, Memory { limit: 2_000_000, in_use: million })
   expect is_left_for_frames(state, Memory { limit: 10 * million, in_use: 6 * million - 1 })

@@ -1,72 +1,19 @@
-// These break each rule in `State.rules` on purpose. The routes never do, so nothing else would
-// notice if a rule were weakened or removed.
+// These break each rule in state_rules.stet and visit_rules.stet on purpose. The routes never do,
+// so no other test would notice if a rule were weakened or removed.
 import server/members
 import ./consensus { Consensus }
-import ./first_taxa
-import ./review { FieldCheck, Ruling }
+import ./review { Ruling }
+import ./samples { add_frame, change_review, close, now, sample_state, vote }
 import ./small_tree { Kind }
-
-const now = Moment.epoch()
 
 const unlisted =
   "an agreed visit waits exactly if two votes name an unlisted animal within its label"
 
 const unreported = "a vote or ruling for a possible predator in a sanctuary raises a report"
 
-fn add_frame(edit state: State, id: Str, visit: Str) {
-  state.frames.put(id, Frame { camera: "fence", visit, taken_at: now, image_url: id })
-  if not state.visits.update(visit, it => { it.frame_count += 1 }) {
-    state.visits.put(visit, Visit {
-      camera: "fence",
-      area: "valley",
-      first_at: now,
-      last_at: now,
-      frame_count: 1,
-    })
-  }
-}
-
-fn change(edit state: State, visit: Str, make_edit: fn(edit Review)) {
-  expect state.visits.update(visit, it => make_edit(edit it.review))
-}
-
-fn vote(edit state: State, visit: Str, reviewer: Str, kind: Kind) {
-  place = state.place("valley")
-  change(edit state, visit, review => review.vote(reviewer, kind.label(), place, now))
-}
-
-fn close(edit state: State, visit: Str) {
-  found = FieldCheck {
-    by: "rua",
-    at: now,
-    label: Kind.stoat.label(),
-    found_predator: true,
-    note: "",
-  }
-
-  change(edit state, visit, review => review.field_check = found)
-}
-
-// A sanctuary with the visits "fresh", "voted", "reported" and "closed". Ann has voted on all but
-// the first.
-fn sample() -> State {
-  var state = State {}
-  first_taxa.plant(edit state)
-  for id in ["valley", "island"] {
-    state.areas.put(id, Area { name: "Area", is_sanctuary: true })
-  }
-
-  state.cameras.put("fence", Camera { name: "Fence", area: "valley" })
-  for id in ["fresh", "voted", "reported", "closed"] { add_frame(edit state, id, id) }
-  vote(edit state, "voted", "ann", :kiwi)
-  for id in ["reported", "closed"] { vote(edit state, id, "ann", :stoat) }
-  close(edit state, "closed")
-  state
-}
-
 // Returns the name of the rule that stops Bo from making this edit in that role, or else "".
 fn broken_by(role: Role, make_edit: fn(edit State)) -> Text {
-  broken_from(sample(), role, make_edit)
+  broken_from(sample_state(), role, make_edit)
 }
 
 fn broken_from(before: State, role: Role, make_edit: fn(edit State)) -> Text {
@@ -77,11 +24,11 @@ fn broken_from(before: State, role: Role, make_edit: fn(edit State)) -> Text {
 }
 
 test "the rules go by the role that a member has now, and not the one that they signed in with" {
-  var after = sample(), tx = saved_state.fake_tx("", now, Role.ranger.rank)
+  var after = sample_state(), tx = saved_state.fake_tx("", now, Role.ranger.rank)
   volunteer = members.add_account(edit tx, "rua", members.no_password(), database)
   saved_state.act_as(edit tx, volunteer.id)
   close(edit after, "reported")
-  saved_state.run_rules(sample(), after, edit tx)
+  saved_state.run_rules(sample_state(), after, edit tx)
   expect tx.broken_rule is some(rule) and "{rule.text()}" == "only a ranger can close a case"
 }
 
@@ -145,10 +92,12 @@ test "a predator can't be hidden by giving it the wrong path" {
   ruling = Ruling { by: "bo", at: now, label, note: "" }
   expect broken_by(
     :expert,
-    state => change(edit state, "voted", review => review.votes["bo"] = label),
+    state => change_review(edit state, "voted", review => review.votes["bo"] = label),
   ) == rule
-  expect broken_by(:expert, state => change(edit state, "voted", review => review.ruling = ruling))
-    == rule
+  expect broken_by(
+    :expert,
+    state => change_review(edit state, "voted", review => review.ruling = ruling),
+  ) == rule
 }
 
 test "frames stay in their visits, and a reviewed visit takes no more" {
@@ -163,12 +112,16 @@ test "frames stay in their visits, and a reviewed visit takes no more" {
 
 test "a reviewed visit can't pass for one that may take frames" {
   rule = "a reviewed visit is marked so for good"
-  expect broken_by(:admin, state => change(edit state, "voted", review => review.has_begun = false))
-    == rule
-  expect broken_by(:admin, state => change(edit state, "voted", review => review = Review {}))
-    == rule
+  expect broken_by(
+    :admin,
+    state => change_review(edit state, "voted", review => review.has_begun = false),
+  ) == rule
+  expect broken_by(
+    :admin,
+    state => change_review(edit state, "voted", review => review = Review {}),
+  ) == rule
   expect broken_by(:volunteer, state => {
-    change(edit state, "fresh", review => review.votes["bo"] = Kind.kiwi.label())
+    change_review(edit state, "fresh", review => review.votes["bo"] = Kind.kiwi.label())
   }) == rule
 }
 
@@ -177,8 +130,10 @@ test "a reviewer can change only their own vote" {
   expect broken_by(:volunteer, state => vote(edit state, "voted", "bo", :bat)) == ""
   expect broken_by(:admin, state => vote(edit state, "voted", "ann", :bat)) == rule
   expect broken_by(:admin, state => vote(edit state, "voted", "cy", :bat)) == rule
-  expect broken_by(:admin, state => change(edit state, "voted", review => review.votes.clear()))
-    == rule
+  expect broken_by(
+    :admin,
+    state => change_review(edit state, "voted", review => review.votes.clear()),
+  ) == rule
 }
 
 test "a vote or ruling for a possible predator in a sanctuary raises a report" {
@@ -187,32 +142,34 @@ test "a vote or ruling for a possible predator in a sanctuary raises a report" {
   expect broken_by(:volunteer, state => vote(edit state, "voted", "bo", kind)) == ""
   expect broken_by(
     :volunteer,
-    state => change(edit state, "voted", review => review.votes["bo"] = kind.label()),
+    state => change_review(edit state, "voted", review => review.votes["bo"] = kind.label()),
   ) == expected
 
   ruling = Ruling { by: "bo", at: now, label: kind.label(), note: "" }
-  expect broken_by(:expert, state => change(edit state, "voted", review => review.ruling = ruling))
-    == expected
+  expect broken_by(
+    :expert,
+    state => change_review(edit state, "voted", review => review.ruling = ruling),
+  ) == expected
 }
 
 test "a vote from before its label was a predator can't be outvoted or withdrawn unreported" {
-  var before = sample()
+  var before = sample_state()
   vote(edit before, "fresh", "bo", :kiwi)
   expect before.taxa.update("brown-kiwi", taxon => { taxon.is_predator = true })
 
   expect broken_from(before, :volunteer, state => vote(edit state, "voted", "bo", :nothing)) == ""
   expect broken_from(before, :volunteer, state => {
-    change(edit state, "voted", review => review.votes["bo"] = Kind.nothing.label())
+    change_review(edit state, "voted", review => review.votes["bo"] = Kind.nothing.label())
   }) == unreported
 
   expect broken_from(before, :volunteer, state => {
-    change(edit state, "fresh", review => review.votes.clear())
+    change_review(edit state, "fresh", review => review.votes.clear())
   }) == unreported
 }
 
 // The sample, where three people have voted on "fresh". The last of them is Bo.
 fn sample_with_votes(kinds: [Kind; 3]) -> State {
-  var state = sample()
+  var state = sample_state()
   for i, reviewer in ["ann", "cy", "bo"] { vote(edit state, "fresh", reviewer, kinds[i]) }
   state
 }
@@ -222,7 +179,7 @@ test "nobody takes a dispute from the experts, except by a vote that ends it" {
   disputed = sample_with_votes([:nothing, :nothing, :kiwi])
   (role, consensus) = (each(Role.all), each(Consensus.undecided, :agreed(Kind.nothing.label())))
   expect broken_from(disputed, role, state => {
-    change(edit state, "fresh", review => review.consensus = consensus)
+    change_review(edit state, "fresh", review => review.consensus = consensus)
   }) == rule
 
   expect broken_from(disputed, role, state => vote(edit state, "fresh", "bo", :nothing)) == ""
@@ -232,7 +189,7 @@ test "a visit can't stay settled once a vote puts it in dispute" {
   settled = sample_with_votes([:nothing, :nothing, :nothing])
   expect broken_from(settled, :volunteer, state => vote(edit state, "fresh", "bo", :kiwi)) == ""
   expect broken_from(settled, :volunteer, state => {
-    change(edit state, "fresh", review => review.votes["bo"] = Kind.kiwi.label())
+    change_review(edit state, "fresh", review => review.votes["bo"] = Kind.kiwi.label())
   }) == "a visit shows what its current votes add up to"
 }
 
@@ -245,7 +202,7 @@ test "a waiting visit is settled only by listing something within its label, in 
   (area, kind) = (each("valley", "island"), each(Kind.all))
   expect broken_from(waiting, :expert, state => {
     list(edit state, area, kind)
-    change(edit state, "fresh", review => review.is_news = false)
+    change_review(edit state, "fresh", review => review.is_news = false)
   }) == if area == "valley" and kind is :bird | :kiwi { "" } else { unlisted }
 }
 
@@ -254,7 +211,7 @@ test "a visit can't settle at a group while two votes name an unlisted animal wi
   kind = each(Kind.bird, :kiwi)
   expect broken_from(waiting, :expert, state => {
     list(edit state, "valley", kind)
-    change(edit state, "fresh", review => review.is_news = false)
+    change_review(edit state, "fresh", review => review.is_news = false)
   }) == if kind == :kiwi { "" } else { unlisted }
 }
 
@@ -262,20 +219,20 @@ test "a visit with an old vote or ruling for a predator can't change in any way 
   var before = sample_with_votes([:bird, :bird, :bird])
   ruling = Ruling { by: "bo", at: now, label: Kind.kiwi.label(), note: "" }
   vote(edit before, "voted", "ann", :nothing)
-  change(edit before, "voted", review => review.ruling = ruling)
+  change_review(edit before, "voted", review => review.ruling = ruling)
   expect before.taxa.update("kiwi", taxon => { taxon.is_predator = true })
 
   expect broken_from(before, :expert, state => {
     list(edit state, "valley", :kiwi)
-    change(edit state, "fresh", review => review.is_news = false)
+    change_review(edit state, "fresh", review => review.is_news = false)
   }) == unreported
 
   expect broken_from(before, :expert, state => {
-    change(edit state, "voted", review => review.ruling = none)
+    change_review(edit state, "voted", review => review.ruling = none)
   }) == unreported
 
   expect broken_from(before, :volunteer, state => {
-    change(edit state, "voted", review => review.votes["bo"] = Kind.nothing.label())
+    change_review(edit state, "voted", review => review.votes["bo"] = Kind.nothing.label())
   }) == unreported
 }
 
@@ -286,17 +243,17 @@ test "one animal can't be listed under another's name" {
 }
 
 test "a visit has to match its area's list only when its review changes" {
-  var settled = sample()
+  var settled = sample_state()
   list(edit settled, "valley", :kiwi)
   for reviewer in ["cy", "di"] { vote(edit settled, "voted", reviewer, :kiwi) }
   expect broken_from(settled, :expert, state => {
-    change(edit state, "voted", review => review.is_news = true)
+    change_review(edit state, "voted", review => review.is_news = true)
   }) == unlisted
 
   expect broken_from(settled, :expert, state => state.listings.remove(("valley", "kiwi"))) == ""
   expect broken_from(settled, :expert, state => {
     state.listings.remove(("valley", "kiwi"))
-    change(edit state, "voted", review => review.votes["bo"] = Kind.kiwi.label())
+    change_review(edit state, "voted", review => review.votes["bo"] = Kind.kiwi.label())
   }) == unlisted
 }
 
@@ -309,11 +266,13 @@ test "only a ranger ends a report, and then for good" {
       == "only a ranger can close a case"
   }
 
-  expect broken_by(:ranger, state => change(edit state, "reported", review => review.report = none))
-    == "a predator report is never changed or removed"
   expect broken_by(
     :ranger,
-    state => change(edit state, "closed", review => review.field_check = none),
+    state => change_review(edit state, "reported", review => review.report = none),
+  ) == "a predator report is never changed or removed"
+  expect broken_by(
+    :ranger,
+    state => change_review(edit state, "closed", review => review.field_check = none),
   ) == "a closed case never changes"
 }
 
@@ -321,7 +280,8 @@ test "only an expert rules on a visit or lists an animal" {
   ruling = Ruling { by: "bo", at: now, label: Kind.kiwi.label(), note: "" }
   listing = Listing { label: Kind.kiwi.label(), by: "bo", at: now }
   for role in Role.all {
-    ruled = broken_by(role, state => change(edit state, "voted", review => review.ruling = ruling))
+    ruled =
+      broken_by(role, state => change_review(edit state, "voted", review => review.ruling = ruling))
     expect ruled == if role == :expert { "" } else { "only an expert can rule on a visit" }
     listed = broken_by(role, state => state.listings.put(("valley", "kiwi"), listing))
     expect listed == if role == :expert { "" } else { "only an expert can edit an area's list" }
@@ -336,7 +296,7 @@ fn change_visit(edit state: State, visit: Str, make_edit: fn(edit Visit)) {
 
 // Returns the rule that stops Bo from making this edit to "voted", which these others hold.
 fn broken_while_held(holders: [Str], since: Moment, make_edit: fn(edit Visit)) -> Text {
-  var before = sample()
+  var before = sample_state()
   for holder in holders {
     change_visit(edit before, "voted", visit => visit.hold(holder, since))
   }
@@ -369,7 +329,7 @@ test "a pass or a hold can't come with a change to the review" {
 
 test "only a new frame clears another member's pass or hold, and it has to" {
   rule = "a new frame clears all passes and holds, and nothing else changes another's"
-  var before = sample()
+  var before = sample_state()
   change_visit(edit before, "fresh", visit => {
     visit.pass("cy")
     visit.hold("di", now)
@@ -401,16 +361,16 @@ fn delete(edit state: State, visit: Str) {
 }
 
 test "only an admin deletes a visit, and its votes and ruling go with it" {
-  var before = sample()
+  var before = sample_state()
   ruling = Ruling { by: "eva", at: now, label: Kind.kiwi.label(), note: "" }
-  change(edit before, "voted", review => review.ruling = ruling)
+  change_review(edit before, "voted", review => review.ruling = ruling)
   (role, visit) = (each(Role.all), each("fresh", "voted"))
   expect broken_from(before, role, state => delete(edit state, visit))
     == if role is :admin | :head_admin { "" } else { "only an admin can delete a frame" }
 }
 
 test "a visit is deleted whole or not at all" {
-  var before = sample()
+  var before = sample_state()
   add_frame(edit before, "second", "voted")
   expect broken_from(before, :admin, state => delete(edit state, "voted"))
     == "a visit counts the frames that are in it"
@@ -432,7 +392,7 @@ test "not even an admin deletes a report, a closed case or a vote that's due a r
   expect broken_by(role, state => delete(edit state, visit))
     == "a predator report is never changed or removed"
 
-  var before = sample()
+  var before = sample_state()
   expect before.taxa.update("kiwi", taxon => { taxon.is_predator = true })
   expect broken_from(before, role, state => delete(edit state, "voted")) == unreported
 }
