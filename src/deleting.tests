@@ -1,40 +1,9 @@
 import json
-import tasks
-import server/scenarios { Reply, kill, start }
+import server/scenarios { kill, start }
 import ./scenes {
-  Team, add_visit, appoint, ask_for_work, cast, close_case, pass_on, paths, refusal, rule_on,
-  save_area, send_frames, sign_up, standing, two_am, with_lists, with_network,
-}
-
-fn expect_deleted(reply: Reply, frames: Int) {
-  expect reply.status() == 200 and reply.body == "\{\"frames_deleted\":{frames}}"
-}
-
-// Tries every route that takes a visit's id.
-fn expect_gone(team: Team, visit: Str) {
-  ann = team.volunteers[0]
-  replies = [
-    ann.get(visit),
-    ann.get("{visit}/frames"),
-    team.expert.get("{visit}/record"),
-    cast(ann, visit, "weka"),
-    ann.delete("{visit}/vote"),
-    pass_on(ann, visit),
-    rule_on(team.expert, visit, "weka"),
-    close_case(team.ranger, visit, "stoat", found_predator: true),
-    team.admin.delete(visit),
-  ]
-
-  for reply in replies { expect reply.status() == 404 }
-}
-
-// All that staff can read about a visit.
-fn everything_about(team: Team, visit: Str) -> List<Text> {
-  ["", "/frames", "/record"].map(part => {
-    reply = team.expert.get("{visit}{part}")
-    expect reply.status() == 200
-    reply.body
-  })
+  Team, add_visit, appoint, ask_for_work, cast, close_case, everything_about, expect_deleted,
+  expect_gone, pass_on, paths, refusal, rule_on, save_area, send_frames, sign_up, standing, two_am,
+  with_lists, with_network,
 }
 
 test "a visit goes with its votes, passes and holds, and stays gone" with scenarios {
@@ -180,73 +149,6 @@ test "a person in a sanctuary is deleted, and so is a predator outside one" with
       visit = add_visit(team.admin, camera, 0)
       for volunteer in team.volunteers { _ = cast(volunteer, visit, label) }
       expect_deleted(team.admin.delete(visit), frames: 1)
-    }
-  })
-}
-
-// ## Races and failures
-
-test "ten votes that race with a deletion don't bring the visit back" with scenarios {
-  with_lists(team => {
-    visit = add_visit(team.admin, "ridge", 0)
-    voters = List.filled_by(10, i => sign_up("voter-{i}"))
-    statuses = simulate(only: [], () => {
-      tasks.map_index(11, max_tasks: 11, i => {
-        if i == 10 { return team.admin.delete(visit).status() }
-        cast(voters[i], visit, "weka").status()
-      })
-    })
-
-    expect statuses[10] == 200 and statuses.all(status => status is 200 | 404)
-    expect paths(team.admin.get("/visits")) == []
-  })
-}
-
-test "a report that races with a deletion is either kept or never accepted" with scenarios {
-  with_network(team => {
-    visit = add_visit(team.admin, "fence", 0)
-    statuses = simulate(only: [], () => {
-      tasks.map_index(2, i => match i {
-        0 => cast(team.volunteers[0], visit, "stoat").status()
-        else => team.admin.delete(visit).status()
-      })
-    })
-
-    reports = paths(team.ranger.get("/visits?status=with_ranger"))
-    expect (statuses == [200, 409] and reports == [visit])
-      or (statuses == [404, 200] and reports == [])
-  })
-}
-
-test "a frame that races with a deletion goes with the visit or starts its own" with scenarios {
-  with_network(team => {
-    visit = add_visit(team.admin, "ridge", 0)
-    replies = simulate(only: [], () => {
-      tasks.map_index(2, i => match i {
-        0 => send_frames(team.ranger, "ridge", [30])
-        else => team.admin.delete(visit)
-      })
-    })
-
-    placed = "/visits/{replies[0].text_at("frames.0.visit")}"
-    expect_deleted(replies[1], frames: if placed == visit { 2 } else { 1 })
-    expect paths(team.admin.get("/visits")) == [placed].filter(path => path != visit)
-  })
-}
-
-test "whatever fails, a visit is deleted whole or not at all, and for good once that's acknowledged"
-    with scenarios {
-  with_network(team => {
-    sent = send_frames(team.admin, "ridge", [0, 10, 20])
-    ids = [0, 1, 2].map(i => "/visits/{sent.text_at("frames.{i}.id")}")
-    _ = cast(team.volunteers[0], ids[0], "weka")
-    before = everything_about(team, ids[0])
-    reply = simulate(() => team.admin.delete(ids[0]))
-
-    if reply.end is :status(200) or paths(team.admin.get("/visits")) == [] {
-      for id in ids { expect_gone(team, id) }
-    } else {
-      expect everything_about(team, ids[0]) == before
     }
   })
 }

@@ -196,3 +196,34 @@ pub fn bad_field(reply: Reply) -> Text {
   expect reply.status() == 400
   reply.text_at("field")
 }
+
+pub fn expect_deleted(reply: Reply, frames: Int) {
+  expect reply.status() == 200 and reply.body == "\{\"frames_deleted\":{frames}}"
+}
+
+// Tries every route that takes a visit's id.
+pub fn expect_gone(team: Team, visit: Str) {
+  ann = team.volunteers[0]
+  replies = [
+    ann.get(visit),
+    ann.get("{visit}/frames"),
+    team.expert.get("{visit}/record"),
+    cast(ann, visit, "weka"),
+    ann.delete("{visit}/vote"),
+    pass_on(ann, visit),
+    rule_on(team.expert, visit, "weka"),
+    close_case(team.ranger, visit, "stoat", found_predator: true),
+    team.admin.delete(visit),
+  ]
+
+  for reply in replies { expect reply.status() == 404 }
+}
+
+// All that staff can read about a visit.
+pub fn everything_about(team: Team, visit: Str) -> List<Text> {
+  ["", "/frames", "/record"].map(part => {
+    reply = team.expert.get("{visit}{part}")
+    expect reply.status() == 200
+    reply.body
+  })
+}

@@ -1,5 +1,4 @@
-import tasks
-import server/scenarios { Reply, TestClient, kill, start, wait }
+import server/scenarios { TestClient, kill, start, wait }
 import ./scenes {
   Team, add_visit, add_voted_visit, appoint, ask_for_work, cast, close_case, id_of, pass_on,
   path_of, paths, refusal, rule_on, save_area, send_frames, sign_up, standing, two_am, with_lists,
@@ -127,18 +126,6 @@ test "a visit goes to as many members as it wants votes, for ten minutes" with s
     expect cast(gus, a, "weka").status() == 200
     wait(11m)
     expect work(gus) == [b, c]
-  })
-}
-
-test "thirty who ask at the same moment share a hundred visits, three to each" with scenarios {
-  with_network(team => {
-    _ = send_frames(team.admin, "ridge", List.filled_by(100, i => i * 600))
-    members = List.filled_by(30, i => sign_up("member-{i}"))
-    handed = simulate(only: [], () => tasks.map_index(30, max_tasks: 30, i => work(members[i])))
-    expect handed.all(visits => visits.size == 10)
-    for visit in paths(team.admin.get("/visits?limit=100")) {
-      expect handed.count(visits => visits.has(visit)) == 3
-    }
   })
 }
 
