@@ -18,7 +18,7 @@ import ./cameras
 import ./deleting
 import ./first_taxa
 import ./frames
-import ./privacy
+import ./privacy  // Nothing calls it, but its proofs belong to the program.
 import ./records
 import ./reviewing
 import ./room

@@ -5,7 +5,7 @@ import server/http { Request, Staff }
 import server/verbs { Verbs }
 import ./access
 import ./reading
-import ./state { State, database }
+import ./state { State }
 import ./visits
 
 pub fn add_routes(edit router: http.Router<Text>) {

@@ -1,4 +1,4 @@
-import server/scenarios { Reply, TestClient, kill, start }
+import server/scenarios { kill, start }
 import ./first_taxa
 import ./scenes {
   add_visit_aged, appoint, cast, log_in, save_area, save_taxon, sign_up, standing, with_network,

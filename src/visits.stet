@@ -9,7 +9,7 @@ import ./names { Slug }
 import ./paging { Page, PageSize, Wanted }
 import ./reading
 import ./review { Status }
-import ./state { Frame, State, Visit, database, queue_key }
+import ./state { Frame, State, Visit, queue_key }
 
 pub fn add_routes(edit router: http.Router<Text>) {
   router.read("GET /visits", list_visits)
