@@ -2,7 +2,6 @@
 import error
 import json { Json }
 import server/http { Request, SignedIn }
-import server/store
 import server/verbs { Verbs }
 import ./labels { Label }
 import ./names { Slug }
@@ -78,8 +77,8 @@ data Search is http.Query {
   limit: PageSize = 50,
 }
 
-// Each of a search's flags is a filter. `unlisted` holds the predators, which take too long to look
-// up again for each visit.
+// Each of a search's flags is a filter, which may narrow the queue that's read, and then keeps or
+// drops each visit in it. `unlisted` holds the predators, which take too long to look up for each.
 pub type Filter = unvoted | stuck | unlisted(predators: List<Label>)
 
 fn Search.filters(self, state: State) -> List<Filter> {
@@ -90,31 +89,24 @@ fn Search.filters(self, state: State) -> List<Filter> {
   filters
 }
 
-fn Filter.keeps(self, state: State, visit: Visit, viewer: Str) -> Bool {
+// Visits that an index can find. None stands for any status or area.
+data Queue { status: Status?, area: Slug?, only_stuck: Bool = false }
+
+// Returns none if the filter would keep nothing in this queue.
+fn Filter.narrow(self, take queue: Queue) -> Queue? {
   match self {
-    :unvoted => not visit.review.votes.has(viewer)
-    :stuck => visit.is_stuck()
-    :unlisted(predators) => state.is_unlisted_case(visit, predators)
+    :unvoted => queue
+    :stuck => Queue { ..queue, only_stuck: true }
+    :unlisted(_) if queue.status is none | some(:closed) => Queue { ..queue, status: :closed }
+    :unlisted(_) => none
   }
 }
 
-// The shortest queue that has every visit which the search could list, or none if it can't list
-// any. The filters have the last word, and this only saves them work.
-fn Search.queue(
-  self,
-  state: State,
-) -> store.Iter<Text, Visit, store.InMemory, store.ByIndex<Text>>? {
-  status = match (@unlisted, @status) {
-    (false, _) => @status
-    (true, none | some(:closed)) => some(Status.closed)
-    (true, _) => return none
-  }
-
-  key = queue_key(status, @area)
-  if @stuck {
-    state.visits.all_with_key(it => it.stuck, key)
-  } else {
-    state.visits.all_with_key(it => it.queue, key)
+fn Filter.keeps(self, state: State, visit: Visit, viewer: Str) -> Bool {
+  match self {
+    :unvoted => not visit.review.votes.has(viewer)
+    :stuck => true  // Its queue has no others.
+    :unlisted(predators) => state.is_unlisted_case(visit, predators)
   }
 }
 
@@ -126,9 +118,20 @@ fn list_visits(caller: SignedIn<Text>, request: Request, search: Search) -> Page
       _ = error.check_field("area", state.areas.get(area), "isn't an area")
     }
 
-    queue = search.queue(state) else return Page { items: [], next: none }
     filters = search.filters(state)
-    page = queue.page(search.from, search.limit, (id, visit) => {
+    var queue = Queue { status: search.status, area: search.area }
+    for filter in filters {
+      queue = filter.narrow(queue) else return Page { items: [], next: none }
+    }
+
+    key = queue_key(queue.status, queue.area)
+    rows = if queue.only_stuck {
+      state.visits.all_with_key(it => it.stuck, key)
+    } else {
+      state.visits.all_with_key(it => it.queue, key)
+    }
+
+    page = rows.page(search.from, search.limit, (id, visit) => {
       list_item(state, id, visit, caller.id, filters)
     })
 
