@@ -32,7 +32,6 @@
 ## Other rules
 
 ### Uploads and frames
-- Frames are nearby if they're from the same camera, with at most 60 seconds from one to the next.
 - An upload is saved whole or not at all. Sending a camera's link again changes nothing, and gets 409
   `image_reused` if its time differs. The reply's `field` names the first such frame, counting from 0,
   as in `frames[617].image_url`.
@@ -42,24 +41,22 @@
 - A visit that has 10,000 frames takes no more, and isn't merged, so the largest has 19,999. An upload
   whose merges would move tens of thousands of frames in all may get 422, and then has to be sent in
   smaller parts.
-- The limit on memory is tested before each upload, so the last one that's accepted may go over it.
-  Past it, an upload's other refusals come first, and one whose frames were all sent before gets 200.
 
 ### Votes and rulings
 - A visit takes 100 voters. After that, a new voter gets 409 `too_many_votes`, unless their own label
   gives the visit its first report.
 - Later votes can end a dispute without an expert. Stoat, stoat, nothing is `disputed`, and a fourth
   vote of stoat settles it where stoats are listed. Stoat, weasel and ferret just agree on `mustelid`.
-- A `frame_count` of null gets 400. A vote or ruling with a wrong count is accepted even when the report
-  that it raises on its visit is for an older vote or ruling. It then counts as any other does.
+- A `frame_count` of null gets 400. Any other refusal comes before `visit_changed`. A vote or ruling
+  with a wrong count is accepted even when the report that it raises on its visit is for an older vote
+  or ruling. It then counts as any other does.
 - A vote can't overturn a ruling, but can raise a report. Any expert may replace a ruling.
 
 ### Reports and marking
-- A possible predator is a predator, anything within a predator group, or any group that contains a
-  predator. So one vote of `mammal`, or even `animal`, in a sanctuary goes to a ranger.
 - No report is pushed or mailed, and any ranger may close a case in any sanctuary.
 - If several older labels on a visit have become possible predators, its report names one of them, which
   is the ruling's if that's among them.
+- The reply to saving any area or taxon has `reported` and `more`, even if it marks nothing.
 - A visit whose last frame is dated in the future counts as recent.
 - One save of an area or a taxon raises at most 2,000 reports, on visits with 10,000 votes in all. A
   visit with fewer than five votes counts as having five. With about 1,000 sanctuaries, and unreported
@@ -83,19 +80,27 @@
 
 ### Work, holds and passes
 - A request for work with no body is the same as one with `{}`.
-- A `with_ranger` visit with no votes left comes in the first group while its area is a sanctuary. Once
-  its area isn't one, it comes in the second, with or without votes.
+- Work comes in README.md's four groups, and within each in the order of `GET /visits`. A `with_ranger`
+  visit with no votes left comes in the first while its area is a sanctuary. Once its area isn't one, it
+  comes in the second, with or without votes.
 - A hold is over once exactly 10 minutes have gone by on the server's clock. It outlasts a refused
   request, a withdrawal, other people's votes and its member's being disabled.
 - A request for work reads past the visits that want votes but can't go to its caller, while other
   writes wait. So a member who is ahead of everyone else by about half a million votes or passes could
   get 422, until others catch up.
-- A pass can't be taken back, except by voting. It's accepted on a visit that wants no votes, and raises
-  no report, even on a visit whose older vote has since become a possible predator.
+- A pass replies as a vote does. It gets 409 `case_closed` on a closed case, else `already_voted` if its
+  member has a vote there, else `too_many_passes` if 100 others have passed. A visit shows `passes` and
+  `my_pass`, and its record has `passed_by`.
+- A pass can't be taken back, except by a vote, which replaces it for good. It's accepted on a visit that
+  wants no votes, and raises no report, even if an older vote there has become a possible predator.
+- Neither a pass nor a hold is a review, so frames still join the visit. A new frame clears the passes
+  and holds of the visits that it joins or merges.
 
 ### Deleting
-- Only the server's log says who asked for a deletion.
-- A deleted visit's links can stay in the store's files for a day, and stay in earlier backups.
+- A deletion takes any id that leads to the visit, and all of those then get 404. An animal that its
+  ruling listed stays listed. Only the server's log says who asked for it.
+- A deleted visit's links are forgotten, so sending one again makes a new frame. They can stay in the
+  store's files for a day, and stay in earlier backups.
 
 ### Members
 - Anyone may join, and then sees every visit's area and picture links. One person with three accounts
@@ -122,3 +127,15 @@
   but a repeated field check gets 409 `case_closed`, and a repeated deletion 404.
 - Names are at most 120 characters. Ids and members' names are at most 64 bytes, in which `ā` counts as
   two, links 2,000 bytes and notes 4,000 bytes.
+
+### Memory and older data
+- Toward the uploads' half of the memory, a visit counts as 900 bytes, and a frame as 100 and three for
+  each byte of its link and its camera's id.
+- That limit is tested before each upload, so the last one that's accepted may go over it. Past it, an
+  upload's other refusals come first, and one whose frames were all sent before gets 200.
+- Deleting a visit takes memory for a moment, about 150 MB for the largest with the longest links. That
+  fits when uploads have filled a server of 512M, but may not on a smaller one.
+- Lowering the memory limit, or opening data that an older build filled to three quarters, may leave no
+  room for reports. A build from before the limit on uploads can't open today's data.
+- Data from before the role of head admin opens with its roles as they were, so its first account is an
+  ordinary admin. A new `ADMIN_NAME` adds a head admin to it.
