@@ -40,17 +40,7 @@ fn remove_frames(edit state: State, visit_id: Str) -> Int {
   claim lacks_only_frames(old state, state, visit_id)
 
   ids = state.frame_ids_in(visit_id)
-  for done, id in ids {
-    invariant every other: Text {
-      if ids[..done].has(other) {
-        state.frames.row(other) is none
-      } else {
-        identical(state.frames.row(other), (old state).frames.row(other))
-      }
-    }
-
-    state.frames.remove(id)
-  }
+  for id in ids { state.frames.remove(id) }
 
   ids.size
 }
